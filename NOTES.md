@@ -1,0 +1,22 @@
+# Notes
+
+## Open questions about the spec
+- **What if the site's other load alone is over the feeder's capacity in some slot?** No schedule is
+  then within all limits, so the result is a certificate, which names those slots and no bus. The
+  other reading would be to charge nothing in those slots and carry on.
+- **Does a stalled solver still give a schedule?** Here it does, since the buses still have to leave
+  charged. The schedule meets every limit, is marked `stalled` and has its own exit code.
+- **Is a job impossible if only rounding makes it so?** Here it is: power is set in whole watts, and a
+  certificate shows that no schedule in whole watts exists. That differs from "no schedule at all"
+  only when the slot length doesn't divide an hour, and then by under one watt-slot for each bus.
+- **Does the feeder's capacity limit export?** Here it doesn't. Other load may be negative, as with
+  solar panels, and only the power drawn from the grid is limited.
+
+## Rules that must always hold
+1. Every bus leaves with its full energy, by the numbers that are printed.
+2. No bus draws more than its charger's limit, gives power back, or charges while it's away.
+3. The feeder is never loaded beyond its capacity.
+4. I'm told that the job is impossible only if it is, with numbers that I can check myself, and with
+   no schedule.
+5. The schedule is never further from the flattest one than I'm told.
+6. A solver that stalls says so. It never calls its schedule optimal, or the job impossible.
