@@ -1,0 +1,36 @@
+// A charging job: the buses, and the feeder in each time slot. Everything is a whole number, so
+// that schedules and certificates can be checked exactly. Energy is counted in watt-slots: one watt
+// for the length of one slot.
+
+// A gigawatt, or a gigawatt-hour. That's far beyond any depot, and it leaves the solver's floats
+// precise to well under a watt.
+pub const max_amount = 1_000_000_000
+
+pub type Watts = Int where 0 <= it <= max_amount
+pub type SignedWatts = Int where -max_amount <= it <= max_amount
+pub type WattHours = Int where 0 <= it <= max_amount
+pub type Minutes = Int where it >= 1, "must be at least 1"
+
+// The bus can charge from slot `arrival` up to, but not including, slot `departure`.
+pub data Bus { name: Text, arrival: Size, departure: Size, energy: WattHours, limit: Watts }
+  where arrival <= departure
+
+// The other load is negative when the site generates more than it uses.
+pub data Slot { capacity: Watts, other_load: SignedWatts }
+
+pub data Depot { slot_minutes: Minutes, buses: List<Bus>, slots: List<Slot> }
+  where every bus in buses { bus.departure <= slots.size }
+
+// The number of slots that the bus spends at the depot.
+pub fn Bus.stay(self) -> Size { @departure - @arrival }
+
+// The bus's energy in watt-slots, rounded up.
+pub fn Bus.need(self, slot_minutes: Minutes) -> Size {
+  // It's the least whole number that gives the bus its full energy.
+  claim (result - 1) * slot_minutes < @energy * 60 <= result * slot_minutes
+
+  (@energy * 60).ceil_div(slot_minutes)
+}
+
+// The power that's left for charging. It's negative if the other load alone is too much.
+pub fn Slot.headroom(self) -> Int { @capacity - @other_load }

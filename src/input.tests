@@ -1,0 +1,52 @@
+const bus_header = "bus,arrival_slot,departure_slot,energy_kwh,charger_kw\n"
+const site_header = "slot,capacity_kw,other_load_kw\n"
+
+fn bus_error(rows: Str) -> Text {
+  _ = read_buses(bus_header + rows, 4) catch e { return "{e.line}: {e.message}" }
+  "accepted"
+}
+
+fn site_error(text: Str) -> Text {
+  _ = read_slots(text) catch e { return "{e.line}: {e.message}" }
+  "accepted"
+}
+
+test "reads kilowatts as exact watts" {
+  expect read_slots(site_header + "0,500,120.5\n1,0.001,-30\n")
+    == [Slot { capacity: 500_000, other_load: 120_500 }, Slot { capacity: 1, other_load: -30_000 }]
+  expect read_buses(bus_header + "A,1,4,80.25,150\n", 4)
+    == [Bus { name: "A", arrival: 1, departure: 4, energy: 80_250, limit: 150_000 }]
+}
+
+test "reads a spreadsheet's export, with other columns and in another order" {
+  text = "\u{feff}Time, Other_Load_kW ,slot,capacity_kw\r\n22:00, 2 ,0,5\r\n\r\n"
+  expect read_slots(text) == [Slot { capacity: 5000, other_load: 2000 }]
+}
+
+test "refuses a bus that makes no sense, and says where" {
+  expect bus_error(" ,0,1,1,1") == "2: the bus has no name"
+  expect bus_error("A,0,1,1,1\nA,2,3,1,1") == "3: the bus on line 2 has the same name"
+  expect bus_error("A,2,1,1,1") == "2: departure_slot is before arrival_slot"
+  expect bus_error("A,0,{each("5", "-1", "1.5", "")},1,1")
+    == "2: departure_slot must be a whole number from 0 to 4, the number of slots"
+}
+
+test "refuses an amount that it can't hold exactly" {
+  expect bus_error("A,0,1,{each("-1", "0.0001", "1000000.001", "1e99", "nan", "")},1")
+    == "2: energy_kwh must be a number from 0 to 1000000, with at most 3 decimal places"
+}
+
+test "refuses a site file with a missing slot, column or cell" {
+  expect site_error(site_header + "0,1,1\n2,1,1") == "3: expected slot 1, as slots count up from 0"
+  expect site_error("slot,capacity_kw\n") == "1: there's no column named other_load_kw"
+  expect site_error("") == "1: there's no column named slot"
+  expect site_error(site_header + "0,1").starts_with("2: ")
+}
+
+test "a damaged file is read or refused, without a panic" (position: u8, new_byte: u8?) {
+  var bytes = copy (bus_header + "A,0,4,80.25,150\n\"B, rear\",1,3,1e2,50\n").bytes
+  at = Int(position) % bytes.size
+  if new_byte is some(byte) { bytes[at] = byte } else { bytes.truncate(at) }
+  buses = read_buses(bytes.utf8_lossy(), 4) catch _ { return }
+  expect buses.all(bus => bus.departure <= 4)
+}
