@@ -1,0 +1,116 @@
+// What a schedule is, which rules it has to meet, and what it costs.
+import ./depot { Bus, Depot }
+
+// `power[b][k]` is the watts that bus b draws in the kth slot of its stay. So a schedule has no way
+// to charge a bus that's away.
+pub data Schedule { power: List<List<Int>> }
+
+pub fn idle(depot: Depot) -> Schedule {
+  Schedule { power: depot.buses.map(bus => List.filled(bus.stay(), 0)) }
+}
+
+// What a bus with this row of a schedule draws in one of the site's slots.
+pub spec fn draw(bus: Bus, row: [Int], slot: Int) -> Int { row.get(slot - bus.arrival) else 0 }
+
+// What the first `count` buses draw together in a slot.
+pub spec fn drawn_by(depot: Depot, schedule: Schedule, count: Int, slot: Int) -> Int {
+  range_list(0, count).sum(b => {
+    if 0 <= b < depot.buses.size and b < schedule.power.size {
+      draw(depot.buses[b], schedule.power[b], slot)
+    } else {
+      0
+    }
+  })
+}
+
+pub spec fn charging(depot: Depot, schedule: Schedule, slot: Int) -> Int {
+  drawn_by(depot, schedule, depot.buses.size, slot)
+}
+
+// The bus gets its full energy during its stay, and stays within its charger's limit.
+pub spec fn serves(row: [Int], bus: Bus, slot_minutes: Int) -> Bool {
+  row.size == bus.departure - bus.arrival
+    and (every power in row { 0 <= power <= bus.limit })
+    and row.sum() * slot_minutes >= bus.energy * 60
+}
+
+pub spec fn is_valid(depot: Depot, schedule: Schedule) -> Bool {
+  schedule.power.size == depot.buses.size
+    and (every b, bus in depot.buses { serves(schedule.power[b], bus, depot.slot_minutes) })
+    and every t, slot in depot.slots {
+      slot.other_load + charging(depot, schedule, t) <= slot.capacity
+    }
+}
+
+// Returns what all of the buses draw in each slot.
+pub fn charging_by_slot(depot: Depot, schedule: Schedule) -> List<Int> {
+  require schedule.power.size == depot.buses.size
+  require every b, bus in depot.buses { schedule.power[b].size == bus.stay() }
+  claim result.size == depot.slots.size
+  claim every t in 0..result.size { result[t] == charging(depot, schedule, t) }
+
+  var totals = List.filled(depot.slots.size, 0)
+  for b, bus in depot.buses {
+    invariant totals.size == depot.slots.size
+    invariant every t in 0..totals.size { totals[t] == drawn_by(depot, schedule, b, t) }
+
+    add_row(edit totals, bus, schedule.power[b])
+  }
+
+  totals
+}
+
+fn add_row(edit totals: [Int], bus: Bus, row: [Int]) {
+  claim every t in 0..totals.size { totals[t] == (old totals)[t] + draw(bus, row, t) }
+
+  for k, power in row {
+    invariant every t in 0..totals.size { totals[t] == (old totals)[t] + draw(bus, row[..k], t) }
+
+    totals[bus.arrival + k] += power
+  }
+}
+
+// Tests a schedule against every rule, in exact arithmetic.
+pub fn meets_rules(depot: Depot, schedule: Schedule) -> Bool {
+  claim result == is_valid(depot, schedule)
+
+  if schedule.power.size != depot.buses.size { return false }
+  for b, bus in depot.buses {
+    row = schedule.power[b]
+    if row.size != bus.stay() or row.any(power => power < 0 or power > bus.limit) { return false }
+    if row.sum() < bus.need(depot.slot_minutes) { return false }
+  }
+
+  totals = charging_by_slot(depot, schedule)
+  for t, slot in depot.slots {
+    if totals[t] > slot.headroom() { return false }
+  }
+
+  true
+}
+
+pub spec fn squared_load(depot: Depot, schedule: Schedule, t: Int) -> Int {
+  slot = depot.slots.get(t) else return 0
+  load = slot.other_load + charging(depot, schedule, t)
+  load * load
+}
+
+// The sum of the feeder's squared load over all slots, in square watts.
+pub spec fn cost_of(depot: Depot, schedule: Schedule) -> Int {
+  range_list(0, depot.slots.size).sum(t => squared_load(depot, schedule, t))
+}
+
+pub fn cost(depot: Depot, schedule: Schedule) -> i128 {
+  claim result == cost_of(depot, schedule)
+
+  totals = charging_by_slot(depot, schedule)
+  var sum: i128 = 0
+  for t, slot in depot.slots {
+    invariant sum == range_list(0, t).sum(done => squared_load(depot, schedule, done))
+
+    load = i128(slot.other_load + totals[t])
+    sum += load * load
+  }
+
+  sum
+}
