@@ -1,0 +1,38 @@
+import ./samples { bus, hourly }
+
+test "a bus that came first moves aside for one that has no other slot" {
+  depot = hourly([bus(0, 2, energy: 5, limit: 5), bus(0, 1, energy: 4, limit: 5)], [(5, 0), (5, 0)])
+  var plan = schedule.idle(depot)
+  expect top_up(depot, edit plan, charger_bounds(depot), [5, 5]) is none
+  expect plan.power == [[1, 4], [4]]
+}
+
+test "the bottleneck leaves out a bus that isn't part of it" {
+  buses = [
+    bus(0, 1, energy: 3, limit: 5),
+    bus(0, 2, energy: 4, limit: 5),
+    bus(0, 1, energy: 3, limit: 5),
+  ]
+  depot = hourly(buses, [(5, 0), (5, 0)])
+  var plan = schedule.idle(depot)
+  expect top_up(depot, edit plan, charger_bounds(depot), [5, 5])
+    == Bottleneck { has_bus: [true, false, true], has_slot: [true, false] }
+}
+
+test "a lower bound stops a bus from moving aside" {
+  depot = hourly([bus(0, 2, energy: 5, limit: 5), bus(0, 1, energy: 4, limit: 5)], [(5, 0), (5, 0)])
+  var plan = Schedule { power: [[5, 0], [0]] }
+  bounds = Bounds { ..charger_bounds(depot), low: Schedule { power: [[2, 0], [0]] } }
+  expect top_up(depot, edit plan, bounds, [5, 5]) is not none
+  expect plan.power == [[2, 3], [3]]
+}
+
+test "one path can move thousands of buses along" {
+  count = 5000
+  var buses = List.filled_by(count, b => bus(b, b + 2, energy: 1, limit: 1))
+  buses.push(bus(0, 1, energy: 1, limit: 1))
+  depot = hourly(buses, List.filled(count + 1, (1, 0)))
+  var plan = schedule.idle(depot)
+  expect top_up(depot, edit plan, charger_bounds(depot), List.filled(count + 1, 1)) is none
+  expect schedule.meets_rules(depot, plan)
+}
