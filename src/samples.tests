@@ -13,3 +13,55 @@ pub fn hourly(buses: [Bus], slots: [(Int, Int)]) -> Depot {
 pub fn bus(arrival: Size, departure: Size, energy: Int, limit: Int) -> Bus {
   Bus { name: "bus", arrival, departure, energy, limit }
 }
+
+type Few = Int where 0 <= it <= 3
+
+// A depot that's small enough to try every schedule.
+pub data Tiny { slot_minutes: TinySlot, buses: [(Few, Few, Few, Few); 3], slots: [(Few, Few); 3] }
+
+table TinySlot | minutes: Int {
+  hour         | 60
+  odd          | 45
+}
+
+pub fn Tiny.depot(self) -> Depot {
+  buses = @buses.map(((a, b, energy, limit)) => bus(min(a, b), max(a, b), energy, limit))
+  slots = @slots.map(((capacity, other_load)) => (capacity + 1, other_load - 1))
+  Depot { ..hourly(buses, slots), slot_minutes: @slot_minutes.minutes }
+}
+
+// The least sum of squared loads, found by trying every schedule in whole watts.
+// Returns none if there's no schedule. It calls none of the program's code.
+pub fn least_cost_by_search(depot: Depot) -> Int? {
+  var possible_loads = Set.of([depot.slots.map(slot => Int(slot.other_load))])
+  for each_bus in depot.buses {
+    var next = Set<List<Int>>()
+    for row in rows_for(each_bus, depot) {
+      for loads in possible_loads { next.add(List.filled_by(loads.size, t => loads[t] + row[t])) }
+    }
+
+    possible_loads = next
+  }
+
+  var costs = List<Int>()
+  for loads in possible_loads {
+    if every t, slot in depot.slots { loads[t] <= slot.capacity } {
+      costs.push(loads.sum(load => load * load))
+    }
+  }
+
+  costs.min()
+}
+
+// Every way to give the bus its energy without a watt to spare, as its power in each of the slots.
+fn rows_for(each_bus: Bus, depot: Depot) -> List<List<Int>> {
+  var rows: List<List<Int>> = [[]]
+  for t in 0..depot.slots.size {
+    most = if each_bus.arrival <= t < each_bus.departure { each_bus.limit } else { 0 }
+    rows = rows.flat_map(row => List.filled_by(most + 1, power => row + [power]))
+  }
+
+  rows.filter(
+    row => 0 <= row.sum() * depot.slot_minutes - each_bus.energy * 60 < depot.slot_minutes
+  )
+}
