@@ -1,0 +1,27 @@
+import ./samples { bus, hourly }
+
+fn power(depot: Depot) -> Text {
+  rows = solve(depot, 100).power.map(row => row.map(watts => watts.to_fixed(2)).join(" "))
+  rows.join(", ")
+}
+
+test "a bus fills the valley in the other load" {
+  depot = hourly([bus(0, 3, energy: 7, limit: 50)], [(99, 10), (99, 2), (99, 4)])
+  expect power(depot) == "0.00 4.50 2.50"
+  expect solve(depot, 100).bus_levels[0].to_fixed(2) == "6.50"
+}
+
+test "the charger and the feeder each push load into dearer slots" {
+  expect power(hourly([bus(0, 2, energy: 7, limit: 4)], [(99, 10), (99, 0)])) == "3.00 4.00"
+  expect power(hourly([bus(0, 2, energy: 7, limit: 9)], [(99, 10), (2, 0)])) == "5.00 2.00"
+}
+
+test "a bus with a long stay makes way for one with a short stay" {
+  buses = [bus(0, 3, energy: 6, limit: 9), bus(1, 2, energy: 5, limit: 9)]
+  expect power(hourly(buses, [(99, 0), (99, 0), (99, 0)])) == "3.00 0.00 3.00, 5.00"
+}
+
+test "a full slot and a full bus get nothing" {
+  buses = [bus(0, 2, energy: 3, limit: 9), bus(0, 2, energy: 0, limit: 9)]
+  expect power(hourly(buses, [(1, 1), (99, 50)])) == "0.00 3.00, 0.00 0.00"
+}
