@@ -21,12 +21,16 @@ pub data Solution { flows: List<F64>, prices: List<F64>, iterations: Int }
 // that's at a bound in the optimum is then within about its square root of that bound.
 const final_complementarity = 1e-10
 
-// How much of the way to the nearest bound a step may go.
-const step_fraction = 0.995
+// It also goes on until no node's balance is off by more than this.
+const final_imbalance = 1e-4
 
-// A weak link from every node to the ground. A job with nothing to spare has no interior, and
-// without this, rounding errors in its balances would drive its prices to infinity.
-const regularization = 1e-9
+// Both of these only damp a step, and don't move the optimum.
+// - Each node has a weak link to the ground. A job with nothing to spare has no interior, and
+//   rounding errors in its balances would otherwise drive its prices to infinity.
+// - Each arc has a little curvature. That caps its weight, which multiplies any rounding error in
+//   the prices.
+const leakage = 1e-13
+const least_curvature = 1e-7
 
 // An arc's slacks and their multipliers, or a change in them. `room` is kept apart from `flow`,
 // since capacity - flow would lose its digits near the capacity.
@@ -38,7 +42,7 @@ type Point { arcs: List<ArcState>, prices: List<F64> }
 pub fn solve(problem: Problem, max_iterations: Int) -> Solution {
   layout = cheapest_layout(problem)
   var point = starting_point(problem), iterations = 0
-  while iterations < max_iterations and point.complementarity() > final_complementarity {
+  while iterations < max_iterations and not has_converged(problem, point) {
     next = iterate(problem, layout, point)
     if not next.is_interior() { break }
     point = next
@@ -46,6 +50,23 @@ pub fn solve(problem: Problem, max_iterations: Int) -> Solution {
   }
 
   Solution { flows: point.arcs.map(arc => arc.flow), prices: point.prices, iterations }
+}
+
+fn has_converged(problem: Problem, point: Point) -> Bool {
+  point.complementarity() <= final_complementarity
+    and imbalances(problem, a => point.arcs[a].flow).all(excess => excess.abs() <= final_imbalance)
+}
+
+// What's left of each node's supply if the arcs have these flows.
+fn imbalances(problem: Problem, flow_in: fn(Size) -> F64) -> List<F64> {
+  var excesses = copy problem.supplies
+  for a, arc in problem.arcs {
+    flow = flow_in(a)
+    excesses[arc.from] -= flow
+    if arc.to is :node(to) { excesses[to] += flow }
+  }
+
+  excesses
 }
 
 fn cheapest_layout(problem: Problem) -> Layout {
@@ -72,7 +93,7 @@ fn starting_point(problem: Problem) -> Point {
 
 fn iterate(problem: Problem, layout: Layout, point: Point) -> Point {
   weights = List.filled_by(point.arcs.size, a => weight(problem.arcs[a], point.arcs[a]))
-  var conductances = List<F64>(), grounds = List.filled(point.prices.size, regularization)
+  var conductances = List<F64>(), grounds = List.filled(point.prices.size, leakage)
   for a, arc in problem.arcs {
     match arc.to {
       :node(_) => conductances.push(weights[a])
@@ -84,21 +105,26 @@ fn iterate(problem: Problem, layout: Layout, point: Point) -> Point {
 
   // The predictor aims straight at the optimum. How far it gets says how much centering is needed.
   predictor = newton_step(problem, point, weights, factors, _ => (0.0, 0.0))
+  reach = min(1.0, point.longest_step(predictor))
   now = point.complementarity()
-  predicted = point.moved(predictor, min(1.0, point.longest_step(predictor))).complementarity()
-  target = now * (predicted / now).powi(3)
+  target = now * (point.moved(predictor, reach).complementarity() / now).powi(3)
 
+  // After a short predictor, the corrector trusts it less and keeps further from the bounds. The
+  // textbook's full correction and fixed 0.995 go round in a cycle on some small depots.
   corrector = newton_step(problem, point, weights, factors, a => {
     change = predictor.arcs[a]
-    (target - change.flow * change.low_dual, target - change.room * change.high_dual)
+    (
+      target - reach * change.flow * change.low_dual,
+      target - reach * change.room * change.high_dual,
+    )
   })
 
-  point.moved(corrector, min(1.0, step_fraction * point.longest_step(corrector)))
+  point.moved(corrector, min(1.0, reach.clamp(0.9, 0.995) * point.longest_step(corrector)))
 }
 
 // How much an arc's flow responds to a change in the price difference across it.
 fn weight(arc: Arc, state: ArcState) -> F64 {
-  curvature = if arc.to is :ground(_) { 1.0 } else { 0.0 }
+  curvature = if arc.to is :ground(_) { 1.0 } else { least_curvature }
   1.0 / (curvature + state.low_dual / state.flow + state.high_dual / state.room)
 }
 
@@ -119,20 +145,14 @@ fn newton_step(
   targets: fn(Size) -> (F64, F64),
 ) -> Point {
   // An arc's pull is what would move its flow if no price changed.
-  var pulls = List<F64>(), imbalances = copy problem.supplies
-  for a, arc in problem.arcs {
-    state = point.arcs[a]
+  pulls = List.filled_by(point.arcs.size, a => {
+    (arc, state) = (problem.arcs[a], point.arcs[a])
     (low_target, high_target) = targets(a)
     slope = if arc.to is :ground(offset) { offset + state.flow } else { 0.0 }
-    barrier = low_target / state.flow - high_target / state.room
-    pulls.push(arc.price_drop(point.prices) - slope + barrier)
+    arc.price_drop(point.prices) - slope + (low_target / state.flow - high_target / state.room)
+  })
 
-    pulled_flow = state.flow + weights[a] * pulls[a]
-    imbalances[arc.from] -= pulled_flow
-    if arc.to is :node(to) { imbalances[to] += pulled_flow }
-  }
-
-  prices = factors.solve(imbalances)
+  prices = factors.solve(imbalances(problem, a => point.arcs[a].flow + weights[a] * pulls[a]))
   arcs = List.filled_by(point.arcs.size, a => {
     state = point.arcs[a]
     (low_target, high_target) = targets(a)

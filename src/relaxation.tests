@@ -1,3 +1,4 @@
+import math
 import ./samples { bus, hourly }
 
 fn power(depot: Depot) -> Text {
@@ -24,4 +25,14 @@ test "a bus with a long stay makes way for one with a short stay" {
 test "a full slot and a full bus get nothing" {
   buses = [bus(0, 2, energy: 3, limit: 9), bus(0, 2, energy: 0, limit: 9)]
   expect power(hourly(buses, [(1, 1), (99, 50)])) == "0.00 3.00, 0.00 0.00"
+}
+
+test "depots on which the solver once lost its balance or went round in a cycle" {
+  (seed, digits) = each((655_365, 5), (9802, 5), (5318, 3), (8727, 1))
+  depot = samples.feasible_depot(seed, most_buses: 6, most_slots: 8, digits: digits)
+  relaxed = solve(depot, 100)
+  expect relaxed.iterations < 30
+  for b, row in relaxed.power {
+    expect (math.sum(row) - F64(depot.buses[b].energy)).abs() < 1e-3
+  }
 }

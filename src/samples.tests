@@ -1,4 +1,5 @@
 // Depots for the tests.
+import random
 import ./depot { Bus, Depot, Slot }
 
 // With slots of an hour, a watt-hour is a watt-slot.
@@ -64,4 +65,44 @@ fn rows_for(each_bus: Bus, depot: Depot) -> List<List<Int>> {
   rows.filter(
     row => 0 <= row.sum() * depot.slot_minutes - each_bus.energy * 60 < depot.slot_minutes
   )
+}
+
+// A depot that's feasible, since it's built around a schedule. Its amounts have up to `digits`
+// digits, and differ widely in size. Many of its limits leave nothing to spare.
+pub fn feasible_depot(seed: Int, most_buses: Int, most_slots: Int, digits: Int) -> Depot {
+  var rng = random.new(seed), buses = List<Bus>()
+  var used = List.filled(rng.between(1, most_slots), 0)
+  for _ in 0..rng.between(1, most_buses) {
+    (a, b) = (rng.between(0, used.size), rng.between(0, used.size))
+    limit = amount(edit rng, digits)
+    flat_out = rng.float() * 1.3
+    var energy = 0
+    for t in min(a, b)..max(a, b) {
+      power = if rng.chance(min(flat_out, 1.0)) {
+        limit
+      } else {
+        rng.below(2) * rng.between(0, limit)
+      }
+
+      used[t] += power
+      energy += power
+    }
+
+    buses.push(bus(min(a, b), max(a, b), energy, limit))
+  }
+
+  tightness = min(rng.float() * 1.3, 1.0)
+  var slots = List<(Int, Int)>()
+  for charging in used {
+    other_load = rng.between(-1, 2) * amount(edit rng, digits)
+    spare = if rng.chance(tightness) { 0 } else { amount(edit rng, digits) }
+    slots.push((max(other_load + charging + spare, 0), other_load))
+  }
+
+  hourly(buses, slots)
+}
+
+fn amount(edit rng: random.Rng, digits: Int) -> Int {
+  most = 10.pow(if rng.chance(0.7) { digits } else { rng.between(0, digits) })
+  rng.between(0, most)
 }

@@ -42,6 +42,13 @@ pub spec fn is_valid(depot: Depot, schedule: Schedule) -> Bool {
     }
 }
 
+// No bus gets more than its energy, rounded up. Where the site exports power, overcharging would
+// flatten the load, so schedules are only compared with others that don't.
+pub spec fn is_exact(depot: Depot, schedule: Schedule) -> Bool {
+  schedule.power.size == depot.buses.size
+    and every b, bus in depot.buses { schedule.power[b].sum() == bus.need(depot.slot_minutes) }
+}
+
 // Returns what all of the buses draw in each slot.
 pub fn charging_by_slot(depot: Depot, schedule: Schedule) -> List<Int> {
   require schedule.power.size == depot.buses.size
@@ -72,13 +79,13 @@ fn add_row(edit totals: [Int], bus: Bus, row: [Int]) {
 
 // Tests a schedule against every rule, in exact arithmetic.
 pub fn meets_rules(depot: Depot, schedule: Schedule) -> Bool {
-  claim result == is_valid(depot, schedule)
+  claim result == (is_valid(depot, schedule) and is_exact(depot, schedule))
 
   if schedule.power.size != depot.buses.size { return false }
   for b, bus in depot.buses {
     row = schedule.power[b]
     if row.size != bus.stay() or row.any(power => power < 0 or power > bus.limit) { return false }
-    if row.sum() < bus.need(depot.slot_minutes) { return false }
+    if row.sum() != bus.need(depot.slot_minutes) { return false }
   }
 
   totals = charging_by_slot(depot, schedule)

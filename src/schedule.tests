@@ -13,6 +13,7 @@ test "a schedule may go right up to each limit" { expect accepts([[2, 4], [2, 3]
 
 test "a schedule is rejected for one watt too few or too many" {
   expect not accepts([[2, 3], [2, 3]])  // The first bus is short.
+  expect not accepts([[3, 4], [2, 3]])  // It's overcharged.
   expect not accepts([[5, 1], [2, 3]])  // Its charger is overloaded.
   expect not accepts([[2, 4], [3, 2]])  // The feeder is overloaded.
 }
