@@ -4,7 +4,7 @@
 // the value of its energy, less what it could save by charging flat out in every slot that's
 // cheaper than that value. This holds whatever the prices are, so they can come from unproved code.
 import ./depot { Bus, Depot }
-import ./schedule { Schedule, charging, draw, is_valid, serves }
+import ./schedule { Schedule, charging, draw, is_exact, is_valid, serves }
 
 pub spec fn at(numbers: [Int], index: Int) -> Int { numbers.get(index) else 0 }
 
@@ -51,7 +51,8 @@ proof fn bill_so_far(bus: Bus, row: [Int], prices: [Int], value: Int, end: Int) 
 }
 
 proof fn bus_pays_enough(depot: Depot, b: Int, row: [Int], prices: [Int], values: [Int]) {
-  require 0 <= b < depot.buses.size, at(values, b) >= 0
+  require 0 <= b < depot.buses.size
+  require at(values, b) >= 0 or row.sum() == depot.buses[b].need(depot.slot_minutes)
   require serves(row, depot.buses[b], depot.slot_minutes)
   claim bill(depot.buses[b], row, prices, depot.slots.size) >= least_bill(depot, b, prices, values)
 
@@ -74,7 +75,7 @@ proof fn one_more_bus(depot: Depot, plan: Schedule, prices: [Int], b: Int, end: 
 
 proof fn buses_pay_enough(depot: Depot, plan: Schedule, prices: [Int], values: [Int], count: Int) {
   require is_valid(depot, plan), 0 <= count <= depot.buses.size
-  require every value in values { value >= 0 }
+  require is_exact(depot, plan) or every value in values { value >= 0 }
   decreases count
   claim drawn_bill(depot, plan, prices, count, depot.slots.size)
     >= range_list(0, count).sum(b => least_bill(depot, b, prices, values))
@@ -88,7 +89,7 @@ proof fn buses_pay_enough(depot: Depot, plan: Schedule, prices: [Int], values: [
 
 pub proof fn fleet_pays_enough(depot: Depot, plan: Schedule, prices: [Int], values: [Int]) {
   require is_valid(depot, plan)
-  require every value in values { value >= 0 }
+  require is_exact(depot, plan) or every value in values { value >= 0 }
   claim fleet_bill(depot, plan, prices) >= least_fleet_bill(depot, prices, values)
 
   buses_pay_enough(depot, plan, prices, values, depot.buses.size)

@@ -1,0 +1,129 @@
+// A floor under the cost of every schedule, worked out exactly from the solver's prices.
+//
+// A schedule's cost is its bill at those prices, plus each slot's squared load less that slot's
+// bill. `duality` has a floor for the first part, and each slot's part has a minimum of its own.
+import ./depot { Bus, Depot, Slot }
+import ./duality
+import ./relaxation { Relaxed }
+import ./rounding
+import ./schedule { Schedule, charging, cost_of, is_exact, is_valid }
+
+// In square watts for each watt-slot. Any prices give a true bound, and good ones give a tight one.
+pub data Prices { slots: List<Int>, buses: List<Int> }
+
+// The price at a level is what the next whole watt costs there: (level + 1)² - level².
+pub fn prices_from(depot: Depot, relaxed: Relaxed) -> Prices {
+  // Levels beyond every possible load all have the same meaning.
+  lowest = depot.slots.map(slot => Int(slot.other_load)).min() else 0
+  highest = max(lowest, depot.slots.map(slot => Int(slot.capacity)).max() else 0)
+  Prices {
+    slots: relaxed.slot_levels.map(level => 2 * rounding.round_down(level, lowest, highest) + 1),
+    buses: relaxed.bus_levels.map(level => 2 * rounding.round_down(level, lowest, highest) + 1),
+  }
+}
+
+pub fn lower_bound(depot: Depot, prices: Prices) -> i128 {
+  require prices.slots.size == depot.slots.size, prices.buses.size == depot.buses.size
+  claim every plan: Schedule {
+    if is_valid(depot, plan) and is_exact(depot, plan) { result <= cost_of(depot, plan) }
+  }
+
+  var bills: i128 = 0, remainders: i128 = 0
+  for b, bus in depot.buses {
+    invariant bills
+      == range_list(0, b).sum(done => duality.least_bill(depot, done, prices.slots, prices.buses))
+
+    value = prices.buses[b]
+    bills += i128(value) * bus.need(depot.slot_minutes)
+      - bus.limit * discounts(bus, prices.slots, value)
+  }
+
+  for t, slot in depot.slots {
+    invariant remainders == least_remainders(depot, prices.slots, t)
+
+    remainders += least_remainder(slot, prices.slots[t])
+  }
+
+  prove every plan: Schedule {
+    if is_valid(depot, plan) and is_exact(depot, plan) {
+      max(bills + remainders, 0) <= cost_of(depot, plan)
+    }
+  } by {
+    if is_valid(depot, plan) and is_exact(depot, plan) {
+      duality.fleet_pays_enough(depot, plan, prices.slots, prices.buses)
+      slots_cost_enough(depot, plan, prices.slots, depot.slots.size)
+    }
+  }
+
+  max(bills + remainders, 0)  // A sum of squares is never negative.
+}
+
+fn discounts(bus: Bus, prices: [Int], value: Int) -> i128 {
+  claim result == duality.discounts(prices, bus.arrival, bus.departure, value)
+
+  var sum: i128 = 0
+  for t in bus.arrival..bus.departure {
+    invariant sum == duality.discounts(prices, bus.arrival, t, value)
+
+    sum += max(i128(value) - prices[t], 0)
+  }
+
+  sum
+}
+
+// A slot's squared load, less its bill, when the buses draw `power`.
+spec fn remainder(slot: Slot, price: Int, power: Int) -> Int {
+  (slot.other_load + power) * (slot.other_load + power) - price * power
+}
+
+spec fn best_power(slot: Slot, price: Int) -> Int {
+  max(min(price.floor_div(2) - slot.other_load, slot.headroom()), 0)
+}
+
+fn least_remainder(slot: Slot, price: Int) -> i128 {
+  claim result == remainder(slot, price, best_power(slot, price))
+
+  power = max(min(price.floor_div(2) - slot.other_load, slot.headroom()), 0)
+  load = i128(slot.other_load + power)
+  load * load - i128(price) * power
+}
+
+spec fn least_remainders(depot: Depot, prices: [Int], end: Int) -> Int {
+  range_list(0, end).sum(t => {
+    price = duality.at(prices, t)
+    if depot.slots.get(t) is some(slot) {
+      remainder(slot, price, best_power(slot, price))
+    } else {
+      0
+    }
+  })
+}
+
+proof fn best_power_is_best(slot: Slot, price: Int, power: Int) {
+  require 0 <= power <= slot.headroom()
+  claim remainder(slot, price, best_power(slot, price)) <= remainder(slot, price, power)
+}
+
+proof fn charging_is_not_negative(depot: Depot, plan: Schedule, count: Int, t: Int) {
+  require is_valid(depot, plan)
+  decreases count
+  claim schedule.drawn_by(depot, plan, count, t) >= 0
+
+  if count > 0 { charging_is_not_negative(depot, plan, count - 1, t) }
+}
+
+proof fn slots_cost_enough(depot: Depot, plan: Schedule, prices: [Int], end: Int) {
+  require is_valid(depot, plan), end <= depot.slots.size
+  decreases end
+
+  spec cost = range_list(0, end).sum(t => schedule.squared_load(depot, plan, t))
+  spec bill = range_list(0, end).sum(t => duality.slot_bill(depot, plan, prices, t))
+  claim cost >= 0 and cost >= bill + least_remainders(depot, prices, end)
+
+  if end > 0 {
+    last = end - 1
+    slots_cost_enough(depot, plan, prices, last)
+    charging_is_not_negative(depot, plan, depot.buses.size, last)
+    best_power_is_best(depot.slots[last], duality.at(prices, last), charging(depot, plan, last))
+  }
+}

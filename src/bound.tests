@@ -1,0 +1,20 @@
+import ./samples { Tiny, bus, hourly }
+
+fn solved_bound(depot: Depot) -> i128 {
+  lower_bound(depot, prices_from(depot, relaxation.solve(depot, 100)))
+}
+
+test "the bound is for whole watts, so it can be above the optimum in floats" {
+  // Loads of 6.5 and 6.5 would cost 84.5.
+  expect solved_bound(hourly([bus(0, 2, energy: 7, limit: 50)], [(99, 2), (99, 4)])) == 36 + 49
+}
+
+test "the bound allows for a full feeder" {
+  expect solved_bound(hourly([bus(0, 3, energy: 7, limit: 9)], [(99, 10), (2, 0), (0, 0)]))
+    == 225 + 4
+}
+
+test "the solver's prices give the least cost that a search finds" (tiny: Tiny) {
+  depot = tiny.depot()
+  if samples.least_cost_by_search(depot) is some(least) { expect solved_bound(depot) == least }
+}
