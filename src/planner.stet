@@ -1,0 +1,66 @@
+// Decides a job. The floats only propose a schedule and prices, and every verdict comes from exact
+// arithmetic.
+import ./bound { Prices }
+import ./certificate { Certificate }
+import ./depot { Depot }
+import ./relaxation
+import ./rounding
+import ./schedule { Schedule, cost_of, is_exact, is_valid }
+
+// The cost and its lower bound are sums of squared feeder load, in square watts.
+pub data Solved {
+  schedule: Schedule,
+  cost: i128,
+  lower_bound: i128,
+  prices: Prices,
+  iterations: Int,
+}
+
+pub type Outcome = optimal(Solved) | stalled(Solved) | infeasible(Certificate)
+
+// A schedule is called optimal if no other could save more than one part in this many.
+const tolerance_parts = 1_000_000_000
+
+pub fn Solved.gap(self) -> i128 { @cost - @lower_bound }
+
+pub fn plan(depot: Depot, max_iterations: Int) -> Outcome {
+  // A schedule serves every bus within every limit, whether or not the solver stalled.
+  claim if result is :optimal(solved) | :stalled(solved) {
+    is_valid(depot, solved.schedule) and is_exact(depot, solved.schedule)
+  }
+
+  // Its cost is as reported, and no other schedule's is below the bound.
+  claim if result is :optimal(solved) | :stalled(solved) {
+    solved.cost == cost_of(depot, solved.schedule) and every other: Schedule {
+      if is_valid(depot, other) and is_exact(depot, other) {
+        solved.lower_bound <= cost_of(depot, other)
+      }
+    }
+  }
+
+  // Nothing is called optimal that could be beaten by more than one part in a billion.
+  claim if result is :optimal(solved) {
+    every other: Schedule {
+      if is_valid(depot, other) and is_exact(depot, other) {
+        cost_of(depot, other) * 1_000_000_000 >= cost_of(depot, solved.schedule) * 999_999_999
+      }
+    }
+  }
+
+  // A job that can be done is never called impossible.
+  claim if result is :infeasible(_) {
+    every other: Schedule { not is_valid(depot, other) }
+  }
+
+  if certificate.find(depot) is some(found) { return :infeasible(found) }
+
+  relaxed = relaxation.solve(depot, max_iterations)
+  rounded = rounding.round(depot, relaxed.power)
+  if not schedule.meets_rules(depot, rounded) { panic("a feasible job can always be rounded") }
+
+  prices = bound.prices_from(depot, relaxed)
+  cost = schedule.cost(depot, rounded)
+  lower_bound = bound.lower_bound(depot, prices)
+  solved = Solved { schedule: rounded, cost, lower_bound, prices, iterations: relaxed.iterations }
+  if solved.gap() <= cost / tolerance_parts { :optimal(solved) } else { :stalled(solved) }
+}

@@ -1,0 +1,60 @@
+import ./samples { Tiny, bus, hourly }
+
+fn agrees_with_search(depot: Depot) -> Bool {
+  least = samples.least_cost_by_search(depot)
+  match plan(depot, 100) {
+    :optimal(solved) => least == Int(solved.cost) and solved.gap() == 0
+    :stalled(_) => false
+    :infeasible(_) => least is none
+  }
+}
+
+test "the verdict and the cost agree with a search of every schedule" (tiny: Tiny) {
+  expect agrees_with_search(tiny.depot())
+}
+
+test "a small feasible depot gets the best schedule that a search finds" (seed: u32) {
+  expect agrees_with_search(samples.feasible_depot(seed, most_buses: 3, most_slots: 3, digits: 1))
+}
+
+test "tight and badly scaled depots are solved" (seed: u32) {
+  digits = 1 + seed % 7
+  depot = samples.feasible_depot(seed, most_buses: 8, most_slots: 10, digits: digits)
+  expect plan(depot, 100) is :optimal(_)
+}
+
+test "a solver that's cut short never calls a feasible job impossible" (seed: u32) {
+  depot = samples.feasible_depot(seed, most_buses: 6, most_slots: 8, digits: 5)
+  :optimal(best) = plan(depot, 100) else panic("it should be solved")
+  match plan(depot, max_iterations: seed % 5) {
+    :optimal(early) | :stalled(early) => expect early.lower_bound <= best.cost
+    :infeasible(_) => panic("it's feasible")
+  }
+}
+
+test "a solver that's cut short says that it stalled" {
+  depot = hourly([bus(0, 3, energy: 7000, limit: 5000)], [(9999, 3000), (9999, 0), (9999, 900)])
+  expect plan(depot, max_iterations: 1) is :stalled(solved) and solved.gap() > 0
+}
+
+test "an impossible job gets its certificate with no iterations at all" {
+  expect plan(hourly([bus(0, 1, energy: 2, limit: 1)], [(9, 0)]), 0) is :infeasible(_)
+}
+
+test "a job with no buses, or no slots" {
+  expect plan(hourly([], [(9, 3), (9, -4)]), 100) is :optimal(solved) and solved.cost == 25
+  expect plan(hourly([], []), 100) is :optimal(_)
+}
+
+test "solar power that the buses can soak up exactly" {
+  depot = hourly([bus(0, 2, energy: 70_000, limit: 50_000)], [(0, -30_000), (10, -40_000)])
+  expect plan(depot, 100) is :optimal(solved) and solved.cost == 0
+}
+
+test "the largest amounts beside the smallest" {
+  most = 1_000_000_000
+  buses = [bus(0, 3, energy: most, limit: most), bus(0, 2, energy: 1, limit: 1)]
+  slots = [(most, -most), (most, most - 1), (most, 0)]
+  depot = Depot { ..hourly(buses, slots), slot_minutes: each(30, 60, Int.max_value()) }
+  expect plan(depot, 100) is :optimal(_)
+}
