@@ -11,6 +11,9 @@ pub type SignedWatts = Int where -max_amount <= it <= max_amount
 pub type WattHours = Int where 0 <= it <= max_amount
 pub type Minutes = Int where it >= 1, "must be at least 1"
 
+// The files have kilowatts and the like, whose `units` are watts.
+pub type Kilo = Decimal(3)
+
 // The bus can charge from slot `arrival` up to, but not including, slot `departure`.
 pub data Bus { name: Text, arrival: Size, departure: Size, energy: WattHours, limit: Watts }
   where arrival <= departure

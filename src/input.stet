@@ -1,9 +1,6 @@
 // Reads the planner's two CSV files.
 import csv
-import ./depot { Bus, Slot, SignedWatts, WattHours, Watts }
-
-// Kilowatts or kilowatt-hours, whose `units` are watts or watt-hours.
-type Kilo = Decimal(3)
+import ./depot { Bus, Kilo, SignedWatts, Slot }
 
 pub data InputError { line: Int, message: Text }
 

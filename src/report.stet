@@ -1,0 +1,142 @@
+// Writes an outcome as JSON, and sums it up in a line. README.md describes the fields.
+import json { Json }
+import ./certificate { Certificate }
+import ./depot { Depot, Kilo }
+import ./planner { Outcome, Solved }
+import ./schedule
+
+type Report = optimal(ScheduleReport) | stalled(ScheduleReport) | infeasible(CertificateReport)
+
+Report is Json { tag = :member("status") }
+
+data ScheduleReport {
+  slot_minutes: Int,
+  iterations: Int,
+  peak_kw: Kilo,
+  sum_of_squares_w2: i128,
+  lower_bound_w2: i128,
+  relative_gap: F64,
+  buses: List<BusPower>,
+  slots: List<SlotLoad>,
+}
+
+data BusPower { bus: Text, arrival_slot: Int, power_kw: List<Kilo>, price: Int }
+data SlotLoad { slot: Int, charging_kw: Kilo, load_kw: Kilo, price: Int }
+
+data CertificateReport {
+  slot_minutes: Int,
+  needed_kw_slots: Kilo,
+  from_chargers_kw_slots: Kilo,
+  from_feeder_kw_slots: Kilo,
+  shortfall_kw_slots: Kilo,
+  buses: List<BusNeed>,
+  full_slots: List<FullSlot>,
+}
+
+data BusNeed { bus: Text, needed_kw_slots: Kilo, charger_kw: Kilo, other_slots: Int }
+data FullSlot { slot: Int, headroom_kw: Kilo }
+
+pub data Written { json: Text, summary: Text }
+
+pub fn write(depot: Depot, outcome: Outcome) -> Written {
+  report: Report = match outcome {
+    :optimal(solved) => :optimal(schedule_report(depot, solved))
+    :stalled(solved) => :stalled(schedule_report(depot, solved))
+    :infeasible(found) => :infeasible(certificate_report(depot, found))
+  }
+
+  Written { json: json.pretty(json.encode(report)) + "\n", summary: summary(report) }
+}
+
+fn schedule_report(depot: Depot, solved: Solved) -> ScheduleReport {
+  var buses = List<BusPower>(), slots = List<SlotLoad>()
+  for b, bus in depot.buses {
+    buses.push(BusPower {
+      bus: bus.name,
+      arrival_slot: bus.arrival,
+      power_kw: solved.schedule.power[b].map(watts => Kilo.units(watts)),
+      price: solved.prices.buses[b],
+    })
+  }
+
+  for t, charging in schedule.charging_by_slot(depot, solved.schedule) {
+    slots.push(SlotLoad {
+      slot: t,
+      charging_kw: Kilo.units(charging),
+      load_kw: Kilo.units(depot.slots[t].other_load + charging),
+      price: solved.prices.slots[t],
+    })
+  }
+
+  ScheduleReport {
+    slot_minutes: depot.slot_minutes,
+    iterations: solved.iterations,
+    peak_kw: slots.map(slot => slot.load_kw).max() else 0,
+    sum_of_squares_w2: solved.cost,
+    lower_bound_w2: solved.lower_bound,
+    relative_gap: if solved.cost == 0 { 0.0 } else { F64(solved.gap()) / F64(solved.cost) },
+    buses,
+    slots,
+  }
+}
+
+fn certificate_report(depot: Depot, found: Certificate) -> CertificateReport {
+  var buses = List<BusNeed>(), full_slots = List<FullSlot>()
+  for b, bus in depot.buses {
+    if not found.bottleneck.has_bus[b] { continue }
+    buses.push(BusNeed {
+      bus: bus.name,
+      needed_kw_slots: Kilo.units(bus.need(depot.slot_minutes)),
+      charger_kw: Kilo.units(bus.limit),
+      other_slots: certificate.other_slot_count(bus, found.bottleneck.has_slot),
+    })
+  }
+
+  for t, slot in depot.slots {
+    if not found.bottleneck.has_slot[t] { continue }
+    full_slots.push(FullSlot { slot: t, headroom_kw: Kilo.units(slot.headroom()) })
+  }
+
+  CertificateReport {
+    slot_minutes: depot.slot_minutes,
+    needed_kw_slots: Kilo.units(found.needed),
+    from_chargers_kw_slots: Kilo.units(found.from_chargers),
+    from_feeder_kw_slots: Kilo.units(found.from_feeder),
+    shortfall_kw_slots: Kilo.units(found.shortfall()),
+    buses,
+    full_slots,
+  }
+}
+
+fn summary(report: Report) -> Text {
+  match report {
+    :optimal(solved) => "optimal: {quality(solved)}"
+    :stalled(solved) => {
+      "stalled: the schedule meets every limit, but may not be the flattest: {quality(solved)}"
+    }
+    :infeasible(found) => "infeasible: {obstacle(found)}"
+  }
+}
+
+fn quality(solved: ScheduleReport) -> Text {
+  iterations = solved.iterations.with_noun("iteration", "iterations")
+  "peak {solved.peak_kw} kW, relative gap {solved.relative_gap}, after {iterations}"
+}
+
+fn obstacle(found: CertificateReport) -> Text {
+  if found.buses.is_empty() {
+    slots = found.full_slots.size.with_noun("slot", "slots")
+    return "the other load alone is over the feeder's capacity in {slots}"
+  }
+
+  // These are rounded away from each other, so that the least shortfall still shows.
+  deliverable = found.from_chargers_kw_slots + found.from_feeder_kw_slots
+  needed_kwh = watt_hours(found.needed_kw_slots, found.slot_minutes).ceil() / 1000.0
+  deliverable_kwh = watt_hours(deliverable, found.slot_minutes).floor() / 1000.0
+  who = found.buses.size.with_noun("bus needs", "buses need")
+  "{who} {needed_kwh.to_fixed(3)} kWh, and can get at most {deliverable_kwh.to_fixed(3)} kWh in time"
+}
+
+fn watt_hours(kw_slots: Kilo, slot_minutes: Int) -> F64 {
+  F64(kw_slots.units) * F64(slot_minutes) / 60.0
+}

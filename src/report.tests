@@ -1,0 +1,47 @@
+import ./samples { bus, hourly }
+
+fn written(depot: Depot, max_iterations: Int = 100) -> Written {
+  write(depot, planner.plan(depot, max_iterations))
+}
+
+fn compact(text: Str) -> Text { text.replace("\n", "").replace(" ", "") }
+
+test "a schedule is written in kilowatts, with its bound" {
+  report =
+    written(hourly([bus(1, 3, energy: 7000, limit: 9000)], [(9, 1), (9000, 2000), (9000, 0)]))
+  expect compact(report.json).starts_with(`{"status":"optimal","slot_minutes":60,"iterations":`)
+  expect compact(report.json).ends_with(compact("""
+    "peak_kw": 4.500, "sum_of_squares_w2": "40500001", "lower_bound_w2": "40500001",
+    "relative_gap": 0,
+    "buses": [\{"bus": "bus", "arrival_slot": 1, "power_kw": [2.500, 4.500], "price": 9001}],
+    "slots": [
+      \{"slot": 0, "charging_kw": 0.000, "load_kw": 0.001, "price": 1},
+      \{"slot": 1, "charging_kw": 2.500, "load_kw": 4.500, "price": 9001},
+      \{"slot": 2, "charging_kw": 4.500, "load_kw": 4.500, "price": 9001}]}
+    """))
+  expect report.summary.starts_with("optimal: peak 4.500 kW, relative gap 0, after ")
+}
+
+test "a certificate lists only the buses and slots that it's about" {
+  buses = [bus(0, 2, energy: 9000, limit: 5000), bus(1, 2, energy: 1, limit: 1)]
+  report = written(hourly(buses, [(4000, 1000), (99_000, 0)]))
+  expect compact(report.json) == compact("""
+    \{"status": "infeasible", "slot_minutes": 60, "needed_kw_slots": 9.000,
+    "from_chargers_kw_slots": 5.000, "from_feeder_kw_slots": 3.000, "shortfall_kw_slots": 1.000,
+    "buses": [\{"bus": "bus", "needed_kw_slots": 9.000, "charger_kw": 5.000, "other_slots": 1}],
+    "full_slots": [\{"slot": 0, "headroom_kw": 3.000}]}
+    """)
+  expect report.summary
+    == "infeasible: 1 bus needs 9.000 kWh, and can get at most 8.000 kWh in time"
+}
+
+test "a shortfall of under a watt-hour still shows" {
+  depot = Depot { ..hourly([bus(0, 1, energy: 1, limit: 59)], [(99, 0)]), slot_minutes: 1 }
+  expect written(depot).summary
+    == "infeasible: 1 bus needs 0.001 kWh, and can get at most 0.000 kWh in time"
+}
+
+test "an overloaded feeder isn't blamed on the buses" {
+  expect written(hourly([bus(0, 1, energy: 1, limit: 1)], [(9, 0), (9, 10)])).summary
+    == "infeasible: the other load alone is over the feeder's capacity in 1 slot"
+}
