@@ -1,0 +1,140 @@
+#!/usr/bin/env python3
+"""Runs $PROGRAM on generated depots, and audits what it prints against the input files.
+
+The audit follows README.md, in exact fractions, and shares no code with the program.
+"""
+import csv
+import json
+import math
+import os
+import random
+import subprocess
+from decimal import Decimal
+from fractions import Fraction
+
+
+def milli(number):
+    """A number of kW, kWh or kW-slots, as a whole number of thousandths."""
+    scaled = Decimal(number) * 1000
+    assert scaled == int(scaled), number
+    return int(scaled)
+
+
+def read_job(minutes):
+    with open("site.csv") as file:
+        slots = [(milli(r["capacity_kw"]), milli(r["other_load_kw"])) for r in csv.DictReader(file)]
+    with open("buses.csv") as file:
+        buses = {
+            r["bus"]: (
+                range(int(r["arrival_slot"]), int(r["departure_slot"])),
+                math.ceil(milli(r["energy_kwh"]) / Fraction(minutes, 60)),
+                milli(r["charger_kw"]),
+            )
+            for r in csv.DictReader(file)
+        }
+    return buses, slots
+
+
+def audit_certificate(result, buses, slots):
+    full = {row["slot"]: milli(row["headroom_kw"]) for row in result["full_slots"]}
+    assert all(room == slots[t][0] - slots[t][1] for t, room in full.items())
+    assert len({row["bus"] for row in result["buses"]}) == len(result["buses"])
+    needed = from_chargers = 0
+    for row in result["buses"]:
+        stay, need, limit = buses[row["bus"]]
+        assert (milli(row["needed_kw_slots"]), milli(row["charger_kw"])) == (need, limit)
+        assert row["other_slots"] == sum(t not in full for t in stay)
+        needed += need
+        from_chargers += limit * row["other_slots"]
+    assert milli(result["needed_kw_slots"]) == needed
+    assert milli(result["from_chargers_kw_slots"]) == from_chargers
+    assert milli(result["from_feeder_kw_slots"]) == sum(full.values())
+    assert milli(result["shortfall_kw_slots"]) == needed - from_chargers - sum(full.values()) > 0
+
+
+def audit_schedule(result, buses, slots):
+    assert [row["bus"] for row in result["buses"]] == list(buses)
+    assert [row["slot"] for row in result["slots"]] == list(range(len(slots)))
+    prices = [row["price"] for row in result["slots"]]
+    loads = [other for _, other in slots]
+    bound = 0
+    for row in result["buses"]:
+        stay, need, limit = buses[row["bus"]]
+        powers = [milli(power) for power in row["power_kw"]]
+        assert row["arrival_slot"] == stay.start and len(powers) == len(stay)
+        assert sum(powers) == need and all(0 <= power <= limit for power in powers)
+        for t, power in zip(stay, powers):
+            loads[t] += power
+        bound += row["price"] * need - limit * sum(max(row["price"] - prices[t], 0) for t in stay)
+
+    for (capacity, other), load, price, row in zip(slots, loads, prices, result["slots"]):
+        assert load <= capacity
+        assert (milli(row["load_kw"]), milli(row["charging_kw"])) == (load, load - other)
+        best = min(max(price // 2, other), capacity)
+        bound += best * best - price * (best - other)
+
+    cost, bound = sum(load * load for load in loads), max(bound, 0)
+    assert milli(result["peak_kw"]) == max(loads)
+    assert (int(result["sum_of_squares_w2"]), int(result["lower_bound_w2"])) == (cost, bound)
+    assert math.isclose(result["relative_gap"], (cost - bound) / max(cost, 1))
+    assert (result["status"] == "optimal") == ((cost - bound) * 10**9 <= cost)
+
+
+def run(minutes, *options):
+    """Returns the status, once the result has passed its audit."""
+    command = [os.environ["PROGRAM"], "buses.csv", "site.csv", "--slot-minutes", str(minutes)]
+    done = subprocess.run(command + list(options), capture_output=True)
+    assert done.stdout, done.stderr
+    result = json.loads(done.stdout, parse_float=Decimal)
+    assert done.returncode == {"optimal": 0, "infeasible": 1, "stalled": 3}[result["status"]]
+    audit = audit_certificate if result["status"] == "infeasible" else audit_schedule
+    audit(result, *read_job(minutes))
+    return result["status"]
+
+
+def write_job(rng, fleet, days, minutes, kw_per_bus):
+    """Most of the fleet charges each night, and the rest between the rush hours."""
+    per_day = 24 * 60 // minutes
+    with open("site.csv", "w") as file:
+        print("slot,capacity_kw,other_load_kw", file=file)
+        for t in range(days * per_day):
+            hour = t % per_day * minutes / 60  # Since noon.
+            other = fleet * (6 - 8 * math.cos(hour * math.pi / 12) + rng.random())
+            derating = 0.6 if 5 <= hour < 8 else 1
+            print(f"{t},{fleet * kw_per_bus * derating:.3f},{other:.3f}", file=file)
+    with open("buses.csv", "w") as file:
+        print("bus,arrival_slot,departure_slot,energy_kwh,charger_kw", file=file)
+        for day in range(days):
+            for bus in range(fleet):
+                if rng.random() < 0.8:
+                    start, hours = rng.uniform(5, 11), rng.uniform(7, 12)
+                else:
+                    start, hours = rng.uniform(0, 2), rng.uniform(2, 4)
+                first, last = (day * per_day + int(h * 60 / minutes) for h in (start, start + hours))
+                limit = rng.choice([50, 75, 150])
+                energy = min(450, limit * (last - first) * minutes / 60) * rng.uniform(0.3, 0.99)
+                print(f"B{bus}-{day},{first},{last},{energy:.3f},{limit}", file=file)
+
+
+def main():
+    seen = set()
+    for seed in range(150):
+        rng = random.Random(seed)
+        minutes = rng.choice([7, 15, 45, 60, 120])
+        write_job(rng, rng.randint(1, 25), rng.randint(1, 2), minutes, rng.uniform(15, 60))
+        status = run(minutes)
+        assert status != "stalled", seed
+        cut_short = run(minutes, "--max-iterations", str(seed % 6))
+        assert (cut_short == "infeasible") == (status == "infeasible"), seed
+        seen |= {status, cut_short}
+    assert seen == {"optimal", "infeasible", "stalled"}
+
+    # A large fleet, a long horizon and short slots.
+    for fleet, days, minutes in [(2000, 1, 15), (200, 30, 15), (300, 1, 1)]:
+        for kw_per_bus, expected in [(40, "optimal"), (25, "infeasible")]:
+            write_job(random.Random(fleet), fleet, days, minutes, kw_per_bus)
+            assert run(minutes) == expected, (fleet, kw_per_bus)
+
+
+if __name__ == "__main__":
+    main()
