@@ -17,7 +17,7 @@ data Options {
   buses: cli.File,              // CSV: bus, arrival_slot, departure_slot, energy_kwh, charger_kw
   site: cli.File,               // CSV: slot, capacity_kw, other_load_kw
   slot_minutes: Minutes,        // the length of a slot
-  max_iterations: Count = 100,  // stop the solver after this many iterations
+  max_iterations: Count = 500,  // stop the solver after this many iterations
 }
 
 type Count = Int where it >= 0, "can't be negative"
