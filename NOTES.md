@@ -20,3 +20,13 @@
    no schedule.
 5. The schedule is never further from the flattest one than I'm told.
 6. A solver that stalls says so. It never calls its schedule optimal, or the job impossible.
+
+## Other rules
+- Columns are found by name, in any order and any case. Other columns, blank lines and spaces around
+  a cell are ignored.
+- An amount with more than 3 decimal places is refused, and never rounded.
+- A stay that runs past the last slot, or ends before it starts, is bad input. A stay of no slots is
+  allowed, and gets a certificate if the bus needs any energy.
+- When the buses are what's short, the certificate's shortfall is the least total that they must go
+  without, and it lists each bus that could be the one to go short.
+- Buses and slots are printed in the order of the input files.
