@@ -71,8 +71,8 @@ fn imbalances(problem: Problem, flow_in: fn(Size) -> F64) -> List<F64> {
 
 fn cheapest_layout(problem: Problem) -> Layout {
   edges = problem.arcs.filter_map(arc => if arc.to is :node(to) { (arc.from, to) } else { none })
-  layouts = problem.orders.map(order => Layout.new(edges, order))
-  layouts.min_by(layout => layout.work()) else panic("a problem has at least one order")
+  order = problem.orders.min_by(each_order => Layout.new(edges, each_order).work())
+  Layout.new(edges, order else panic("a problem has at least one order"))
 }
 
 // Every arc starts half full, with multipliers that are on the central path and outweigh any price.

@@ -7,18 +7,37 @@
 // adds, multiplies and divides positive numbers.
 import math
 
-// The later nodes that a node may be linked to when it's eliminated.
-type Span { first: Size = 0, size: Size = 0 }
+// Nodes that are consecutive in the order of elimination, and where their entries start in a row.
+type Run { first: Size, size: Size, offset: Size = 0 }
 
-fn Span.end(self) -> Size { @first + @size }
+fn Run.end(self) -> Size { @first + @size }
 
-fn Span.cover(edit self, first: Size, end: Size) {
-  low = if @size == 0 { first } else { min(@first, first) }
-  self = Span { first: low, size: max(@end(), end) - low }
+fn entry_count(runs: [Run]) -> Size { runs.last().map(run => run.offset + run.size) else 0 }
+
+// Returns the same nodes as the fewest runs, in order.
+fn merged(take runs: List<Run>) -> List<Run> {
+  runs.sort_by(run => run.first)
+  var row = List<Run>()
+  for run in runs {
+    if edit row.last() is some(last) and run.first <= last.end() {
+      last.size = max(last.end(), run.end()) - last.first
+    } else {
+      row.push(Run { ..run, offset: entry_count(row) })
+    }
+  }
+
+  row
 }
 
-// An order of elimination, and the entries that it fills in. Edges and spans go by that order.
-pub type Layout { order: List<Size>, edges: List<(Size, Size)>, spans: List<Span> }
+// An order of elimination, and the entries that it fills in. A node's rank is its place in the
+// order.
+pub type Layout {
+  order: List<Size>,
+  // For each rank, the later ones that it's linked to when it's eliminated.
+  rows: List<List<Run>>,
+  // For each edge, its row and its place in that row.
+  entries: List<(Size, Size)>,
+}
 
 // `order` lists every node once, and each edge joins two different nodes.
 pub fn Layout.new(edges: [(Size, Size)], take order: List<Size>) -> Layout {
@@ -26,37 +45,54 @@ pub fn Layout.new(edges: [(Size, Size)], take order: List<Size>) -> Layout {
   for rank, node in order { ranks[node] = rank }
   ranked = edges.map(((a, b)) => (Size(min(ranks[a], ranks[b])), Size(max(ranks[a], ranks[b]))))
 
-  var spans = List.filled(order.size, Span {})
-  for (early, late) in ranked { spans[early].cover(late, late + 1) }
-  for rank in 0..spans.size {
+  var rows = List.filled(order.size, List<Run>())
+  for (early, late) in ranked { rows[early].push(Run { first: late, size: 1 }) }
+  for rank in 0..rows.size {
+    rows[rank] = merged(replace(edit rows[rank], []))
+
     // Eliminating a node links its neighbors. The first of them passes that on to the rest.
-    span = spans[rank]
-    if span.size > 1 { spans[span.first].cover(span.first + 1, span.end()) }
+    var rest = copy rows[rank]
+    nearest = rest.first() else continue
+    rest[0] = Run { first: nearest.first + 1, size: nearest.size - 1 }
+    rows[nearest.first].append(rest.filter(run => run.size > 0))
   }
 
-  Layout { order, edges: ranked, spans }
+  entries = ranked.map(((early, late)) => {
+    run = rows[early][rows[early].partition_point(each_run => each_run.end() <= late)]
+    (early, Size(run.offset + late - run.first))
+  })
+
+  Layout { order, rows, entries }
 }
 
-// The time that a factorization takes is in proportion to this.
-pub fn Layout.work(self) -> F64 { math.sum_of(@spans, span => F64(span.size).powi(2)) }
+// Starting on a run takes about as long as updating this many entries.
+const run_overhead = 16
+
+// The time that a factorization takes is roughly in proportion to this.
+pub fn Layout.work(self) -> F64 {
+  math.sum_of(@rows, runs => {
+    F64(entry_count(runs)) * F64(entry_count(runs) + run_overhead * runs.size)
+  })
+}
 
 pub type Factors { layout: read Layout, links: List<List<F64>>, pivots: List<F64> }
 
 // There's a conductance for each edge, and a ground for each node. Every node needs a path to
 // ground.
 pub fn Layout.factor(self, conductances: [F64], grounds: [F64]) -> Factors {
-  var links = @spans.map(span => List.filled(span.size, 0.0))
-  for e, (early, late) in @edges { links[early][late - @spans[early].first] += conductances[e] }
+  var links = @rows.map(runs => List.filled(entry_count(runs), 0.0))
+  for e, (rank, at) in @entries { links[rank][at] += conductances[e] }
 
   var to_ground = @order.map(node => grounds[node]), pivots = List<F64>()
-  for rank, span in @spans {
+  for rank, runs in @rows {
     row = replace(edit links[rank], [])
     pivot = to_ground[rank] + math.sum(row)
-    for k, link in row {
-      if link == 0.0 { continue }
-      share = link / pivot
-      to_ground[span.first + k] += share * to_ground[rank]
-      add_scaled(edit links[span.first + k][..row.size - k - 1], row[k + 1..], share)
+    for r, run in runs {
+      for later in run.first..run.end() {
+        share = row[run.offset + later - run.first] / pivot
+        to_ground[later] += share * to_ground[rank]
+        add_links(edit links[later], @rows[later], row, runs[r..], after: later, share: share)
+      }
     }
 
     links[rank] = row
@@ -66,22 +102,54 @@ pub fn Layout.factor(self, conductances: [F64], grounds: [F64]) -> Factors {
   Factors { layout: self, links, pivots }
 }
 
+// Adds a share of one row's links to another row, for the nodes after `after`. The layout has an
+// entry in the target for each of them.
+fn add_links(
+  edit target: [F64],
+  target_runs: [Run],
+  source: [F64],
+  source_runs: [Run],
+  after: Size,
+  share: F64,
+) {
+  var r = 0
+  for run in source_runs {
+    first = max(run.first, after + 1)
+    size = run.end() - first
+    if size == 0 { continue }
+    while target_runs[r].end() <= first { r += 1 }
+    to = target_runs[r].offset + first - target_runs[r].first
+    from = run.offset + first - run.first
+    add_scaled(edit target[to..to + size], source[from..from + size], share)
+  }
+}
+
 // Returns each node's voltage, given the current that's fed into each.
 pub fn Factors.solve(self, currents: [F64]) -> List<F64> {
   var ranked = @layout.order.map(node => currents[node])
-  for rank, span in @layout.spans {
+  for rank, runs in @layout.rows {
     share = ranked[rank] / @pivots[rank]
-    add_scaled(edit ranked[span.first..span.end()], @links[rank], share)
+    for run in runs {
+      add_scaled(edit ranked[run.first..run.end()], @links_in(rank, run), share)
+    }
   }
 
   var voltages = List.filled(ranked.size, 0.0)
-  for rank, span in reverse @layout.spans {
-    inflow = ranked[rank] + math.dot(@links[rank], ranked[span.first..span.end()])
+  for rank, runs in reverse @layout.rows {
+    var inflow = ranked[rank]
+    for run in runs {
+      inflow += math.dot(@links_in(rank, run), ranked[run.first..run.end()])
+    }
+
     ranked[rank] = inflow / @pivots[rank]
     voltages[@layout.order[rank]] = ranked[rank]
   }
 
   voltages
+}
+
+fn Factors.links_in(self, rank: Size, run: Run) -> [F64] {
+  @links[rank][run.offset..run.offset + run.size]
 }
 
 simd fn add_scaled(edit sums: [F64], terms: [F64], factor: F64) {

@@ -63,10 +63,25 @@ fn formulate(depot: Depot) -> (Problem, List<(Size, Size)>) {
   (Problem { supplies, arcs, orders: elimination_orders(depot) }, cells)
 }
 
-// Eliminating the buses first leaves a banded system of the slots, which suits a large fleet. The
-// slots first leaves one of the buses, which suits long stays in short slots.
+// Eliminating a bus before its slots links all of those slots, which is cheap if its stay is short.
+// Eliminating it after them links it to the other buses there, which is cheap if they're few. So
+// each order divides the stays into short and long at a different length.
 fn elimination_orders(depot: Depot) -> List<List<Size>> {
-  buses = List.filled_by(depot.buses.size, b => Size(b)).sorted_by(b => depot.buses[b].departure)
-  slots = List.filled_by(depot.slots.size, t => Size(depot.buses.size + t))
-  [buses + slots, slots + buses]
+  var orders = List<List<Size>>(), longest_short_stay = depot.slots.size
+  loop {
+    orders.push_unique(elimination_order(depot, longest_short_stay))
+    if longest_short_stay == 0 { return orders }
+    longest_short_stay /= 4
+  }
+}
+
+// The short stays come first. Then the slots go by in order, with each long stay as it ends.
+fn elimination_order(depot: Depot, longest_short_stay: Size) -> List<Size> {
+  List.filled_by(depot.buses.size + depot.slots.size, node => Size(node)).sorted_by(node => {
+    if depot.buses.get(node) is some(bus) {
+      (bus.stay() > longest_short_stay, Int(bus.departure))
+    } else {
+      (true, node - depot.buses.size)
+    }
+  })
 }

@@ -1,4 +1,5 @@
 import math
+import ./laplacian
 import ./samples { bus, hourly }
 
 fn power(depot: Depot) -> Text {
@@ -35,4 +36,14 @@ test "depots on which the solver once lost its balance or went round in a cycle"
   for b, row in relaxed.power {
     expect (math.sum(row) - F64(depot.buses[b].energy)).abs() < 1e-3
   }
+}
+
+test "one bus that's parked throughout doesn't make the linear system dense" {
+  var buses = List.filled_by(1000, b => bus(b, b + 4, energy: 5, limit: 9))
+  buses.push(bus(0, 1004, energy: 5, limit: 9))
+  (problem, _) = formulate(hourly(buses, List.filled(1004, (99, 0))))
+  edges = problem.arcs.filter_map(arc => if arc.to is :node(to) { (arc.from, to) } else { none })
+
+  // A dense one would take over 300 million.
+  expect problem.orders.any(order => laplacian.Layout.new(edges, order).work() < 1e6)
 }
