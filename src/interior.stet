@@ -28,9 +28,9 @@ const final_imbalance = 1e-4
 // - Each node has a weak link to the ground. A job with nothing to spare has no interior, and
 //   rounding errors in its balances would otherwise drive its prices to infinity.
 // - Each arc has a little curvature. That caps its weight, which multiplies any rounding error in
-//   the prices.
+//   the prices. Much more of it would stop load from spreading along a long chain of stays.
 const leakage = 1e-13
-const least_curvature = 1e-7
+const least_curvature = 1e-9
 
 // An arc's slacks and their multipliers, or a change in them. `room` is kept apart from `flow`,
 // since capacity - flow would lose its digits near the capacity.

@@ -116,6 +116,16 @@ def write_job(rng, fleet, days, minutes, kw_per_bus):
                 print(f"B{bus}-{day},{first},{last},{energy:.3f},{limit}", file=file)
 
 
+def write_chain(length):
+    """Each stay overlaps the next, so leveling the load moves every bus a little."""
+    with open("site.csv", "w") as file:
+        print("slot,capacity_kw,other_load_kw", file=file)
+        file.writelines(f"{t},1000,0\n" for t in range(length + 1))
+    with open("buses.csv", "w") as file:
+        print("bus,arrival_slot,departure_slot,energy_kwh,charger_kw\nfirst,0,1,77,100", file=file)
+        file.writelines(f"B{t},{t},{t + 2},100,200\n" for t in range(length))
+
+
 def main():
     seen = set()
     for seed in range(150):
@@ -134,6 +144,9 @@ def main():
         for kw_per_bus, expected in [(40, "optimal"), (25, "infeasible")]:
             write_job(random.Random(fleet), fleet, days, minutes, kw_per_bus)
             assert run(minutes) == expected, (fleet, kw_per_bus)
+
+    write_chain(20000)
+    assert run(60) == "optimal"
 
 
 if __name__ == "__main__":
