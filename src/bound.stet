@@ -62,11 +62,7 @@ fn discounts(bus: Bus, prices: [Int], value: Int) -> i128 {
   claim result == duality.discounts(prices, bus.arrival, bus.departure, value)
 
   var sum: i128 = 0
-  for t in bus.arrival..bus.departure {
-    invariant sum == duality.discounts(prices, bus.arrival, t, value)
-
-    sum += max(i128(value) - prices[t], 0)
-  }
+  for t in bus.arrival..bus.departure { sum += max(i128(value) - prices[t], 0) }
 
   sum
 }

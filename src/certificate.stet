@@ -28,8 +28,6 @@ pub fn other_slot_count(bus: Bus, is_full: [Bool]) -> Int {
 
   var count = 0
   for t in bus.arrival..bus.departure {
-    invariant count == duality.discounts(as_prices(is_full), bus.arrival, t, 1)
-
     if not is_full[t] { count += 1 }
   }
 

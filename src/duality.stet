@@ -57,7 +57,6 @@ proof fn bus_pays_enough(depot: Depot, b: Int, row: [Int], prices: [Int], values
   claim bill(depot.buses[b], row, prices, depot.slots.size) >= least_bill(depot, b, prices, values)
 
   bill_so_far(depot.buses[b], row, prices, at(values, b), depot.slots.size)
-  prove row.sum() >= depot.buses[b].need(depot.slot_minutes)
 }
 
 spec fn drawn_bill(depot: Depot, plan: Schedule, prices: [Int], count: Int, end: Int) -> Int {

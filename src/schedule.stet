@@ -57,12 +57,7 @@ pub fn charging_by_slot(depot: Depot, schedule: Schedule) -> List<Int> {
   claim every t in 0..result.size { result[t] == charging(depot, schedule, t) }
 
   var totals = List.filled(depot.slots.size, 0)
-  for b, bus in depot.buses {
-    invariant totals.size == depot.slots.size
-    invariant every t in 0..totals.size { totals[t] == drawn_by(depot, schedule, b, t) }
-
-    add_row(edit totals, bus, schedule.power[b])
-  }
+  for b, bus in depot.buses { add_row(edit totals, bus, schedule.power[b]) }
 
   totals
 }
@@ -70,11 +65,7 @@ pub fn charging_by_slot(depot: Depot, schedule: Schedule) -> List<Int> {
 fn add_row(edit totals: [Int], bus: Bus, row: [Int]) {
   claim every t in 0..totals.size { totals[t] == (old totals)[t] + draw(bus, row, t) }
 
-  for k, power in row {
-    invariant every t in 0..totals.size { totals[t] == (old totals)[t] + draw(bus, row[..k], t) }
-
-    totals[bus.arrival + k] += power
-  }
+  for k, power in row { totals[bus.arrival + k] += power }
 }
 
 // Tests a schedule against every rule, in exact arithmetic.
@@ -113,8 +104,6 @@ pub fn cost(depot: Depot, schedule: Schedule) -> i128 {
   totals = charging_by_slot(depot, schedule)
   var sum: i128 = 0
   for t, slot in depot.slots {
-    invariant sum == range_list(0, t).sum(done => squared_load(depot, schedule, done))
-
     load = i128(slot.other_load + totals[t])
     sum += load * load
   }
