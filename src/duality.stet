@@ -13,6 +13,7 @@ pub spec fn discounts(prices: [Int], from: Int, to: Int, value: Int) -> Int {
   range_list(from, to).sum(t => max(value - at(prices, t), 0))
 }
 
+// The least that bus b could pay for its energy.
 pub spec fn least_bill(depot: Depot, b: Int, prices: [Int], values: [Int]) -> Int {
   bus = depot.buses.get(b) else return 0
   value = at(values, b)
@@ -37,6 +38,7 @@ spec fn bill(bus: Bus, row: [Int], prices: [Int], end: Int) -> Int {
   range_list(0, end).sum(t => at(prices, t) * draw(bus, row, t))
 }
 
+// In each slot, price * power >= value * power - limit * discount.
 proof fn bill_so_far(bus: Bus, row: [Int], prices: [Int], value: Int, end: Int) {
   require row.size == bus.departure - bus.arrival, end >= 0
   require every power in row { 0 <= power <= bus.limit }
@@ -59,10 +61,12 @@ proof fn bus_pays_enough(depot: Depot, b: Int, row: [Int], prices: [Int], values
   bill_so_far(depot.buses[b], row, prices, at(values, b), depot.slots.size)
 }
 
+// What the first `count` buses pay for the slots before `end`.
 spec fn drawn_bill(depot: Depot, plan: Schedule, prices: [Int], count: Int, end: Int) -> Int {
   range_list(0, end).sum(t => at(prices, t) * schedule.drawn_by(depot, plan, count, t))
 }
 
+// Bills add up the same by bus as by slot.
 proof fn one_more_bus(depot: Depot, plan: Schedule, prices: [Int], b: Int, end: Int) {
   require 0 <= b < depot.buses.size, b < plan.power.size
   decreases end
@@ -86,6 +90,8 @@ proof fn buses_pay_enough(depot: Depot, plan: Schedule, prices: [Int], values: [
   }
 }
 
+// With a negative value, a bus could lower its bill by overcharging, so one of the two is ruled
+// out.
 pub proof fn fleet_pays_enough(depot: Depot, plan: Schedule, prices: [Int], values: [Int]) {
   require is_valid(depot, plan)
   require is_exact(depot, plan) or every value in values { value >= 0 }
