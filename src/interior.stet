@@ -26,10 +26,11 @@ const final_imbalance = 1e-4
 
 // Both of these only damp a step, and don't move the optimum.
 // - Each node has a weak link to the ground. A job with nothing to spare has no interior, and
-//   rounding errors in its balances would otherwise drive its prices to infinity.
+//   rounding errors in its balances would otherwise drive its prices to infinity. But a price
+//   that has strayed comes back by at most its node's imbalance over this, in each step.
 // - Each arc has a little curvature. That caps its weight, which multiplies any rounding error in
 //   the prices. Much more of it would stop load from spreading along a long chain of stays.
-const leakage = 1e-13
+const leakage = 1e-16
 const least_curvature = 1e-9
 
 // An arc's slacks and their multipliers, or a change in them. `room` is kept apart from `flow`,
@@ -54,19 +55,34 @@ pub fn solve(problem: Problem, max_iterations: Int) -> Solution {
 
 fn has_converged(problem: Problem, point: Point) -> Bool {
   point.complementarity() <= final_complementarity
-    and imbalances(problem, a => point.arcs[a].flow).all(excess => excess.abs() <= final_imbalance)
+    and imbalances(problem, point).all(excess => excess.abs() <= final_imbalance)
 }
 
-// What's left of each node's supply if the arcs have these flows.
-fn imbalances(problem: Problem, flow_in: fn(Size) -> F64) -> List<F64> {
-  var excesses = copy problem.supplies
+// What's left of each node's supply. The whole parts of the flows are added up apart from their
+// fractions, and so exactly. A plain sum of large flows is off by about 1e-7, and where a job has
+// nothing to spare, only the leakage can absorb that. The prices would then drift at every step.
+fn imbalances(problem: Problem, point: Point) -> List<F64> {
+  var wholes = copy problem.supplies, fractions = List.filled(wholes.size, 0.0)
   for a, arc in problem.arcs {
-    flow = flow_in(a)
-    excesses[arc.from] -= flow
-    if arc.to is :node(to) { excesses[to] += flow }
+    // The smaller slack is the one that has kept its digits.
+    state = point.arcs[a]
+    (bound, beyond) = if state.flow <= state.room {
+      (0.0, state.flow)
+    } else {
+      (arc.capacity, -state.room)
+    }
+
+    whole = beyond.round()
+    arc.carry(bound + whole, edit wholes)
+    arc.carry(beyond - whole, edit fractions)
   }
 
-  excesses
+  List.filled_by(wholes.size, node => wholes[node] + fractions[node])
+}
+
+fn Arc.carry(self, flow: F64, edit excesses: [F64]) {
+  excesses[@from] -= flow
+  if @to is :node(to) { excesses[to] += flow }
 }
 
 fn cheapest_layout(problem: Problem) -> Layout {
@@ -75,7 +91,9 @@ fn cheapest_layout(problem: Problem) -> Layout {
   Layout.new(edges, order else panic("a problem has at least one order"))
 }
 
-// Every arc starts half full, with multipliers that are on the central path and outweigh any price.
+// Every arc starts half full, with multipliers that outweigh any price. A narrow arc's are larger,
+// but not by the whole ratio of the widths, as on the central path. With a watt beside a gigawatt,
+// that would throw some prices too far out to come back.
 fn starting_point(problem: Problem) -> Point {
   var widest = 0.0, steepest = 0.0
   for arc in problem.arcs {
@@ -84,7 +102,7 @@ fn starting_point(problem: Problem) -> Point {
   }
 
   arcs = problem.arcs.map(arc => {
-    dual = steepest * widest / arc.capacity
+    dual = steepest * (widest / arc.capacity).sqrt()
     ArcState { flow: arc.capacity / 2.0, room: arc.capacity / 2.0, low_dual: dual, high_dual: dual }
   })
 
@@ -102,16 +120,17 @@ fn iterate(problem: Problem, layout: Layout, point: Point) -> Point {
   }
 
   factors = layout.factor(conductances, grounds)
+  excesses = imbalances(problem, point)
 
   // The predictor aims straight at the optimum. How far it gets says how much centering is needed.
-  predictor = newton_step(problem, point, weights, factors, _ => (0.0, 0.0))
+  predictor = newton_step(problem, point, excesses, weights, factors, _ => (0.0, 0.0))
   reach = min(1.0, point.longest_step(predictor))
   now = point.complementarity()
   target = now * (point.moved(predictor, reach).complementarity() / now).powi(3)
 
   // After a short predictor, the corrector trusts it less and keeps further from the bounds. The
   // textbook's full correction and fixed 0.995 go round in a cycle on some small depots.
-  corrector = newton_step(problem, point, weights, factors, a => {
+  corrector = newton_step(problem, point, excesses, weights, factors, a => {
     change = predictor.arcs[a]
     (
       target - reach * change.flow * change.low_dual,
@@ -140,6 +159,7 @@ fn Arc.price_drop(self, prices: [F64]) -> F64 {
 fn newton_step(
   problem: Problem,
   point: Point,
+  excesses: [F64],
   weights: [F64],
   factors: Factors,
   targets: fn(Size) -> (F64, F64),
@@ -152,7 +172,10 @@ fn newton_step(
     arc.price_drop(point.prices) - slope + (low_target / state.flow - high_target / state.room)
   })
 
-  prices = factors.solve(imbalances(problem, a => point.arcs[a].flow + weights[a] * pulls[a]))
+  var currents = copy excesses
+  for a, arc in problem.arcs { arc.carry(weights[a] * pulls[a], edit currents) }
+
+  prices = factors.solve(currents)
   arcs = List.filled_by(point.arcs.size, a => {
     state = point.arcs[a]
     (low_target, high_target) = targets(a)

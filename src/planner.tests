@@ -17,10 +17,39 @@ test "a small feasible depot gets the best schedule that a search finds" (seed: 
   expect agrees_with_search(samples.feasible_depot(seed, most_buses: 3, most_slots: 3, digits: 1))
 }
 
+// The solver has to end by itself, since one that runs to its limit is only right by luck.
+fn converges(depot: Depot) -> Bool {
+  plan(depot, 100) is :optimal(solved) and solved.gap() == 0 and solved.iterations < 100
+}
+
+fn scaled_depot(seed: Int, digits: Int) -> Depot {
+  minutes = [60, 120, 15, 1, 45][seed % 5]
+  samples.feasible_depot(seed, most_buses: 8, most_slots: 10, digits: digits, slot_minutes: minutes)
+}
+
 test "tight and badly scaled depots are solved" (seed: u32) {
-  digits = 1 + seed % 7
-  depot = samples.feasible_depot(seed, most_buses: 8, most_slots: 10, digits: digits)
-  expect plan(depot, 100) is :optimal(_)
+  for digits in 1..=9 { expect converges(scaled_depot(seed, digits)) }
+}
+
+test "a large job with nothing to spare, whose prices once drifted away" {
+  buses = [
+    bus(2, 4, energy: 25_607_234, limit: 12_803_617),
+    bus(3, 5, energy: 286_994_438, limit: 86_531_850),
+    bus(1, 6, energy: 881_369_830, limit: 88_136_983),
+  ]
+  slots = [
+    (23_602_177, 23_602_177),
+    (128_834_828, 40_697_845),
+    (184_853_709, 96_716_726),
+    (209_244_199, 51_338_230),
+    (262_067_760, 87_398_927),
+    (177_560_023, 89_423_040),
+  ]
+  expect converges(Depot { ..hourly(buses, slots), slot_minutes: 120 })
+}
+
+test "depots with watts beside gigawatts, whose prices once started too far out" {
+  expect converges(scaled_depot(each(2060, 3100, 3166, 34_202, 39_485), digits: 9))
 }
 
 test "a solver that's cut short never calls a feasible job impossible" (seed: u32) {

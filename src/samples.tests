@@ -1,6 +1,6 @@
 // Depots for the tests.
 import random
-import ./depot { Bus, Depot, Slot }
+import ./depot { Bus, Depot, Slot, max_amount }
 
 // With slots of an hour, a watt-hour is a watt-slot.
 pub fn hourly(buses: [Bus], slots: [(Int, Int)]) -> Depot {
@@ -69,37 +69,48 @@ fn rows_for(each_bus: Bus, depot: Depot) -> List<List<Int>> {
 
 // A depot that's feasible, since it's built around a schedule. Its amounts have up to `digits`
 // digits, and differ widely in size. Many of its limits leave nothing to spare.
-pub fn feasible_depot(seed: Int, most_buses: Int, most_slots: Int, digits: Int) -> Depot {
+pub fn feasible_depot(
+  seed: Int,
+  most_buses: Int,
+  most_slots: Int,
+  digits: Int,
+  slot_minutes: Int = 60,
+) -> Depot {
+  // A multiple of this many watts is a whole number of watt-hours in a slot.
+  step = 60 / slot_minutes.gcd(60)
+  most_need = max_amount * 60 / slot_minutes
+
   var rng = random.new(seed), buses = List<Bus>()
   var used = List.filled(rng.between(1, most_slots), 0)
   for _ in 0..rng.between(1, most_buses) {
     (a, b) = (rng.between(0, used.size), rng.between(0, used.size))
-    limit = amount(edit rng, digits)
+    limit = amount(edit rng, digits) / step * step
     flat_out = rng.float() * 1.3
-    var energy = 0
+    var need = 0
     for t in min(a, b)..max(a, b) {
-      power = if rng.chance(min(flat_out, 1.0)) {
+      wanted = if rng.chance(min(flat_out, 1.0)) {
         limit
       } else {
         rng.below(2) * rng.between(0, limit)
       }
 
+      power = min(wanted, min(max_amount - used[t], most_need - need)) / step * step
       used[t] += power
-      energy += power
+      need += power
     }
 
-    buses.push(bus(min(a, b), max(a, b), energy, limit))
+    buses.push(bus(min(a, b), max(a, b), need * slot_minutes / 60, limit))
   }
 
   tightness = min(rng.float() * 1.3, 1.0)
   var slots = List<(Int, Int)>()
   for charging in used {
-    other_load = rng.between(-1, 2) * amount(edit rng, digits)
+    other_load = min(rng.between(-1, 2) * amount(edit rng, digits), max_amount - charging)
     spare = if rng.chance(tightness) { 0 } else { amount(edit rng, digits) }
-    slots.push((max(other_load + charging + spare, 0), other_load))
+    slots.push(((other_load + charging + spare).clamp(0, max_amount), other_load))
   }
 
-  hourly(buses, slots)
+  Depot { ..hourly(buses, slots), slot_minutes }
 }
 
 fn amount(edit rng: random.Rng, digits: Int) -> Int {
