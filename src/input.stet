@@ -4,31 +4,53 @@ import ./depot { Bus, Kilo, SignedWatts, Slot }
 
 pub data InputError { line: Int, message: Text }
 
-// Calls `handle` for each row, once the header is known to have all of these columns.
-fn each_row(text: Str, columns: [Str], handle: fn(csv.Reader) fails InputError) {
+type Row { line: Int, names: [Text], cells: [Text] }
+
+// Calls `handle` for each row, once the header is known to have each of these columns just once.
+// csv.named_reader would refuse a line of spaces, and two other columns with the same name.
+fn each_row(text: Str, columns: [Str], handle: fn(Row) fails InputError) {
   {
-    var reader = csv.named_reader(text, ',')
-    reader.rename_columns(name => name.trim().lower_ascii())
+    strict = csv.repair(text, ',', csv.Leniency { trim_around_quotes: true })
+    var reader = csv.reader(strict, ','), names = List<Text>()
+    if next_row(edit reader) { names = reader.row.map(name => name.trim().lower_ascii()) }
+    header = Row { line: reader.line, names, cells: [] }
     for column in columns {
-      if not reader.names.any(name => name == column) {
-        fail InputError { line: 1, message: "there's no column named {column}" }
-      }
+      count = names.count(name => name == column)
+      if count == 0 { fail invalid(header, "there's no column named {column}") }
+      if count > 1 { fail invalid(header, "two columns are named {column}") }
     }
 
-    while reader.next() { handle(reader) }
+    while next_row(edit reader) {
+      row = Row { line: reader.line, names, cells: reader.row }
+      if row.cells.size != names.size {
+        fail invalid(row, "a row has a different number of cells than the header")
+      }
+
+      handle(row)
+    }
   } catch csv.ParseError(e) {
     fail InputError { line: e.line, message: "{e.kind.message()}" }
   }
 }
 
-fn invalid(row: csv.Reader, message: Str) -> InputError { InputError { line: row.line, message } }
+// Moves to the next row that isn't a blank line. Returns false if there's none.
+fn next_row(edit reader: csv.Reader) -> Bool {
+  while reader.next() {
+    if not (reader.row is [only] and only.is_blank()) { return true }
+  }
 
-fn cell(row: csv.Reader, column: Str) -> Str {
-  (row.get(column) else panic("each_row has checked the header")).trim()
+  false
+}
+
+fn invalid(row: Row, message: Str) -> InputError { InputError { line: row.line, message } }
+
+fn cell(row: Row, column: Str) -> Str {
+  at = row.names.find_where(name => name == column) else panic("each_row has checked the header")
+  row.cells[at].trim()
 }
 
 // Returns a cell that's in kW or kWh as W or Wh. A finer number is refused and not rounded.
-fn amount(row: csv.Reader, column: Str, lowest: SignedWatts = 0) -> SignedWatts {
+fn amount(row: Row, column: Str, lowest: SignedWatts = 0) -> SignedWatts {
   if Kilo.read(cell(row, column)) is some(value) and lowest <= value.units <= depot.max_amount {
     return value.units
   }
@@ -37,7 +59,7 @@ fn amount(row: csv.Reader, column: Str, lowest: SignedWatts = 0) -> SignedWatts 
   fail invalid(row, "{column} must be a number {range}, with at most 3 decimal places")
 }
 
-fn slot_boundary(row: csv.Reader, column: Str, slot_count: Size) -> Size {
+fn slot_boundary(row: Row, column: Str, slot_count: Size) -> Size {
   if cell(row, column).to_int() is some(slot) and 0 <= slot <= slot_count { return slot }
   fail invalid(row, "{column} must be a whole number from 0 to {slot_count}, the number of slots")
 }

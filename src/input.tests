@@ -1,3 +1,5 @@
+import random
+
 const bus_header = "bus,arrival_slot,departure_slot,energy_kwh,charger_kw\n"
 const site_header = "slot,capacity_kw,other_load_kw\n"
 
@@ -23,6 +25,56 @@ test "reads a spreadsheet's export, with other columns and in another order" {
   expect read_slots(text) == [Slot { capacity: 5000, other_load: 2000 }]
 }
 
+test "blank lines are ignored anywhere, even with spaces in them" {
+  blank = each("", " ", " \t ") + each("\n", "\r\n")
+  text = blank + site_header + blank + "0,5,2\n" + blank + "1,6,3\n" + blank + "  "
+  expect read_slots(text)
+    == [Slot { capacity: 5000, other_load: 2000 }, Slot { capacity: 6000, other_load: 3000 }]
+}
+
+test "a blank line still counts in a line number" {
+  expect bus_error(" \nA,2,1,1,1") == "3: departure_slot is before arrival_slot"
+  expect site_error("\n \nslot,capacity_kw") == "3: there's no column named other_load_kw"
+}
+
+test "spaces are ignored around a quoted cell too" {
+  expect read_buses(bus_header + ` "A, rear" ,0, "1",2 ,3`, 4)
+    == [Bus { name: "A, rear", arrival: 0, departure: 1, energy: 2000, limit: 3000 }]
+  expect site_error("\u{feff} \"slot\" ,capacity_kw,other_load_kw") == "accepted"
+}
+
+test "only a column that's ignored may be repeated" {
+  expect site_error("note,slot,capacity_kw,other_load_kw,note\na,0,1,1,b") == "accepted"
+  expect site_error("slot,capacity_kw,other_load_kw,Slot") == "1: two columns are named slot"
+}
+
+test "the columns may come in any order, among others" (seed: u32) {
+  var columns = [
+    ("Bus", "A"),
+    ("arrival_slot", "1"),
+    ("DEPARTURE_SLOT", "2"),
+    ("energy_kWh", "3"),
+    ("charger_kW", "4"),
+    ("route", "5"),
+  ]
+  var rng = random.new(seed)
+  rng.shuffle(edit columns)
+  text =
+    columns.map(column => column.0).join(",") + "\n" + columns.map(column => column.1).join(",")
+  expect read_buses(text, 4)
+    == [Bus { name: "A", arrival: 1, departure: 2, energy: 3000, limit: 4000 }]
+}
+
+test "every amount in range is read to the watt" (capacity: depot.Watts, other_load: SignedWatts) {
+  expect read_slots("{site_header}0,{kilo_text(capacity)},{kilo_text(other_load)}")
+    == [Slot { capacity, other_load }]
+}
+
+fn kilo_text(units: Int) -> Text {
+  sign = if units < 0 { "-" } else { "" }
+  "{sign}{units.abs() / 1000}.{(units.abs() % 1000).zero_pad(3)}"
+}
+
 test "refuses a bus that makes no sense, and says where" {
   expect bus_error(" ,0,1,1,1") == "2: the bus has no name"
   expect bus_error("A,0,1,1,1\nA,2,3,1,1") == "3: the bus on line 2 has the same name"
@@ -40,7 +92,8 @@ test "refuses a site file with a missing slot, column or cell" {
   expect site_error(site_header + "0,1,1\n2,1,1") == "3: expected slot 1, as slots count up from 0"
   expect site_error("slot,capacity_kw\n") == "1: there's no column named other_load_kw"
   expect site_error("") == "1: there's no column named slot"
-  expect site_error(site_header + "0,1").starts_with("2: ")
+  expect site_error(site_header + each("0", "0,1", "0,1,1,1", " , "))
+    == "2: a row has a different number of cells than the header"
 }
 
 test "a damaged file is read or refused, without a panic" (position: u8, new_byte: u8?) {
