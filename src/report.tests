@@ -1,4 +1,4 @@
-import ./samples { bus, hourly }
+import ./samples { Shortage, Tiny, bus, hourly }
 
 fn written(depot: Depot, max_iterations: Int = 100) -> Written {
   write(depot, planner.plan(depot, max_iterations))
@@ -44,4 +44,33 @@ test "a shortfall of under a watt-hour still shows" {
 test "an overloaded feeder isn't blamed on the buses" {
   expect written(hourly([bus(0, 1, energy: 1, limit: 1)], [(9, 0), (9, 10)])).summary
     == "infeasible: the other load alone is over the feeder's capacity in 1 slot"
+}
+
+fn printed_shortage(depot: Depot) -> Shortage {
+  printed = json.parse(written(depot).json)
+  if printed.at("status").text() != "infeasible" { return Shortage { total: 0, names: [] } }
+  Shortage {
+    total: printed.at("shortfall_kw_slots").decimal(0, Int.max_value(), places: 3),
+    names: printed.at("buses").items().map(row => row.at("bus").text()),
+  }
+}
+
+test "the printed shortfall and buses are those that a search finds" (tiny: Tiny) {
+  depot = tiny.depot()
+  if samples.least_shortage_by_search(depot) is some(least) {
+    expect printed_shortage(depot) == least
+  }
+}
+
+test "a certificate covers every bottleneck, and each bus that could give way" {
+  var buses = [
+    bus(0, 2, energy: 4, limit: 2),  // This one is served first, but it could give way to the next.
+    bus(1, 2, energy: 3, limit: 3),
+    bus(0, 3, energy: 1, limit: 1),  // Nothing is gained if this one goes short.
+    bus(2, 3, energy: 2, limit: 2),  // This one has only just enough.
+    bus(3, 4, energy: 9, limit: 4),  // This one is held back by its own charger.
+  ]
+  for b in 0..buses.size { buses[b].name = "B{b}" }
+  depot = hourly(buses, [(2, 0), (3, 0), (3, 0), (9, 0)])
+  expect printed_shortage(depot) == Shortage { total: 2 + 5, names: ["B0", "B1", "B4"] }
 }

@@ -26,7 +26,8 @@ table TinySlot | minutes: Int {
 }
 
 pub fn Tiny.depot(self) -> Depot {
-  buses = @buses.map(((a, b, energy, limit)) => bus(min(a, b), max(a, b), energy, limit))
+  var buses = @buses.map(((a, b, energy, limit)) => bus(min(a, b), max(a, b), energy, limit))
+  for b in 0..buses.size { buses[b].name = ["Z", "A", "M"][b] }
   slots = @slots.map(((capacity, other_load)) => (capacity + 1, other_load - 1))
   Depot { ..hourly(buses, slots), slot_minutes: @slot_minutes.minutes }
 }
@@ -54,17 +55,56 @@ pub fn least_cost_by_search(depot: Depot) -> Int? {
   costs.min()
 }
 
-// Every way to give the bus its energy without a watt to spare, as its power in each of the slots.
+// Every way to give the bus its energy without a watt to spare.
 fn rows_for(each_bus: Bus, depot: Depot) -> List<List<Int>> {
+  all_rows(each_bus, depot)
+    .filter(row => 0 <= row.sum() * depot.slot_minutes - each_bus.energy * 60 < depot.slot_minutes)
+}
+
+// Every way to use the bus's charger, as its power in each of the slots.
+fn all_rows(each_bus: Bus, depot: Depot) -> List<List<Int>> {
   var rows: List<List<Int>> = [[]]
   for t in 0..depot.slots.size {
     most = if each_bus.arrival <= t < each_bus.departure { each_bus.limit } else { 0 }
     rows = rows.flat_map(row => List.filled_by(most + 1, power => row + [power]))
   }
 
-  rows.filter(
-    row => 0 <= row.sum() * depot.slot_minutes - each_bus.energy * 60 < depot.slot_minutes
-  )
+  rows
+}
+
+// The watt-slots that the buses go without in all, and the names of those that do.
+pub data Shortage { total: Int, names: List<Text> }
+
+// The least total of any schedule within the limits, and each bus that's short in one of those
+// that have it. Returns none if the other load alone is too much. It calls none of the program's
+// code.
+pub fn least_shortage_by_search(depot: Depot) -> Shortage? {
+  var states =
+    Set.of([(depot.slots.map(slot => Int(slot.other_load)), Shortage { total: 0, names: [] })])
+  for each_bus in depot.buses {
+    var next = Set<(List<Int>, Shortage)>()
+    for row in all_rows(each_bus, depot) {
+      var missing = 0
+      while (row.sum() + missing) * depot.slot_minutes < each_bus.energy * 60 { missing += 1 }
+      for (before, shortage) in states {
+        loads = List.filled_by(before.size, t => before[t] + row[t])
+        if any t, slot in depot.slots { loads[t] > slot.capacity } { continue }
+        var after = Shortage { ..shortage, total: shortage.total + missing }
+        if missing > 0 { after.names.push(each_bus.name) }
+        next.add((loads, after))
+      }
+    }
+
+    states = next
+  }
+
+  shortages = states.map(state => state.1)
+  total = try shortages.map(shortage => shortage.total).min()
+  names = depot.buses.map(each_bus => each_bus.name).filter(name => {
+    shortages.any(shortage => shortage.total == total and shortage.names.has(name))
+  })
+
+  Shortage { total, names }
 }
 
 // A depot that's feasible, since it's built around a schedule. Its amounts have up to `digits`

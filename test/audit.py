@@ -4,6 +4,7 @@
 The audit follows README.md, in exact fractions, and shares no code with the program.
 """
 import csv
+import itertools
 import json
 import math
 import os
@@ -35,6 +36,30 @@ def read_job(minutes):
     return buses, slots
 
 
+def least_shortfall(buses, slots):
+    """By Gale's theorem, it's the most by which any group needs more than it could get alone."""
+    return max(
+        sum(need for _, need, _ in group)
+        - sum(
+            min(capacity - other, sum(limit for stay, _, limit in group if t in stay))
+            for t, (capacity, other) in enumerate(slots)
+        )
+        for size in range(len(buses) + 1)
+        for group in itertools.combinations(buses.values(), size)
+    )
+
+
+def audit_shortage(result, buses, slots):
+    """A bus could be the one to go short if the shortfall would be less if it needed less."""
+    least = least_shortfall(buses, slots)
+    assert milli(result["shortfall_kw_slots"]) == least
+    assert [row["bus"] for row in result["buses"]] == [
+        name
+        for name, (stay, need, limit) in buses.items()
+        if least_shortfall({**buses, name: (stay, need - 1, limit)}, slots) < least
+    ]
+
+
 def audit_certificate(result, buses, slots):
     full = {row["slot"]: milli(row["headroom_kw"]) for row in result["full_slots"]}
     assert all(room == slots[t][0] - slots[t][1] for t, room in full.items())
@@ -50,6 +75,13 @@ def audit_certificate(result, buses, slots):
     assert milli(result["from_chargers_kw_slots"]) == from_chargers
     assert milli(result["from_feeder_kw_slots"]) == sum(full.values())
     assert milli(result["shortfall_kw_slots"]) == needed - from_chargers - sum(full.values()) > 0
+
+    assert [row["slot"] for row in result["full_slots"]] == sorted(full)
+    overloaded = [t for t, (capacity, other) in enumerate(slots) if other > capacity]
+    if overloaded:
+        assert (result["buses"], list(full)) == ([], overloaded)
+    elif len(buses) <= 6:
+        audit_shortage(result, buses, slots)
 
 
 def audit_schedule(result, buses, slots):
@@ -126,6 +158,36 @@ def write_chain(length):
         file.writelines(f"B{t},{t},{t + 2},100,200\n" for t in range(length))
 
 
+def write_extreme_job(rng, minutes):
+    """A few buses, with amounts from a watt to the largest, and limits that often only just do."""
+    most = 10**9
+
+    def amount():
+        return rng.choice([rng.randint(0, most), rng.randint(0, 10 ** rng.randint(0, 9))])
+
+    def kilo(number):
+        return Decimal(min(max(number, -most), most)) / 1000
+
+    used = [0] * rng.randint(1, 8)
+    with open("buses.csv", "w") as file:
+        print("bus,arrival_slot,departure_slot,energy_kwh,charger_kw", file=file)
+        for name in rng.sample("ABCDEF", rng.randint(1, 6)):
+            first, last = sorted(rng.randint(0, len(used)) for _ in range(2))
+            limit, need = amount() // rng.choice([1, 8]), 0
+            for t in range(first, last):
+                power = rng.choice([limit, limit, 0, rng.randint(0, limit)])
+                used[t] += power
+                need += power
+            energy = need * minutes // 60 + (amount() if rng.random() < 0.1 else 0)
+            print(f"{name},{first},{last},{kilo(energy)},{kilo(limit)}", file=file)
+    with open("site.csv", "w") as file:
+        print("slot,capacity_kw,other_load_kw", file=file)
+        for t, charging in enumerate(used):
+            other = amount() * rng.choice([-1, 0, 1]) // 2
+            spare = rng.choices([0, amount(), -1], [10, 10, 1])[0]
+            print(f"{t},{kilo(max(other + charging + spare, 0))},{kilo(other)}", file=file)
+
+
 def main():
     seen = set()
     for seed in range(150):
@@ -138,6 +200,15 @@ def main():
         assert (cut_short == "infeasible") == (status == "infeasible"), seed
         seen |= {status, cut_short}
     assert seen == {"optimal", "infeasible", "stalled"}
+
+    statuses = []
+    for seed in range(500):
+        rng = random.Random(seed)
+        minutes = rng.choice([1, 7, 15, 60, 120])
+        write_extreme_job(rng, minutes)
+        statuses.append(run(minutes))
+        assert statuses[-1] != "stalled", seed
+    assert min(statuses.count("optimal"), statuses.count("infeasible")) > 100
 
     # A large fleet, a long horizon and short slots.
     for fleet, days, minutes in [(2000, 1, 15), (200, 30, 15), (300, 1, 1)]:
