@@ -101,6 +101,10 @@ pub fn find(depot: Depot) -> Certificate? {
     if result is not none { not is_valid(depot, plan) }
   }
 
+  claim if result is none {
+    every slot in depot.slots { slot.headroom() >= 0 }
+  }
+
   check(depot, try find_bottleneck(depot)) else panic("a minimum cut is a certificate")
 }
 

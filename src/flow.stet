@@ -3,17 +3,49 @@
 // Energy travels along a path from a bus that's short to a slot that has room. A step from a bus to
 // a slot raises that bus's power there, and a step from a slot to a bus lowers it. So no bus ever
 // loses energy, and no slot's total ever falls.
+part proofs/flow
+
 import ./depot { Depot }
-import ./schedule { Schedule }
+import ./schedule { Schedule, charging, has_shape, overcharges_none, power_at, unmet }
 
 // The least and the most power for each bus in each slot of its stay.
 pub data Bounds { low: Schedule, high: Schedule }
 
+pub spec fn are_chargers(bounds: Bounds, depot: Depot) -> Bool {
+  has_shape(depot, bounds.low)
+    and has_shape(depot, bounds.high)
+    and (every row in bounds.low.power {
+      every power in row { power == 0 }
+    })
+    and every b, row in bounds.high.power {
+      every power in row { power == depot.buses[b].limit }
+    }
+}
+
 pub fn charger_bounds(depot: Depot) -> Bounds {
+  claim are_chargers(result, depot)
+
   Bounds {
     low: schedule.idle(depot),
     high: Schedule { power: depot.buses.map(bus => List.filled(bus.stay(), Int(bus.limit))) },
   }
+}
+
+pub spec fn is_between(depot: Depot, plan: Schedule, bounds: Bounds) -> Bool {
+  has_shape(depot, plan)
+    and has_shape(depot, bounds.low)
+    and has_shape(depot, bounds.high)
+    and every b, row in plan.power {
+      every k, power in row { bounds.low.power[b][k] <= power <= bounds.high.power[b][k] }
+    }
+}
+
+// Each power is within its bounds and each slot within its ceiling, and no bus is overcharged.
+pub spec fn fits(depot: Depot, plan: Schedule, bounds: Bounds, ceilings: [Int]) -> Bool {
+  is_between(depot, plan, bounds)
+    and ceilings.size == depot.slots.size
+    and overcharges_none(depot, plan)
+    and every t, ceiling in ceilings { charging(depot, plan, t) <= ceiling }
 }
 
 // The buses that are still short, and the buses and slots that they compete with. Every one of
@@ -24,21 +56,28 @@ pub data Bottleneck { has_bus: List<Bool>, has_slot: List<Bool> }
 type Network {
   depot: read Depot,
   bounds: read Bounds,
-  power: List<List<Int>>,
+  ceilings: [Int],
+  plan: Schedule,
   buses_by_slot: List<List<Size>>,
   // What a bus still needs, or what a slot still has room for.
   spare: List<Int>,
 }
+  claim is_between(@depot, @plan, @bounds)
+  claim are_spares(@spare, @depot, @plan, @ceilings)
+  claim are_visitors(@buses_by_slot, @depot)
 
 const unreached = -1
 
-// Gives the buses as much of their energy as `bounds` and each slot's ceiling allow. The schedule
-// has to be within both already. Returns none if every bus now has its full energy.
+// Gives the buses as much of their energy as `bounds` and each slot's ceiling allow. Returns none
+// if every bus now has its full energy.
 pub fn top_up(depot: Depot, edit plan: Schedule, bounds: Bounds, ceilings: [Int]) -> Bottleneck? {
+  proved require fits(depot, plan, bounds, ceilings)
+  claim fits(depot, plan, bounds, ceilings)
+
   var network = Network.new(depot, plan, bounds, ceilings)
   var depths = network.depths()
   while network.saturate(depths) { depths = network.depths() }
-  plan.power = take network.power
+  plan = take network.plan
 
   is_reached = depths.map(depth => depth != unreached)
   if not is_reached.has(true) { return none }
@@ -46,20 +85,47 @@ pub fn top_up(depot: Depot, edit plan: Schedule, bounds: Bounds, ceilings: [Int]
 }
 
 fn Network.new(depot: Depot, plan: Schedule, bounds: Bounds, ceilings: [Int]) -> Network {
-  var buses_by_slot = List.filled(depot.slots.size, List<Size>()), spare = List<Int>()
+  proved require fits(depot, plan, bounds, ceilings)
+  claim result.depot == depot and result.bounds == bounds and result.ceilings == ceilings
+  claim result.is_balanced()
+
+  var spare = List<Int>()
   for b, bus in depot.buses {
-    for t in bus.arrival..bus.departure { buses_by_slot[t].push(b) }
     spare.push(bus.need(depot.slot_minutes) - plan.power[b].sum())
   }
 
   for t, total in schedule.charging_by_slot(depot, plan) { spare.push(ceilings[t] - total) }
-  Network { depot, bounds, power: plan.power, buses_by_slot, spare }
+  Network { depot, bounds, ceilings, plan, buses_by_slot: buses_by_slot(depot), spare }
+}
+
+fn buses_by_slot(depot: Depot) -> List<List<Size>> {
+  claim are_visitors(result, depot)
+
+  var lists = List.filled(depot.slots.size, List<Size>())
+  for b, bus in depot.buses {
+    invariant lists.size == depot.slots.size
+    invariant every t, list in lists { list == visitors(depot, b, t) }
+
+    for t in bus.arrival..bus.departure {
+      invariant lists.size == depot.slots.size
+      invariant every u, list in lists {
+        list == visitors(depot, if u < t { b + 1 } else { b }, u)
+      }
+
+      lists[t].push(b)
+    }
+  }
+
+  lists
 }
 
 fn Network.is_bus(self, node: Size) -> Bool { node < @depot.buses.size }
 
 // Returns one of the slots in a bus's stay, or one of the buses that are there in a slot.
 fn Network.neighbor(self, node: Size, index: Size) -> Size? {
+  proved require node < @spare.size
+  claim result == neighbors(@depot, node).get(index)
+
   if not @is_bus(node) {
     return try @buses_by_slot[node - @depot.buses.size].get(index)
   }
@@ -75,16 +141,21 @@ fn Network.cell(self, from: Size, to: Size) -> (Size, Size) {
 }
 
 fn Network.room(self, from: Size, to: Size) -> Int {
+  proved require are_linked(@depot, from, to)
+  claim result == room_in(@depot, @plan, @bounds, from, to)
+
   (b, k) = @cell(from, to)
   if @is_bus(from) {
-    @bounds.high.power[b][k] - @power[b][k]
+    @bounds.high.power[b][k] - @plan.power[b][k]
   } else {
-    @power[b][k] - @bounds.low.power[b][k]
+    @plan.power[b][k] - @bounds.low.power[b][k]
   }
 }
 
 // Returns each node's distance from the nearest bus that's short, by steps that have room.
 fn Network.depths(self) -> List<Int> {
+  claim result.size == @spare.size
+
   var depths = List.filled(@spare.size, unreached), queue = Deque<Size>()
   for b in 0..@depot.buses.size {
     if @spare[b] > 0 {
@@ -94,8 +165,12 @@ fn Network.depths(self) -> List<Int> {
   }
 
   while queue.pop_front() is some(node) {
+    invariant every waiting in queue.items() { waiting < @spare.size }
+
     var index = 0
     while @neighbor(node, index) is some(next) {
+      invariant every waiting in queue.items() { waiting < @spare.size }
+
       if depths[next] == unreached and @room(node, next) > 0 {
         depths[next] = depths[node] + 1
         queue.push_back(next)
@@ -111,10 +186,13 @@ fn Network.depths(self) -> List<Int> {
 // Sends energy along paths that go one deeper at each step, until none is left. Returns false if
 // there was no such path.
 fn Network.saturate(edit self, depths: [Int]) -> Bool {
+  proved require @is_balanced() and depths.size == @spare.size
+  claim @is_balanced()
+
   var tried = List.filled(@spare.size, 0), has_sent = false
   for b in 0..@depot.buses.size {
     while @spare[b] > 0 and @find_path(b, depths, edit tried) is some(path) {
-      @send(path)
+      @send(path, proof_only(depths))
       has_sent = true
     }
   }
@@ -124,8 +202,13 @@ fn Network.saturate(edit self, depths: [Int]) -> Bool {
 
 // `tried` counts the neighbors of each node that are known to lead nowhere.
 fn Network.find_path(self, start: Size, depths: [Int], edit tried: [Int]) -> List<Size>? {
+  proved require start < @depot.buses.size and depths.size == @spare.size
+  claim if result is some(path) { @is_path(path, depths) and path[0] == start }
+
   var path: List<Size> = [start]
   while path.last() is some(node) {
+    invariant @is_walk(path, depths) and (path.is_empty() or path[0] == start)
+
     if not @is_bus(node) and @spare[node] > 0 { return path }
     if @neighbor(node, tried[node]) is some(next) {
       if depths[next] == depths[node] + 1 and @room(node, next) > 0 {
@@ -142,15 +225,49 @@ fn Network.find_path(self, start: Size, depths: [Int], edit tried: [Int]) -> Lis
   none
 }
 
-fn Network.send(edit self, path: [Size]) {
+fn Network.send(edit self, path: [Size], depths: ProofOnly<List<Int>>) {
+  proved require @is_balanced() and @is_path(path, depths)
+  claim @is_balanced()
+
   (first, last) = (path[0], path[path.size - 1])
   var amount = min(@spare[first], @spare[last])
-  for i in 1..path.size { amount = min(amount, @room(path[i - 1], path[i])) }
-
-  @spare[first] -= amount
-  @spare[last] -= amount
   for i in 1..path.size {
-    (b, k) = @cell(path[i - 1], path[i])
-    @power[b][k] += if @is_bus(path[i - 1]) { amount } else { -amount }
+    invariant 0 <= amount <= min(@spare[first], @spare[last])
+    invariant every j in 1..i { amount <= @room_on(path[j - 1], path[j]) }
+
+    amount = min(amount, @room(path[i - 1], path[i]))
   }
+
+  for i in 1..path.size {
+    invariant every j in i..path.size { amount <= @room_on(path[j - 1], path[j]) }
+    invariant every node, spare in @spare {
+      spare == (old @spare)[node] + moved(@depot, first, path[i - 1], amount, node)
+    }
+
+    @step(path[i - 1], path[i], amount)
+  }
+}
+
+// Along a path, the next step undoes what this one does to the spare of `to`.
+fn Network.step(edit self, from: Size, to: Size, amount: Int) {
+  proved require are_linked(@depot, from, to) and 0 <= amount <= @room_on(from, to)
+  claim every node, spare in @spare {
+    spare == (old @spare)[node] + moved(@depot, from, to, amount, node)
+  }
+
+  claim every a in 0..@spare.size {
+    every z in 0..@spare.size {
+      if are_linked(@depot, a, z) and z != from and z != to {
+        @room_on(a, z) == (old self).room_on(a, z)
+      }
+    }
+  }
+
+  (b, k) = @cell(from, to)
+  change = if @is_bus(from) { amount } else { -amount }
+  spec before = @plan
+  @plan.power[b][k] += change
+  @spare[from] -= change
+  @spare[to] -= change
+  proof schedule.one_power_differs(@depot, before, @plan, b, k)
 }

@@ -4,7 +4,9 @@
 // to round every arc up or down that keeps every balance, and a maximum flow finds it.
 import ./depot { Depot }
 import ./flow { Bounds }
-import ./schedule { Schedule }
+import ./schedule {
+  Schedule, charging, is_within_chargers, is_within_limits, overcharges_none, unmet,
+}
 
 // A float this close to a whole number is taken to be that number. It's above the solver's error,
 // and isn't a simple fraction, which an exact answer could land on.
@@ -13,32 +15,32 @@ const noise = 0.000_731
 // These two return the nearest number from `low` to `high`, since a solver that has stalled may
 // propose anything.
 pub fn round_down(value: F64, low: Int, high: Int) -> Int {
+  claim low <= result <= high
+
   (value + noise).floor().to_int_clamped(low, high)
 }
 
 fn round_up(value: F64, low: Int, high: Int) -> Int {
+  claim low <= result <= high
+
   (value - noise).ceil().to_int_clamped(low, high)
 }
 
 // Returns a schedule that's close to `power`. If the depot is feasible, it meets the rules however
 // wrong `power` is.
 pub fn round(depot: Depot, power: [List<F64>]) -> Schedule {
-  var plan = rounded_down(depot, power), highs = schedule.idle(depot)
-  var totals = List.filled(depot.slots.size, 0.0)
-  for b, bus in depot.buses {
-    for k, watts in power[b] {
-      highs.power[b][k] = round_up(watts, plan.power[b][k], bus.limit)
-      totals[bus.arrival + k] += watts
-    }
-  }
+  proved require every slot in depot.slots { slot.headroom() >= 0 }
+  claim is_within_limits(depot, result) and overcharges_none(depot, result)
 
+  var plan = rounded_down(depot, power)
+  totals = slot_totals(depot, power)
   headroom = depot.slots.map(slot => slot.headroom())
   used = schedule.charging_by_slot(depot, plan)
   floors = List.filled_by(totals.size, t => round_down(totals[t], used[t], headroom[t]))
   ceilings = List.filled_by(totals.size, t => round_up(totals[t], floors[t], headroom[t]))
 
   // Filling every slot to its floor first keeps each total within a watt of the solver's.
-  nearby = Bounds { low: plan, high: highs }
+  nearby = Bounds { low: plan, high: rounded_up(depot, power, plan) }
   if flow.top_up(depot, edit plan, nearby, floors) is none { return plan }
   if flow.top_up(depot, edit plan, nearby, ceilings) is none { return plan }
 
@@ -49,18 +51,76 @@ pub fn round(depot: Depot, power: [List<F64>]) -> Schedule {
   plan
 }
 
+fn slot_totals(depot: Depot, power: [List<F64>]) -> List<F64> {
+  claim result.size == depot.slots.size
+
+  var totals = List.filled(depot.slots.size, 0.0)
+  for b, bus in depot.buses {
+    for k, watts in power[b] { totals[bus.arrival + k] += watts }
+  }
+
+  totals
+}
+
 // Rounds each power down, and further if a bus or a slot would otherwise get too much.
 fn rounded_down(depot: Depot, power: [List<F64>]) -> Schedule {
+  proved require every slot in depot.slots { slot.headroom() >= 0 }
+  claim is_within_limits(depot, result) and overcharges_none(depot, result)
+
   var plan = schedule.idle(depot), room = depot.slots.map(slot => slot.headroom())
   for b, bus in depot.buses {
-    var unmet: Int = bus.need(depot.slot_minutes)
+    invariant is_within_chargers(depot, plan) and overcharges_none(depot, plan)
+    invariant is_room_left(room, depot, plan)
+    invariant every later in b..depot.buses.size {
+      every watts in plan.power[later] { watts == 0 }
+    }
+
+    var missing: Int = bus.need(depot.slot_minutes)
     for k, watts in power[b] {
-      whole = round_down(watts, 0, min(bus.limit, min(unmet, room[bus.arrival + k])))
+      invariant is_within_chargers(depot, plan) and overcharges_none(depot, plan)
+      invariant is_room_left(room, depot, plan)
+      invariant every later in b + 1..depot.buses.size {
+        every each_power in plan.power[later] { each_power == 0 }
+      }
+
+      invariant every later in k..plan.power[b].size { plan.power[b][later] == 0 }
+      invariant missing == unmet(depot, plan, b)
+
+      whole = round_down(watts, 0, min(bus.limit, min(missing, room[bus.arrival + k])))
+      spec before = plan
       plan.power[b][k] = whole
-      unmet -= whole
+      proof schedule.one_power_differs(depot, before, plan, b, k)
+      missing -= whole
       room[bus.arrival + k] -= whole
     }
   }
 
   plan
+}
+
+spec fn is_room_left(room: [Int], depot: Depot, plan: Schedule) -> Bool {
+  room.size == depot.slots.size and every t, slot in depot.slots {
+    room[t] >= 0 and room[t] == slot.headroom() - charging(depot, plan, t)
+  }
+}
+
+// Rounds each power up, to no less than it is in `low`.
+fn rounded_up(depot: Depot, power: [List<F64>], low: Schedule) -> Schedule {
+  proved require is_within_chargers(depot, low)
+  claim is_within_chargers(depot, result)
+  claim flow.is_between(depot, low, Bounds { low, high: result })
+
+  var high = copy low
+  for b, bus in depot.buses {
+    invariant is_within_chargers(depot, high) and flow.is_between(depot, low, Bounds { low, high })
+
+    for k, watts in power[b] {
+      invariant is_within_chargers(depot, high)
+        and flow.is_between(depot, low, Bounds { low, high })
+
+      high.power[b][k] = round_up(watts, low.power[b][k], bus.limit)
+    }
+  }
+
+  high
 }

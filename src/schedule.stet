@@ -6,6 +6,13 @@ import ./depot { Bus, Depot }
 pub data Schedule { power: List<List<Int>> }
 
 pub fn idle(depot: Depot) -> Schedule {
+  claim has_shape(depot, result)
+  claim every row in result.power {
+    row.sum() == 0 and every power in row { power == 0 }
+  }
+
+  claim every t in 0..depot.slots.size { charging(depot, result, t) == 0 }
+
   Schedule { power: depot.buses.map(bus => List.filled(bus.stay(), 0)) }
 }
 
@@ -25,6 +32,19 @@ pub spec fn drawn_by(depot: Depot, schedule: Schedule, count: Int, slot: Int) ->
 
 pub spec fn charging(depot: Depot, schedule: Schedule, slot: Int) -> Int {
   drawn_by(depot, schedule, depot.buses.size, slot)
+}
+
+// There's a power for each bus in each slot of its stay.
+pub spec fn has_shape(depot: Depot, schedule: Schedule) -> Bool {
+  schedule.power.size == depot.buses.size
+    and every b, bus in depot.buses { schedule.power[b].size == bus.departure - bus.arrival }
+}
+
+// How far bus b is from its need, in watt-slots. It's negative if the bus is overcharged.
+pub spec fn unmet(depot: Depot, schedule: Schedule, b: Int) -> Int {
+  bus = depot.buses.get(b) else return 0
+  row = schedule.power.get(b) else return 0
+  bus.need(depot.slot_minutes) - row.sum()
 }
 
 // The bus gets its full energy during its stay, and stays within its charger's limit.
@@ -47,6 +67,66 @@ pub spec fn is_valid(depot: Depot, schedule: Schedule) -> Bool {
 pub spec fn is_exact(depot: Depot, schedule: Schedule) -> Bool {
   schedule.power.size == depot.buses.size
     and every b, bus in depot.buses { schedule.power[b].sum() == bus.need(depot.slot_minutes) }
+}
+
+pub spec fn is_within_chargers(depot: Depot, schedule: Schedule) -> Bool {
+  has_shape(depot, schedule) and every b, row in schedule.power {
+    every power in row { 0 <= power <= depot.buses[b].limit }
+  }
+}
+
+// It keeps the chargers' and the feeder's limits, but may leave buses short.
+pub spec fn is_within_limits(depot: Depot, schedule: Schedule) -> Bool {
+  is_within_chargers(depot, schedule) and every t, slot in depot.slots {
+    slot.other_load + charging(depot, schedule, t) <= slot.capacity
+  }
+}
+
+pub spec fn overcharges_none(depot: Depot, schedule: Schedule) -> Bool {
+  every b in 0..depot.buses.size { unmet(depot, schedule, b) >= 0 }
+}
+
+// What bus b draws in slot t.
+pub spec fn power_at(depot: Depot, schedule: Schedule, b: Int, t: Int) -> Int {
+  bus = depot.buses.get(b) else return 0
+  row = schedule.power.get(b) else return 0
+  draw(bus, row, t)
+}
+
+// Changing one power changes the total of its own slot alone.
+pub proof fn one_power_differs(depot: Depot, before: Schedule, after: Schedule, b: Int, k: Int) {
+  require has_shape(depot, before), has_shape(depot, after)
+  require 0 <= b < depot.buses.size, 0 <= k < before.power[b].size
+  require after.power
+    == before.power.with_item_at(b, before.power[b].with_item_at(k, after.power[b][k]))
+
+  spec change = after.power[b][k] - before.power[b][k]
+  claim every t in 0..depot.slots.size {
+    charging(depot, after, t) - charging(depot, before, t)
+      == if t == depot.buses[b].arrival + k { change } else { 0 }
+  } by {
+    one_row_differs(depot, before, after, b, t, depot.buses.size)
+  }
+}
+
+proof fn one_row_differs(
+  depot: Depot,
+  before: Schedule,
+  after: Schedule,
+  b: Int,
+  t: Int,
+  count: Int,
+) {
+  require has_shape(depot, before), has_shape(depot, after), 0 <= b < depot.buses.size
+  require every other in 0..depot.buses.size {
+    other == b or before.power[other] == after.power[other]
+  }
+
+  decreases count
+  claim drawn_by(depot, after, count, t) - drawn_by(depot, before, count, t)
+    == if b < count { power_at(depot, after, b, t) - power_at(depot, before, b, t) } else { 0 }
+
+  if count > 0 { one_row_differs(depot, before, after, b, t, count - 1) }
 }
 
 // Returns what all of the buses draw in each slot.
