@@ -52,6 +52,32 @@ pub spec fn fits(depot: Depot, plan: Schedule, bounds: Bounds, ceilings: [Int]) 
 // those slots is full, and in any other slot those buses are at their upper bounds.
 pub data Bottleneck { has_bus: List<Bool>, has_slot: List<Bool> }
 
+// The bottleneck has every bus that's short, and there's no way to get more energy to its buses.
+pub spec fn blocks(
+  bottleneck: Bottleneck,
+  depot: Depot,
+  plan: Schedule,
+  bounds: Bounds,
+  ceilings: [Int],
+) -> Bool {
+  (has_bus, has_slot) = (bottleneck.has_bus, bottleneck.has_slot)
+  has_bus.size == depot.buses.size
+    and has_slot.size == depot.slots.size
+    and ceilings.size == has_slot.size
+    and (every b, is_in in has_bus { is_in or unmet(depot, plan, b) == 0 })
+    and (every t, is_full in has_slot { not is_full or charging(depot, plan, t) == ceilings[t] })
+    and every b, is_in in has_bus {
+      every t, is_full in has_slot {
+        (if is_in and not is_full {
+          power_at(depot, plan, b, t) == power_at(depot, bounds.high, b, t)
+        })
+          and (if is_full and not is_in {
+            power_at(depot, plan, b, t) == power_at(depot, bounds.low, b, t)
+          })
+      }
+    }
+}
+
 // Nodes are numbered with the buses first, and then the slots.
 type Network {
   depot: read Depot,
@@ -73,15 +99,45 @@ const unreached = -1
 pub fn top_up(depot: Depot, edit plan: Schedule, bounds: Bounds, ceilings: [Int]) -> Bottleneck? {
   proved require fits(depot, plan, bounds, ceilings)
   claim fits(depot, plan, bounds, ceilings)
+  claim (result is none) == every b in 0..depot.buses.size { unmet(depot, plan, b) == 0 }
+  claim if result is some(bottleneck) { blocks(bottleneck, depot, plan, bounds, ceilings) }
 
   var network = Network.new(depot, plan, bounds, ceilings)
   var depths = network.depths()
-  while network.saturate(depths) { depths = network.depths() }
-  plan = take network.plan
+  while network.saturate(depths) {
+    invariant network.is_balanced() and network.are_depths(depths)
 
+    depths = network.depths()
+  }
+
+  bottleneck = network.bottleneck(depths)
+  plan = take network.plan
+  bottleneck
+}
+
+fn Network.bottleneck(self, depths: [Int]) -> Bottleneck? {
+  proved require @is_balanced() and @are_depths(depths) and @reaches_no_room(depths)
+  claim (result is none) == every b in 0..@depot.buses.size { unmet(@depot, @plan, b) == 0 }
+  claim if result is some(found) { blocks(found, @depot, @plan, @bounds, @ceilings) }
+
+  count = @depot.buses.size
+  if @spare[..count].all(need => need == 0) { return none }
   is_reached = depths.map(depth => depth != unreached)
-  if not is_reached.has(true) { return none }
-  Bottleneck { has_bus: is_reached[..depot.buses.size], has_slot: is_reached[depot.buses.size..] }
+  prove every b in 0..count {
+    every t in 0..@depot.slots.size {
+      (if is_reached[b] and not is_reached[count + t] {
+        power_at(@depot, @plan, b, t) == power_at(@depot, @bounds.high, b, t)
+      })
+        and (if is_reached[count + t] and not is_reached[b] {
+          power_at(@depot, @plan, b, t) == power_at(@depot, @bounds.low, b, t)
+        })
+    }
+  } by {
+    prove if is_reached[b] and not is_reached[count + t] { not @is_open(b, count + t) }
+    prove if is_reached[count + t] and not is_reached[b] { not @is_open(count + t, b) }
+  }
+
+  Bottleneck { has_bus: is_reached[..count], has_slot: is_reached[count..] }
 }
 
 fn Network.new(depot: Depot, plan: Schedule, bounds: Bounds, ceilings: [Int]) -> Network {
@@ -154,47 +210,91 @@ fn Network.room(self, from: Size, to: Size) -> Int {
 
 // Returns each node's distance from the nearest bus that's short, by steps that have room.
 fn Network.depths(self) -> List<Int> {
-  claim result.size == @spare.size
+  claim @are_depths(result)
 
-  var depths = List.filled(@spare.size, unreached), queue = Deque<Size>()
+  var depths = List.filled(@spare.size, unreached), queue = List<Size>()
   for b in 0..@depot.buses.size {
+    invariant @are_explained(depths) and is_queue_of(queue, depths)
+    invariant every earlier in 0..b { @spare[earlier] <= 0 or depths[earlier] == 0 }
+
     if @spare[b] > 0 {
       depths[b] = 0
-      queue.push_back(b)
+      queue.push(b)
     }
   }
 
-  while queue.pop_front() is some(node) {
-    invariant every waiting in queue.items() { waiting < @spare.size }
+  var done = 0
+  while queue.get(done) is some(node) {
+    invariant @are_explained(depths) and is_queue_of(queue, depths) and @has_sources(depths)
+    invariant 0 <= done <= queue.size and every i in 0..done { @is_explored(queue[i], depths) }
 
-    var index = 0
-    while @neighbor(node, index) is some(next) {
-      invariant every waiting in queue.items() { waiting < @spare.size }
-
-      if depths[next] == unreached and @room(node, next) > 0 {
-        depths[next] = depths[node] + 1
-        queue.push_back(next)
-      }
-
-      index += 1
-    }
+    @explore(node, edit depths, edit queue)
+    done += 1
   }
 
   depths
 }
 
+// Gives a depth to each new node that's one step on from this one, and adds it to the queue.
+fn Network.explore(self, node: Size, edit depths: [Int], edit queue: List<Size>) {
+  proved require @are_explained(depths) and is_queue_of(queue, depths)
+  proved require node < depths.size and depths[node] != unreached
+  claim @are_explained(depths) and is_queue_of(queue, depths) and @is_explored(node, depths)
+  claim (old queue).is_prefix_of(queue)
+  claim every n, depth in old depths { depth == unreached or depths[n] == depth }
+
+  var index = 0
+  while @neighbor(node, index) is some(next) {
+    invariant @are_explained(depths) and is_queue_of(queue, depths)
+    invariant (old queue).is_prefix_of(queue)
+    invariant every n, depth in old depths { depth == unreached or depths[n] == depth }
+    invariant every i, seen in neighbors(@depot, node) {
+      if i < index and @is_open(node, seen) { depths[seen] != unreached }
+    }
+
+    if depths[next] == unreached and @room(node, next) > 0 {
+      prove @is_open(node, next)
+      depths[next] = depths[node] + 1
+      queue.push(next)
+    }
+
+    index += 1
+  }
+
+  proof lists_every_link(@depot, node)
+}
+
 // Sends energy along paths that go one deeper at each step, until none is left. Returns false if
 // there was no such path.
 fn Network.saturate(edit self, depths: [Int]) -> Bool {
-  proved require @is_balanced() and depths.size == @spare.size
+  proved require @is_balanced() and @are_depths(depths)
   claim @is_balanced()
+  claim result or (identical(self, old self) and @reaches_no_room(depths))
 
   var tried = List.filled(@spare.size, 0), has_sent = false
   for b in 0..@depot.buses.size {
+    invariant @is_balanced() and tried.size == @spare.size
+    invariant has_sent or identical(self, old self)
+    invariant has_sent or @lead_nowhere(tried, depths)
+    invariant has_sent
+      or every earlier in 0..b { @spare[earlier] == 0 or @is_dead_end(earlier, tried) }
+
     while @spare[b] > 0 and @find_path(b, depths, edit tried) is some(path) {
+      invariant @is_balanced() and tried.size == @spare.size
+      invariant has_sent or identical(self, old self)
+      invariant has_sent or @lead_nowhere(tried, depths)
+      invariant has_sent
+        or every earlier in 0..b { @spare[earlier] == 0 or @is_dead_end(earlier, tried) }
+
       @send(path, proof_only(depths))
       has_sent = true
     }
+  }
+
+  prove every node, depth in depths {
+    if not has_sent and depth != unreached { @is_dead_end(node, tried) }
+  } by {
+    reached_is_dead_end(self, depths, tried, node)
   }
 
   has_sent
@@ -202,12 +302,26 @@ fn Network.saturate(edit self, depths: [Int]) -> Bool {
 
 // `tried` counts the neighbors of each node that are known to lead nowhere.
 fn Network.find_path(self, start: Size, depths: [Int], edit tried: [Int]) -> List<Size>? {
-  proved require start < @depot.buses.size and depths.size == @spare.size
+  proved require start < @depot.buses.size
+    and depths.size == @spare.size
+    and tried.size == depths.size
   claim if result is some(path) { @is_path(path, depths) and path[0] == start }
+  claim every node, count in old tried { count <= tried[node] }
+  claim if @lead_nowhere(old tried, depths) {
+    @lead_nowhere(tried, depths) and (result is not none or @is_dead_end(start, tried))
+  }
 
   var path: List<Size> = [start]
   while path.last() is some(node) {
     invariant @is_walk(path, depths) and (path.is_empty() or path[0] == start)
+    invariant every n, count in old tried { count <= tried[n] }
+    invariant every i in 1..path.size {
+      neighbors(@depot, path[i - 1]).get(tried[path[i - 1]]) == path[i]
+    }
+
+    invariant if @lead_nowhere(old tried, depths) {
+      @lead_nowhere(tried, depths) and (path.size > 0 or @is_dead_end(start, tried))
+    }
 
     if not @is_bus(node) and @spare[node] > 0 { return path }
     if @neighbor(node, tried[node]) is some(next) {

@@ -87,3 +87,97 @@ spec fn moved(depot: Depot, from: Int, to: Int, amount: Int, node: Int) -> Int {
   gain = (if node == to { amount } else { 0 }) - (if node == from { amount } else { 0 })
   if node < depot.buses.size { gain } else { -gain }
 }
+
+proof fn lists_every_link(depot: Depot, node: Int) {
+  require node >= 0
+  claim every next in 0..depot.buses.size + depot.slots.size {
+    if are_linked(depot, node, next) { neighbors(depot, node).has(next) }
+  } by {
+    if depot.buses.get(node) is some(bus) {
+      prove neighbors(depot, node)[next - depot.buses.size - bus.arrival] == next
+    }
+  }
+}
+
+// Every bus that's short is where a search starts.
+spec fn Network.has_sources(self, depths: [Int]) -> Bool {
+  depths.size == @spare.size
+    and every b in 0..@depot.buses.size { @spare[b] <= 0 or depths[b] == 0 }
+}
+
+// A node that was reached is a bus that's short, or is one step on from another.
+spec fn Network.are_explained(self, depths: [Int]) -> Bool {
+  depths.size == @spare.size
+    and (every depth in depths { depth >= unreached })
+    and (every node, depth in depths {
+      if depth == 0 { node < @depot.buses.size and @spare[node] > 0 }
+    })
+    and every node, depth in depths {
+      if depth > 0 {
+        any from, lesser in depths { lesser == depth - 1 and @is_open(from, node) }
+      }
+    }
+}
+
+spec fn Network.is_explored(self, node: Int, depths: [Int]) -> Bool {
+  every next, depth in depths {
+    if @is_open(node, next) { depth != unreached }
+  }
+}
+
+spec fn Network.are_depths(self, depths: [Int]) -> Bool {
+  @has_sources(depths)
+    and @are_explained(depths)
+    and every node, depth in depths { depth == unreached or @is_explored(node, depths) }
+}
+
+// The queue has just the nodes that have been reached.
+spec fn is_queue_of(queue: [Size], depths: [Int]) -> Bool {
+  (every node in queue { node < depths.size and depths[node] != unreached })
+    and every node, depth in depths { depth == unreached or queue.has(node) }
+}
+
+spec fn Network.has_room(self, node: Int) -> Bool {
+  node >= @depot.buses.size and (@spare.get(node) else 0) > 0
+}
+
+spec fn Network.reaches_no_room(self, depths: [Int]) -> Bool {
+  every node, depth in depths { depth == unreached or not @has_room(node) }
+}
+
+// No path can end at this node, and every way on from it has been tried.
+spec fn Network.is_dead_end(self, node: Int, tried: [Int]) -> Bool {
+  not @has_room(node) and (tried.get(node) else 0) >= neighbors(@depot, node).size
+}
+
+// Each step that has been tried has no room, doesn't go one deeper, or leads to a dead end.
+spec fn Network.lead_nowhere(self, tried: [Int], depths: [Int]) -> Bool {
+  tried.size == @spare.size and depths.size == @spare.size and every node, count in tried {
+    count >= 0 and every i, next in neighbors(@depot, node) {
+      if i < count and @is_open(node, next) and depths[next] == depths[node] + 1 {
+        @is_dead_end(next, tried)
+      }
+    }
+  }
+}
+
+// If the searches from every bus that's short have failed, they've been everywhere.
+proof fn reached_is_dead_end(network: Network, depths: [Int], tried: [Int], node: Int) {
+  require network.are_explained(depths), network.lead_nowhere(tried, depths)
+  require every b in 0..network.depot.buses.size {
+    network.spare[b] <= 0 or network.is_dead_end(b, tried)
+  }
+
+  require 0 <= node < depths.size
+  decreases depths[node] + 1
+  claim depths[node] == unreached or network.is_dead_end(node, tried)
+
+  prove every from in 0..depths.size {
+    if depths[node] > 0 and depths[from] == depths[node] - 1 and network.is_open(from, node) {
+      network.is_dead_end(node, tried)
+    }
+  } by {
+    reached_is_dead_end(network, depths, tried, from)
+    lists_every_link(network.depot, from)
+  }
+}
