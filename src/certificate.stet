@@ -1,10 +1,12 @@
 // A certificate of infeasibility is a group of buses and a group of "full" slots. In the full slots
 // the buses get at most the feeder's headroom, and in the others at most their chargers' limits. If
 // that comes to less than they need, no schedule exists.
+part proofs/certificate
+
 import ./depot { Bus, Depot }
 import ./duality
-import ./flow { Bottleneck }
-import ./schedule { Schedule, is_valid }
+import ./flow { Bottleneck, Bounds }
+import ./schedule { Schedule, is_feasible, is_valid, is_within_limits, shortage, unmet }
 
 // The totals are in watt-slots. Only `check` can make one.
 pub type Certificate {
@@ -17,14 +19,90 @@ pub type Certificate {
 
 pub fn Certificate.shortfall(self) -> Int { @needed - @from_chargers - @from_feeder }
 
-// As prices, a group is 1 for each member and 0 for the rest.
-spec fn as_prices(group: [Bool]) -> [Int] {
-  group.map(is_in => if is_in { 1 } else { 0 })
+pub spec fn is_in(group: [Bool], index: Int) -> Bool { group.get(index) == true }
+
+// The slots of a bus's stay in which only its charger holds it back.
+pub spec fn other_slots(bus: Bus, is_full: [Bool]) -> Int {
+  range_list(bus.arrival, bus.departure).count(t => not is_in(is_full, t))
 }
 
-// Counts the slots of a bus's stay in which only its charger holds it back.
+// These are a certificate's three totals, over the first `count` buses or slots.
+pub spec fn needs_in(depot: Depot, group: Bottleneck, count: Int) -> Int {
+  range_list(0, count).sum(b => {
+    if is_in(group.has_bus, b) and depot.buses.get(b) is some(bus) {
+      bus.need(depot.slot_minutes)
+    } else {
+      0
+    }
+  })
+}
+
+pub spec fn chargers_in(depot: Depot, group: Bottleneck, count: Int) -> Int {
+  range_list(0, count).sum(b => {
+    if is_in(group.has_bus, b) and depot.buses.get(b) is some(bus) {
+      bus.limit * other_slots(bus, group.has_slot)
+    } else {
+      0
+    }
+  })
+}
+
+pub spec fn headroom_in(depot: Depot, group: Bottleneck, count: Int) -> Int {
+  range_list(0, count).sum(t => {
+    if is_in(group.has_slot, t) and depot.slots.get(t) is some(slot) {
+      slot.capacity - slot.other_load
+    } else {
+      0
+    }
+  })
+}
+
+pub spec fn shortfall_in(depot: Depot, group: Bottleneck) -> Int {
+  needs_in(depot, group, depot.buses.size)
+    - chargers_in(depot, group, depot.buses.size)
+    - headroom_in(depot, group, depot.slots.size)
+}
+
+pub spec fn Certificate.adds_up(self, depot: Depot) -> Bool {
+  is_about(@bottleneck, depot)
+    and @needed == needs_in(depot, @bottleneck, depot.buses.size)
+    and @from_chargers == chargers_in(depot, @bottleneck, depot.buses.size)
+    and @from_feeder == headroom_in(depot, @bottleneck, depot.slots.size)
+}
+
+pub spec fn is_about(group: Bottleneck, depot: Depot) -> Bool {
+  group.has_bus.size == depot.buses.size and group.has_slot.size == depot.slots.size
+}
+
+// It's the group that a planner should be told about.
+// - If the other load alone is too much, that's the slots where it is, and no bus.
+// - Otherwise its shortfall is the least that the buses go without in any schedule within the
+//   limits, and it has every bus that's short in a schedule that does that well.
+pub spec fn is_the_obstacle(group: Bottleneck, depot: Depot) -> Bool {
+  if depot.is_overloaded() {
+    return not group.has_bus.has(true) and every t, slot in depot.slots {
+      is_in(group.has_slot, t) == (slot.other_load > slot.capacity)
+    }
+  }
+
+  least = shortfall_in(depot, group)
+  (any plan: Schedule {
+    is_within_limits(depot, plan) and shortage(depot, plan) == least
+  })
+    and every plan: Schedule {
+      if is_within_limits(depot, plan) {
+        shortage(depot, plan) > least
+          or (shortage(depot, plan) == least and shorts_only(group, depot, plan))
+      }
+    }
+}
+
+pub spec fn shorts_only(group: Bottleneck, depot: Depot, plan: Schedule) -> Bool {
+  every b in 0..depot.buses.size { unmet(depot, plan, b) <= 0 or is_in(group.has_bus, b) }
+}
+
 pub fn other_slot_count(bus: Bus, is_full: [Bool]) -> Int {
-  claim result == duality.discounts(as_prices(is_full), bus.arrival, bus.departure, 1)
+  claim result == other_slots(bus, is_full)
 
   var count = 0
   for t in bus.arrival..bus.departure {
@@ -38,85 +116,74 @@ pub fn other_slot_count(bus: Bus, is_full: [Bool]) -> Int {
 pub fn check(depot: Depot, bottleneck: Bottleneck) -> Certificate? {
   require bottleneck.has_bus.size == depot.buses.size
   require bottleneck.has_slot.size == depot.slots.size
-  claim every plan: Schedule {
-    if result is not none { not is_valid(depot, plan) }
-  }
+  claim (result is not none) == (shortfall_in(depot, bottleneck) > 0)
+  claim if result is some(found) { found.bottleneck == bottleneck and found.adds_up(depot) }
+  claim if result is not none { not is_feasible(depot) }
 
-  spec prices = as_prices(bottleneck.has_slot)
-  spec values = as_prices(bottleneck.has_bus)
   var needed = 0, from_chargers = 0, from_feeder = 0
   for b, bus in depot.buses {
-    invariant needed - from_chargers
-      == range_list(0, b).sum(done => duality.least_bill(depot, done, prices, values))
+    invariant needed == needs_in(depot, bottleneck, b)
+    invariant from_chargers == chargers_in(depot, bottleneck, b)
 
     if bottleneck.has_bus[b] {
       needed += bus.need(depot.slot_minutes)
       from_chargers += bus.limit * other_slot_count(bus, bottleneck.has_slot)
-    } else {
-      proof nothing_is_below_zero(bottleneck.has_slot, bus.arrival, bus.departure)
     }
   }
 
   for t, slot in depot.slots {
-    invariant from_feeder == headroom_in(depot, bottleneck.has_slot, t)
+    invariant from_feeder == headroom_in(depot, bottleneck, t)
 
     if bottleneck.has_slot[t] { from_feeder += slot.headroom() }
   }
 
   if needed <= from_chargers + from_feeder { return none }
-  prove every plan: Schedule { not is_valid(depot, plan) } by {
-    if is_valid(depot, plan) {
-      duality.fleet_pays_enough(depot, plan, prices, values)
-      feeder_limits_bill(depot, plan, bottleneck.has_slot, depot.slots.size)
-    }
-  }
-
+  proof shortfall_rules_out(depot, bottleneck)
   Certificate { bottleneck, needed, from_chargers, from_feeder }
-}
-
-// The headroom of the full slots before `end`.
-spec fn headroom_in(depot: Depot, is_full: [Bool], end: Int) -> Int {
-  range_list(0, end).sum(t => {
-    if is_full.get(t) == true and depot.slots.get(t) is some(slot) { slot.headroom() } else { 0 }
-  })
-}
-
-proof fn nothing_is_below_zero(group: [Bool], from: Int, to: Int) {
-  claim duality.discounts(as_prices(group), from, to, 0) == 0
-}
-
-proof fn feeder_limits_bill(depot: Depot, plan: Schedule, is_full: [Bool], end: Int) {
-  require is_valid(depot, plan), end <= depot.slots.size
-  decreases end
-  claim range_list(0, end).sum(t => duality.slot_bill(depot, plan, as_prices(is_full), t))
-    <= headroom_in(depot, is_full, end)
-
-  if end > 0 { feeder_limits_bill(depot, plan, is_full, end - 1) }
 }
 
 // Returns a certificate if the depot has no schedule. It uses no floats, and has no tolerance or
 // iteration limit.
 pub fn find(depot: Depot) -> Certificate? {
-  claim every plan: Schedule {
-    if result is not none { not is_valid(depot, plan) }
+  claim (result is none) == is_feasible(depot)
+  claim if result is none { not depot.is_overloaded() }
+  claim if result is some(found) {
+    found.adds_up(depot) and is_the_obstacle(found.bottleneck, depot)
   }
 
-  claim if result is none {
-    every slot in depot.slots { slot.headroom() >= 0 }
-  }
+  found = check(depot, try find_bottleneck(depot))
 
-  check(depot, try find_bottleneck(depot)) else panic("a minimum cut is a certificate")
+  // A minimum cut is a certificate.
+  prove found is not none
+  found
 }
 
 fn find_bottleneck(depot: Depot) -> Bottleneck? {
+  claim if result is none { is_feasible(depot) and not depot.is_overloaded() }
+  claim if result is some(group) {
+    is_about(group, depot) and shortfall_in(depot, group) > 0 and is_the_obstacle(group, depot)
+  }
+
   headroom = depot.slots.map(slot => slot.headroom())
   if headroom.any(room => room < 0) {
-    return Bottleneck {
+    overload = Bottleneck {
       has_bus: List.filled(depot.buses.size, false),
       has_slot: headroom.map(room => room < 0),
     }
+
+    proof overload_is_a_shortfall(depot, overload)
+    return overload
   }
 
   var plan = schedule.idle(depot)
-  flow.top_up(depot, edit plan, flow.charger_bounds(depot), headroom)
+  bounds = flow.charger_bounds(depot)
+  group = flow.top_up(depot, edit plan, bounds, headroom)
+  prove is_within_limits(depot, plan)
+  if group is some(cut) {
+    proof cut_is_the_obstacle(depot, plan, bounds, headroom, cut)
+  } else {
+    prove is_valid(depot, plan)
+  }
+
+  group
 }

@@ -52,6 +52,12 @@ pub fn plan(depot: Depot, max_iterations: Int) -> Outcome {
     every other: Schedule { not is_valid(depot, other) }
   }
 
+  // And one that can't be done gets a certificate, however the solver would have fared.
+  claim result is :infeasible(_) or schedule.is_feasible(depot)
+  claim if result is :infeasible(found) {
+    found.adds_up(depot) and certificate.is_the_obstacle(found.bottleneck, depot)
+  }
+
   if certificate.find(depot) is some(found) { return :infeasible(found) }
 
   relaxed = relaxation.solve(depot, max_iterations)

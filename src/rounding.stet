@@ -29,7 +29,7 @@ fn round_up(value: F64, low: Int, high: Int) -> Int {
 // Returns a schedule that's close to `power`. If the depot is feasible, it meets the rules however
 // wrong `power` is.
 pub fn round(depot: Depot, power: [List<F64>]) -> Schedule {
-  proved require every slot in depot.slots { slot.headroom() >= 0 }
+  proved require not depot.is_overloaded()
   claim is_within_limits(depot, result) and overcharges_none(depot, result)
 
   var plan = rounded_down(depot, power)
@@ -64,7 +64,7 @@ fn slot_totals(depot: Depot, power: [List<F64>]) -> List<F64> {
 
 // Rounds each power down, and further if a bus or a slot would otherwise get too much.
 fn rounded_down(depot: Depot, power: [List<F64>]) -> Schedule {
-  proved require every slot in depot.slots { slot.headroom() >= 0 }
+  proved require not depot.is_overloaded()
   claim is_within_limits(depot, result) and overcharges_none(depot, result)
 
   var plan = schedule.idle(depot), room = depot.slots.map(slot => slot.headroom())

@@ -62,6 +62,10 @@ pub spec fn is_valid(depot: Depot, schedule: Schedule) -> Bool {
     }
 }
 
+pub spec fn is_feasible(depot: Depot) -> Bool {
+  any schedule: Schedule { is_valid(depot, schedule) }
+}
+
 // No bus gets more than its energy, rounded up. Where the site exports power, overcharging would
 // flatten the load, so schedules are only compared with others that don't.
 pub spec fn is_exact(depot: Depot, schedule: Schedule) -> Bool {
@@ -84,6 +88,11 @@ pub spec fn is_within_limits(depot: Depot, schedule: Schedule) -> Bool {
 
 pub spec fn overcharges_none(depot: Depot, schedule: Schedule) -> Bool {
   every b in 0..depot.buses.size { unmet(depot, schedule, b) >= 0 }
+}
+
+// The total that the buses go without, in watt-slots.
+pub spec fn shortage(depot: Depot, schedule: Schedule) -> Int {
+  range_list(0, depot.buses.size).sum(b => max(unmet(depot, schedule, b), 0))
 }
 
 // What bus b draws in slot t.
