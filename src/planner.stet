@@ -62,6 +62,9 @@ pub fn plan(depot: Depot, max_iterations: Int) -> Outcome {
 
   relaxed = relaxation.solve(depot, max_iterations)
   rounded = rounding.round(depot, relaxed.power)
+
+  // The rounding is proved to succeed, so this check is only a second line of defense.
+  prove is_valid(depot, rounded) and is_exact(depot, rounded)
   if not schedule.meets_rules(depot, rounded) { panic("a feasible job can always be rounded") }
 
   prices = bound.prices_from(depot, relaxed)

@@ -2,6 +2,7 @@
 //
 // Rounding each number alone would do both. But in a flow with whole supplies, there's always a way
 // to round every arc up or down that keeps every balance, and a maximum flow finds it.
+import ./certificate
 import ./depot { Depot }
 import ./flow { Bounds }
 import ./schedule {
@@ -31,6 +32,9 @@ fn round_up(value: F64, low: Int, high: Int) -> Int {
 pub fn round(depot: Depot, power: [List<F64>]) -> Schedule {
   proved require not depot.is_overloaded()
   claim is_within_limits(depot, result) and overcharges_none(depot, result)
+  claim if schedule.is_feasible(depot) {
+    schedule.is_valid(depot, result) and schedule.is_exact(depot, result)
+  }
 
   var plan = rounded_down(depot, power)
   totals = slot_totals(depot, power)
@@ -47,7 +51,10 @@ pub fn round(depot: Depot, power: [List<F64>]) -> Schedule {
   // The solver's answer was off, so allow more: first any power, and then any total.
   anywhere = flow.charger_bounds(depot)
   if flow.top_up(depot, edit plan, anywhere, ceilings) is none { return plan }
-  _ = flow.top_up(depot, edit plan, anywhere, headroom)
+  if flow.top_up(depot, edit plan, anywhere, headroom) is some(cut) {
+    proof certificate.cut_is_the_obstacle(depot, plan, anywhere, headroom, cut)
+  }
+
   plan
 }
 
