@@ -22,8 +22,15 @@ pub fn prices_from(depot: Depot, relaxed: Relaxed) -> Prices {
   }
 }
 
+// The bound as README.md tells a user to work it out.
+pub spec fn bound_at(depot: Depot, prices: Prices) -> Int {
+  bills = duality.least_fleet_bill(depot, prices.slots, prices.buses)
+  max(bills + least_remainders(depot, prices.slots, depot.slots.size), 0)
+}
+
 pub fn lower_bound(depot: Depot, prices: Prices) -> i128 {
   require prices.slots.size == depot.slots.size, prices.buses.size == depot.buses.size
+  claim result == bound_at(depot, prices)
   claim every plan: Schedule {
     if is_valid(depot, plan) and is_exact(depot, plan) { result <= cost_of(depot, plan) }
   }

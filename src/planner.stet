@@ -23,20 +23,34 @@ const tolerance_parts = 1_000_000_000
 
 pub fn Solved.gap(self) -> i128 { @cost - @lower_bound }
 
-pub fn plan(depot: Depot, max_iterations: Int) -> Outcome {
-  // A schedule serves every bus within every limit, whether or not the solver stalled.
-  claim if result is :optimal(solved) | :stalled(solved) {
-    is_valid(depot, solved.schedule) and is_exact(depot, solved.schedule)
-  }
-
-  // Its cost is as reported, and no other schedule's is below the bound.
-  claim if result is :optimal(solved) | :stalled(solved) {
-    solved.cost == cost_of(depot, solved.schedule) and every other: Schedule {
-      if is_valid(depot, other) and is_exact(depot, other) {
-        solved.lower_bound <= cost_of(depot, other)
-      }
+// The schedule serves every bus within every limit. Its cost is as reported, and no other
+// schedule's is below the bound, which is the one that the prices give.
+spec fn Solved.is_right_for(self, depot: Depot) -> Bool {
+  is_valid(depot, @schedule)
+    and is_exact(depot, @schedule)
+    and @cost == cost_of(depot, @schedule)
+    and @prices.slots.size == depot.slots.size
+    and @prices.buses.size == depot.buses.size
+    and @lower_bound == bound.bound_at(depot, @prices)
+    and every other: Schedule {
+      if is_valid(depot, other) and is_exact(depot, other) { @lower_bound <= cost_of(depot, other) }
     }
+}
+
+pub spec fn Outcome.is_right_for(self, depot: Depot) -> Bool {
+  match self {
+    :optimal(solved) => solved.is_right_for(depot)
+      and (solved.cost - solved.lower_bound) * 1_000_000_000 <= solved.cost
+    :stalled(solved) => solved.is_right_for(depot)
+      and (solved.cost - solved.lower_bound) * 1_000_000_000 > solved.cost
+    :infeasible(found) => not schedule.is_feasible(depot)
+      and found.adds_up(depot)
+      and certificate.is_the_obstacle(found.bottleneck, depot)
   }
+}
+
+pub fn plan(depot: Depot, max_iterations: Int) -> Outcome {
+  claim result.is_right_for(depot)
 
   // Nothing is called optimal that could be beaten by more than one part in a billion.
   claim if result is :optimal(solved) {
@@ -54,9 +68,6 @@ pub fn plan(depot: Depot, max_iterations: Int) -> Outcome {
 
   // And one that can't be done gets a certificate, however the solver would have fared.
   claim result is :infeasible(_) or schedule.is_feasible(depot)
-  claim if result is :infeasible(found) {
-    found.adds_up(depot) and certificate.is_the_obstacle(found.bottleneck, depot)
-  }
 
   if certificate.find(depot) is some(found) { return :infeasible(found) }
 

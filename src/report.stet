@@ -1,9 +1,13 @@
 // Writes an outcome as JSON, and sums it up in a line. README.md describes the fields.
+part promises
+
 import json { Json }
+import ./bound { Prices }
 import ./certificate { Certificate }
 import ./depot { Depot, Kilo }
+import ./flow { Bottleneck }
 import ./planner { Outcome, Solved }
-import ./schedule
+import ./schedule { Schedule, cost_of, is_exact, is_valid }
 
 type Report = optimal(ScheduleReport) | stalled(ScheduleReport) | infeasible(CertificateReport)
 
@@ -39,16 +43,27 @@ data FullSlot { slot: Int, headroom_kw: Kilo }
 pub data Written { json: Text, summary: Text }
 
 pub fn write(depot: Depot, outcome: Outcome) -> Written {
+  proved require outcome.is_right_for(depot)
+  claim is_true_of(result.json.bytes, depot, outcome)
+
   report: Report = match outcome {
     :optimal(solved) => :optimal(schedule_report(depot, solved))
     :stalled(solved) => :stalled(schedule_report(depot, solved))
     :infeasible(found) => :infeasible(certificate_report(depot, found))
   }
 
-  Written { json: json.pretty(json.encode(report)) + "\n", summary: summary(report) }
+  text = json.pretty(json.encode(report)) + "\n"
+  prove json.means(text, report)
+  prove report.is_true_of(depot)
+  Written { json: text, summary: summary(report) }
 }
 
 fn schedule_report(depot: Depot, solved: Solved) -> ScheduleReport {
+  claim result.shows(depot, solved.schedule) and result.has_prices(solved.prices)
+  claim result.sum_of_squares_w2 == solved.cost and result.lower_bound_w2 == solved.lower_bound
+  proved require solved.prices.slots.size == depot.slots.size
+    and solved.prices.buses.size == depot.buses.size
+
   var buses = List<BusPower>(), slots = List<SlotLoad>()
   for b, bus in depot.buses {
     buses.push(BusPower {
@@ -81,8 +96,18 @@ fn schedule_report(depot: Depot, solved: Solved) -> ScheduleReport {
 }
 
 fn certificate_report(depot: Depot, found: Certificate) -> CertificateReport {
+  proved require found.adds_up(depot)
+  claim result.adds_up() and result.lists(depot, found.bottleneck)
+  claim result.shortfall_kw_slots.units == certificate.shortfall_in(depot, found.bottleneck)
+
+  spec group = found.bottleneck
   var buses = List<BusNeed>(), full_slots = List<FullSlot>()
   for b, bus in depot.buses {
+    invariant are_bus_rows(buses, members(group.has_bus, b), depot, group)
+    invariant buses.sum(row => row.needed_kw_slots.units) == certificate.needs_in(depot, group, b)
+    invariant buses.sum(row => row.charger_kw.units * row.other_slots)
+      == certificate.chargers_in(depot, group, b)
+
     if not found.bottleneck.has_bus[b] { continue }
     buses.push(BusNeed {
       bus: bus.name,
@@ -93,6 +118,10 @@ fn certificate_report(depot: Depot, found: Certificate) -> CertificateReport {
   }
 
   for t, slot in depot.slots {
+    invariant are_slot_rows(full_slots, members(group.has_slot, t), depot)
+    invariant full_slots.sum(row => row.headroom_kw.units)
+      == certificate.headroom_in(depot, group, t)
+
     if not found.bottleneck.has_slot[t] { continue }
     full_slots.push(FullSlot { slot: t, headroom_kw: Kilo.units(slot.headroom()) })
   }

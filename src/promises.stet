@@ -1,0 +1,125 @@
+// What a user can rely on, in terms of the JSON that's printed. A Kilo's `units` are watts.
+part of report
+
+// The text is a JSON report that has the outcome's status, and all that it says is true.
+pub spec fn is_true_of(text: [u8], depot: Depot, outcome: Outcome) -> Bool {
+  any report: Report {
+    json.means(text, report)
+      and report.is_true_of(depot)
+      and (report is :optimal(_)) == (outcome is :optimal(_))
+      and (report is :stalled(_)) == (outcome is :stalled(_))
+  }
+}
+
+spec fn Report.is_true_of(self, depot: Depot) -> Bool {
+  match self {
+    :optimal(printed) => printed.is_true_of(depot) and printed.is_within_a_billionth()
+    :stalled(printed) => printed.is_true_of(depot) and not printed.is_within_a_billionth()
+    :infeasible(printed) => printed.is_true_of(depot)
+  }
+}
+
+spec fn ScheduleReport.is_true_of(self, depot: Depot) -> Bool {
+  // The powers give every bus its energy within every limit, and the cost is theirs.
+  is_schedule = any plan: Schedule {
+    @shows(depot, plan)
+      and is_valid(depot, plan)
+      and is_exact(depot, plan)
+      and @sum_of_squares_w2 == cost_of(depot, plan)
+  }
+
+  is_bound = every other: Schedule {
+    if is_valid(depot, other) and is_exact(depot, other) {
+      @lower_bound_w2 <= cost_of(depot, other)
+    }
+  }
+
+  can_be_checked = any prices: Prices {
+    @has_prices(prices) and @lower_bound_w2 == bound.bound_at(depot, prices)
+  }
+
+  is_schedule and is_bound and can_be_checked
+}
+
+spec fn ScheduleReport.is_within_a_billionth(self) -> Bool {
+  (@sum_of_squares_w2 - @lower_bound_w2) * 1_000_000_000 <= @sum_of_squares_w2
+}
+
+// Every bus and every slot is there, in order, with this schedule's powers and loads.
+spec fn ScheduleReport.shows(self, depot: Depot, plan: Schedule) -> Bool {
+  if @buses.size != depot.buses.size
+      or @slots.size != depot.slots.size
+      or plan.power.size != @buses.size {
+    return false
+  }
+
+  has_powers = every b, row in @buses {
+    row.bus == depot.buses[b].name
+      and row.arrival_slot == depot.buses[b].arrival
+      and row.power_kw.size == plan.power[b].size
+      and every k, power in row.power_kw { power.units == plan.power[b][k] }
+  }
+
+  has_loads = every t, row in @slots {
+    row.slot == t
+      and row.charging_kw.units == schedule.charging(depot, plan, t)
+      and row.load_kw.units == depot.slots[t].other_load + row.charging_kw.units
+  }
+
+  has_peak = (every row in @slots { row.load_kw <= @peak_kw })
+    and (@slots.is_empty() or any row in @slots { row.load_kw == @peak_kw })
+
+  @slot_minutes == depot.slot_minutes and has_powers and has_loads and has_peak
+}
+
+spec fn ScheduleReport.has_prices(self, prices: Prices) -> Bool {
+  prices.buses == @buses.map(row => row.price) and prices.slots == @slots.map(row => row.price)
+}
+
+spec fn CertificateReport.is_true_of(self, depot: Depot) -> Bool {
+  not schedule.is_feasible(depot) and @adds_up() and any group: Bottleneck {
+    @lists(depot, group)
+      and certificate.is_the_obstacle(group, depot)
+      and @shortfall_kw_slots.units == certificate.shortfall_in(depot, group)
+  }
+}
+
+// This is README.md's table, which needs nothing but the printed numbers.
+spec fn CertificateReport.adds_up(self) -> Bool {
+  @needed_kw_slots.units == @buses.sum(row => row.needed_kw_slots.units)
+    and @from_chargers_kw_slots.units == @buses.sum(row => row.charger_kw.units * row.other_slots)
+    and @from_feeder_kw_slots.units == @full_slots.sum(row => row.headroom_kw.units)
+    and @shortfall_kw_slots.units
+      == @needed_kw_slots.units - @from_chargers_kw_slots.units - @from_feeder_kw_slots.units
+    and @shortfall_kw_slots.units > 0
+}
+
+// The rows are the group's buses and slots, each once and in order, with the job's own numbers.
+spec fn CertificateReport.lists(self, depot: Depot, group: Bottleneck) -> Bool {
+  @slot_minutes == depot.slot_minutes
+    and certificate.is_about(group, depot)
+    and are_bus_rows(@buses, members(group.has_bus, depot.buses.size), depot, group)
+    and are_slot_rows(@full_slots, members(group.has_slot, depot.slots.size), depot)
+}
+
+spec fn members(group: [Bool], count: Int) -> [Int] {
+  range_list(0, count).filter(index => certificate.is_in(group, index))
+}
+
+spec fn are_bus_rows(rows: [BusNeed], buses: [Int], depot: Depot, group: Bottleneck) -> Bool {
+  rows.size == buses.size and every i, row in rows {
+    depot.buses.get(buses[i]) is some(bus)
+      and row.bus == bus.name
+      and row.needed_kw_slots.units == bus.need(depot.slot_minutes)
+      and row.charger_kw.units == bus.limit
+      and row.other_slots == certificate.other_slots(bus, group.has_slot)
+  }
+}
+
+spec fn are_slot_rows(rows: [FullSlot], slots: [Int], depot: Depot) -> Bool {
+  rows.size == slots.size and every i, row in rows {
+    row.slot == slots[i]
+      and depot.slots.get(row.slot) is some(slot)
+      and row.headroom_kw.units == slot.capacity - slot.other_load
+  }
+}
