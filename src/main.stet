@@ -54,17 +54,56 @@ table exit_for(outcome: Outcome) -> Exit {
 }
 
 fn finish(exit: Exit, message: Str) -> u8 {
+  claim result == exit.code
+
   io.report(exit.code, "depot-charge: {system.unquoted_line(message)}")
 }
 
-fn main() -> u8 {
-  options = cli.read<Options>("depot-charge") catch e { return cli.report(e) }
-  job = read_depot(options) catch e { return finish(:bad_input, e.message) }
-  outcome = planner.plan(job, options.max_iterations)
-  written = report.write(job, outcome)
-  io.with_stdout(add => add(written.json)) catch e {
-    return finish(:output_lost, "the output is incomplete: {e.text()}")
+fn print(text: Str) {
+  claim if succeeds { io.printed() == text.bytes }
+
+  io.with_stdout(add => add(text))
+}
+
+// Returns the exit code. It only fails if the output is lost.
+fn answer(job: Depot, max_iterations: Int) -> u8 {
+  // All that's printed is one true report, and the exit code is its status.
+  claim if succeeds {
+    io.printed() is some(text) and match result {
+      0 => report.is_true_of(text, job, :optimal)
+      1 => report.is_true_of(text, job, :infeasible)
+      3 => report.is_true_of(text, job, :stalled)
+      else => false
+    }
   }
 
-  finish(exit_for(outcome), written.summary)
+  outcome = planner.plan(job, max_iterations)
+  written = report.write(job, outcome)
+  exit = exit_for(outcome)
+  prove match exit.code {
+    0 => report.is_true_of(written.json.bytes, job, :optimal)
+    1 => report.is_true_of(written.json.bytes, job, :infeasible)
+    3 => report.is_true_of(written.json.bytes, job, :stalled)
+    else => false
+  }
+
+  print(written.json)
+  prove io.printed() == written.json.bytes
+  finish(exit, written.summary)
+}
+
+fn main() -> u8 {
+  // The job that was read gets one answer, and nothing else is printed but help.
+  claim after read_depot(_) returned _ { answer called }
+  claim answer.calls.size <= 1
+  claim before answer(job, _) { last read_depot returned job_read and job_read == job }
+  claim never uses Stdout except [answer, cli.read, cli.report]
+  claim every answer returned code { result == code }
+  claim result == 4 or answer never failed
+
+  options = cli.read<Options>("depot-charge") catch e { return cli.report(e) }
+  job = read_depot(options) catch e { return finish(:bad_input, e.message) }
+  answer(job, options.max_iterations) catch e {
+    finish(:output_lost, "the output is incomplete: {e.text()}")
+  }
 }

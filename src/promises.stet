@@ -1,13 +1,22 @@
 // What a user can rely on, in terms of the JSON that's printed. A Kilo's `units` are watts.
 part of report
 
-// The text is a JSON report that has the outcome's status, and all that it says is true.
-pub spec fn is_true_of(text: [u8], depot: Depot, outcome: Outcome) -> Bool {
+pub type Status = optimal | stalled | infeasible
+
+// The text is a JSON report that has this status, and all that it says is true.
+pub spec fn is_true_of(text: [u8], depot: Depot, status: Status) -> Bool {
+  opaque
+
   any report: Report {
-    json.means(text, report)
-      and report.is_true_of(depot)
-      and (report is :optimal(_)) == (outcome is :optimal(_))
-      and (report is :stalled(_)) == (outcome is :stalled(_))
+    json.means(text, report) and report.status() == status and report.is_true_of(depot)
+  }
+}
+
+spec fn Report.status(self) -> Status {
+  match self {
+    :optimal(_) => :optimal
+    :stalled(_) => :stalled
+    :infeasible(_) => :infeasible
   }
 }
 

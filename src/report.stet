@@ -44,7 +44,11 @@ pub data Written { json: Text, summary: Text }
 
 pub fn write(depot: Depot, outcome: Outcome) -> Written {
   proved require outcome.is_right_for(depot)
-  claim is_true_of(result.json.bytes, depot, outcome)
+  claim match outcome {
+    :optimal(_) => is_true_of(result.json.bytes, depot, :optimal)
+    :stalled(_) => is_true_of(result.json.bytes, depot, :stalled)
+    :infeasible(_) => is_true_of(result.json.bytes, depot, :infeasible)
+  }
 
   report: Report = match outcome {
     :optimal(solved) => :optimal(schedule_report(depot, solved))
