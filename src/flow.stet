@@ -101,12 +101,15 @@ pub fn top_up(depot: Depot, edit plan: Schedule, bounds: Bounds, ceilings: [Int]
   claim fits(depot, plan, bounds, ceilings)
   claim (result is none) == every b in 0..depot.buses.size { unmet(depot, plan, b) == 0 }
   claim if result is some(bottleneck) { blocks(bottleneck, depot, plan, bounds, ceilings) }
+  claim terminates
 
   var network = Network.new(depot, plan, bounds, ceilings)
   var depths = network.depths()
-  while network.saturate(depths) {
+  loop {
     invariant network.is_balanced() and network.are_depths(depths)
+    decreases network.total_unmet()
 
+    if not network.saturate(depths) { break }
     depths = network.depths()
   }
 
@@ -227,6 +230,7 @@ fn Network.depths(self) -> List<Int> {
   while queue.get(done) is some(node) {
     invariant @are_explained(depths) and is_queue_of(queue, depths) and @has_sources(depths)
     invariant 0 <= done <= queue.size and every i in 0..done { @is_explored(queue[i], depths) }
+    decreases depths.count_of(unreached) + queue.size - done
 
     @explore(node, edit depths, edit queue)
     done += 1
@@ -241,12 +245,17 @@ fn Network.explore(self, node: Size, edit depths: [Int], edit queue: List<Size>)
   proved require node < depths.size and depths[node] != unreached
   claim @are_explained(depths) and is_queue_of(queue, depths) and @is_explored(node, depths)
   claim (old queue).is_prefix_of(queue)
+  claim depths.count_of(unreached) + queue.size
+    == (old depths).count_of(unreached) + (old queue).size
   claim every n, depth in old depths { depth == unreached or depths[n] == depth }
 
   var index = 0
   while @neighbor(node, index) is some(next) {
     invariant @are_explained(depths) and is_queue_of(queue, depths)
+    decreases neighbors(@depot, node).size - index
     invariant (old queue).is_prefix_of(queue)
+    invariant depths.count_of(unreached) + queue.size
+      == (old depths).count_of(unreached) + (old queue).size
     invariant every n, depth in old depths { depth == unreached or depths[n] == depth }
     invariant every i, seen in neighbors(@depot, node) {
       if i < index and @is_open(node, seen) { depths[seen] != unreached }
@@ -269,19 +278,31 @@ fn Network.explore(self, node: Size, edit depths: [Int], edit queue: List<Size>)
 fn Network.saturate(edit self, depths: [Int]) -> Bool {
   proved require @is_balanced() and @are_depths(depths)
   claim @is_balanced()
+  claim if result { @total_unmet() < (old self).total_unmet() }
   claim result or (identical(self, old self) and @reaches_no_room(depths))
 
   var tried = List.filled(@spare.size, 0), has_sent = false
   for b in 0..@depot.buses.size {
     invariant @is_balanced() and tried.size == @spare.size
-    invariant has_sent or identical(self, old self)
+    invariant if has_sent {
+      @total_unmet() < (old self).total_unmet()
+    } else {
+      identical(self, old self)
+    }
+
     invariant has_sent or @lead_nowhere(tried, depths)
     invariant has_sent
       or every earlier in 0..b { @spare[earlier] == 0 or @is_dead_end(earlier, tried) }
 
     while @spare[b] > 0 and @find_path(b, depths, edit tried) is some(path) {
       invariant @is_balanced() and tried.size == @spare.size
-      invariant has_sent or identical(self, old self)
+      decreases @total_unmet()
+      invariant if has_sent {
+        @total_unmet() < (old self).total_unmet()
+      } else {
+        identical(self, old self)
+      }
+
       invariant has_sent or @lead_nowhere(tried, depths)
       invariant has_sent
         or every earlier in 0..b { @spare[earlier] == 0 or @is_dead_end(earlier, tried) }
@@ -313,6 +334,11 @@ fn Network.find_path(self, start: Size, depths: [Int], edit tried: [Int]) -> Lis
 
   var path: List<Size> = [start]
   while path.last() is some(node) {
+    decreases (
+      Int(path.size > 0),
+      untried(@depot, tried),
+      deepest(depths) - depths[start] + 1 - path.size,
+    )
     invariant @is_walk(path, depths) and (path.is_empty() or path[0] == start)
     invariant every n, count in old tried { count <= tried[n] }
     invariant every i in 1..path.size {
@@ -323,16 +349,21 @@ fn Network.find_path(self, start: Size, depths: [Int], edit tried: [Int]) -> Lis
       @lead_nowhere(tried, depths) and (path.size > 0 or @is_dead_end(start, tried))
     }
 
+    spec tried_before = tried
     if not @is_bus(node) and @spare[node] > 0 { return path }
     if @neighbor(node, tried[node]) is some(next) {
       if depths[next] == depths[node] + 1 and @room(node, next) > 0 {
         path.push(next)
       } else {
         tried[node] += 1
+        proof one_more_tried(@depot, tried_before, tried, node)
       }
     } else {
       _ = path.pop()
-      if path.last() is some(previous) { tried[previous] += 1 }
+      if path.last() is some(previous) {
+        tried[previous] += 1
+        proof one_more_tried(@depot, tried_before, tried, previous)
+      }
     }
   }
 
@@ -340,13 +371,13 @@ fn Network.find_path(self, start: Size, depths: [Int], edit tried: [Int]) -> Lis
 }
 
 fn Network.send(edit self, path: [Size], depths: ProofOnly<List<Int>>) {
-  proved require @is_balanced() and @is_path(path, depths)
-  claim @is_balanced()
+  proved require @is_balanced() and @is_path(path, depths) and @spare[path[0]] > 0
+  claim @is_balanced() and @total_unmet() < (old self).total_unmet()
 
   (first, last) = (path[0], path[path.size - 1])
   var amount = min(@spare[first], @spare[last])
   for i in 1..path.size {
-    invariant 0 <= amount <= min(@spare[first], @spare[last])
+    invariant 0 < amount <= min(@spare[first], @spare[last])
     invariant every j in 1..i { amount <= @room_on(path[j - 1], path[j]) }
 
     amount = min(amount, @room(path[i - 1], path[i]))
@@ -360,6 +391,9 @@ fn Network.send(edit self, path: [Size], depths: ProofOnly<List<Int>>) {
 
     @step(path[i - 1], path[i], amount)
   }
+
+  prove @spare[..@depot.buses.size]
+    == (old @spare)[..@depot.buses.size].with_item_at(first, (old @spare)[first] - amount)
 }
 
 // Along a path, the next step undoes what this one does to the spare of `to`.

@@ -51,6 +51,7 @@ pub spec fn Outcome.is_right_for(self, depot: Depot) -> Bool {
 
 pub fn plan(depot: Depot, max_iterations: Int) -> Outcome {
   claim result.is_right_for(depot)
+  claim terminates
 
   // Nothing is called optimal that could be beaten by more than one part in a billion.
   claim if result is :optimal(solved) {

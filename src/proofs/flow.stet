@@ -181,3 +181,36 @@ proof fn reached_is_dead_end(network: Network, depths: [Int], tried: [Int], node
     lists_every_link(network.depot, from)
   }
 }
+
+// Each path lowers this, which is why the flow ends.
+spec fn Network.total_unmet(self) -> Int { @spare[..@depot.buses.size].sum() }
+
+// A search either goes deeper or tries one more step, which is why it ends.
+spec fn deepest(depths: [Int]) -> Int {
+  claim every depth in depths { depth <= result }
+
+  depths.max() else 0
+}
+
+spec fn untried_at(depot: Depot, tried: [Int], node: Int) -> Int {
+  max(neighbors(depot, node).size - (tried.get(node) else 0), 0)
+}
+
+spec fn untried(depot: Depot, tried: [Int]) -> Int {
+  claim result >= 0
+
+  range_list(0, tried.size).sum(node => untried_at(depot, tried, node))
+}
+
+proof fn one_more_tried(depot: Depot, before: [Int], after: [Int], node: Int) {
+  require 0 <= node < before.size, before[node] < neighbors(depot, node).size
+  require after == before.with_item_at(node, before[node] + 1)
+  claim untried(depot, after) < untried(depot, before)
+
+  sum_differs_at(
+    range_list(0, before.size),
+    node,
+    n => untried_at(depot, before, n),
+    n => untried_at(depot, after, n),
+  )
+}
