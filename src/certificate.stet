@@ -159,6 +159,7 @@ pub fn find(depot: Depot) -> Certificate? {
 }
 
 fn find_bottleneck(depot: Depot) -> Bottleneck? {
+  claim never panics
   claim if result is none { is_feasible(depot) and not depot.is_overloaded() }
   claim if result is some(group) {
     is_about(group, depot) and shortfall_in(depot, group) > 0 and is_the_obstacle(group, depot)

@@ -5,7 +5,7 @@
 // loses energy, and no slot's total ever falls.
 part proofs/flow
 
-import ./depot { Depot }
+import ./depot { Depot, max_amount }
 import ./schedule { Schedule, charging, has_shape, overcharges_none, power_at, unmet }
 
 // The least and the most power for each bus in each slot of its stay.
@@ -36,7 +36,9 @@ pub spec fn is_between(depot: Depot, plan: Schedule, bounds: Bounds) -> Bool {
     and has_shape(depot, bounds.low)
     and has_shape(depot, bounds.high)
     and every b, row in plan.power {
-      every k, power in row { bounds.low.power[b][k] <= power <= bounds.high.power[b][k] }
+      every k, power in row {
+        0 <= bounds.low.power[b][k] <= power <= bounds.high.power[b][k]
+      }
     }
 }
 
@@ -45,7 +47,7 @@ pub spec fn fits(depot: Depot, plan: Schedule, bounds: Bounds, ceilings: [Int]) 
   is_between(depot, plan, bounds)
     and ceilings.size == depot.slots.size
     and overcharges_none(depot, plan)
-    and every t, ceiling in ceilings { charging(depot, plan, t) <= ceiling }
+    and every t, ceiling in ceilings { charging(depot, plan, t) <= ceiling <= 2 * max_amount }
 }
 
 // The buses that are still short, and the buses and slots that they compete with. Every one of
@@ -102,6 +104,7 @@ pub fn top_up(depot: Depot, edit plan: Schedule, bounds: Bounds, ceilings: [Int]
   claim (result is none) == every b in 0..depot.buses.size { unmet(depot, plan, b) == 0 }
   claim if result is some(bottleneck) { blocks(bottleneck, depot, plan, bounds, ceilings) }
   claim terminates
+  claim never panics
 
   var network = Network.new(depot, plan, bounds, ceilings)
   var depths = network.depths()
@@ -147,7 +150,9 @@ fn Network.new(depot: Depot, plan: Schedule, bounds: Bounds, ceilings: [Int]) ->
   proved require fits(depot, plan, bounds, ceilings)
   claim result.depot == depot and result.bounds == bounds and result.ceilings == ceilings
   claim result.is_balanced()
+  claim never panics
 
+  proof schedule.partial_sums_are_less(depot, plan)
   var spare = List<Int>()
   for b, bus in depot.buses {
     spare.push(bus.need(depot.slot_minutes) - plan.power[b].sum())
@@ -184,6 +189,7 @@ fn Network.is_bus(self, node: Size) -> Bool { node < @depot.buses.size }
 fn Network.neighbor(self, node: Size, index: Size) -> Size? {
   proved require node < @spare.size
   claim result == neighbors(@depot, node).get(index)
+  claim never panics
 
   if not @is_bus(node) {
     return try @buses_by_slot[node - @depot.buses.size].get(index)
@@ -202,6 +208,7 @@ fn Network.cell(self, from: Size, to: Size) -> (Size, Size) {
 fn Network.room(self, from: Size, to: Size) -> Int {
   proved require are_linked(@depot, from, to)
   claim result == room_in(@depot, @plan, @bounds, from, to)
+  claim never panics
 
   (b, k) = @cell(from, to)
   if @is_bus(from) {
@@ -214,6 +221,7 @@ fn Network.room(self, from: Size, to: Size) -> Int {
 // Returns each node's distance from the nearest bus that's short, by steps that have room.
 fn Network.depths(self) -> List<Int> {
   claim @are_depths(result)
+  claim never panics
 
   var depths = List.filled(@spare.size, unreached), queue = List<Size>()
   for b in 0..@depot.buses.size {
@@ -245,6 +253,7 @@ fn Network.explore(self, node: Size, edit depths: [Int], edit queue: List<Size>)
   proved require node < depths.size and depths[node] != unreached
   claim @are_explained(depths) and is_queue_of(queue, depths) and @is_explored(node, depths)
   claim (old queue).is_prefix_of(queue)
+  claim never panics
   claim depths.count_of(unreached) + queue.size
     == (old depths).count_of(unreached) + (old queue).size
   claim every n, depth in old depths { depth == unreached or depths[n] == depth }
@@ -280,10 +289,11 @@ fn Network.saturate(edit self, depths: [Int]) -> Bool {
   claim @is_balanced()
   claim if result { @total_unmet() < (old self).total_unmet() }
   claim result or (identical(self, old self) and @reaches_no_room(depths))
+  claim never panics
 
   var tried = List.filled(@spare.size, 0), has_sent = false
   for b in 0..@depot.buses.size {
-    invariant @is_balanced() and tried.size == @spare.size
+    invariant @is_balanced() and @are_counts(tried)
     invariant if has_sent {
       @total_unmet() < (old self).total_unmet()
     } else {
@@ -295,7 +305,7 @@ fn Network.saturate(edit self, depths: [Int]) -> Bool {
       or every earlier in 0..b { @spare[earlier] == 0 or @is_dead_end(earlier, tried) }
 
     while @spare[b] > 0 and @find_path(b, depths, edit tried) is some(path) {
-      invariant @is_balanced() and tried.size == @spare.size
+      invariant @is_balanced() and @are_counts(tried)
       decreases @total_unmet()
       invariant if has_sent {
         @total_unmet() < (old self).total_unmet()
@@ -323,10 +333,11 @@ fn Network.saturate(edit self, depths: [Int]) -> Bool {
 
 // `tried` counts the neighbors of each node that are known to lead nowhere.
 fn Network.find_path(self, start: Size, depths: [Int], edit tried: [Int]) -> List<Size>? {
-  proved require start < @depot.buses.size
-    and depths.size == @spare.size
-    and tried.size == depths.size
+  proved require start < @depot.buses.size and @are_counts(tried)
+  proved require depths.size == @spare.size and every depth in depths { depth < max_size }
   claim if result is some(path) { @is_path(path, depths) and path[0] == start }
+  claim @are_counts(tried)
+  claim never panics
   claim every node, count in old tried { count <= tried[node] }
   claim if @lead_nowhere(old tried, depths) {
     @lead_nowhere(tried, depths) and (result is not none or @is_dead_end(start, tried))
@@ -339,6 +350,7 @@ fn Network.find_path(self, start: Size, depths: [Int], edit tried: [Int]) -> Lis
       untried(@depot, tried),
       deepest(depths) - depths[start] + 1 - path.size,
     )
+    invariant @are_counts(tried)
     invariant @is_walk(path, depths) and (path.is_empty() or path[0] == start)
     invariant every n, count in old tried { count <= tried[n] }
     invariant every i in 1..path.size {
@@ -373,6 +385,7 @@ fn Network.find_path(self, start: Size, depths: [Int], edit tried: [Int]) -> Lis
 fn Network.send(edit self, path: [Size], depths: ProofOnly<List<Int>>) {
   proved require @is_balanced() and @is_path(path, depths) and @spare[path[0]] > 0
   claim @is_balanced() and @total_unmet() < (old self).total_unmet()
+  claim never panics
 
   (first, last) = (path[0], path[path.size - 1])
   var amount = min(@spare[first], @spare[last])
@@ -399,6 +412,10 @@ fn Network.send(edit self, path: [Size], depths: ProofOnly<List<Int>>) {
 // Along a path, the next step undoes what this one does to the spare of `to`.
 fn Network.step(edit self, from: Size, to: Size, amount: Int) {
   proved require are_linked(@depot, from, to) and 0 <= amount <= @room_on(from, to)
+  proved require amount <= max_size
+    and @spare[from].abs() <= 2 * max_size
+    and @spare[to].abs() <= 2 * max_size
+  claim never panics
   claim every node, spare in @spare {
     spare == (old @spare)[node] + moved(@depot, from, to, amount, node)
   }

@@ -16,15 +16,24 @@ const noise = 0.000_731
 // These two return the nearest number from `low` to `high`, since a solver that has stalled may
 // propose anything.
 pub fn round_down(value: F64, low: Int, high: Int) -> Int {
+  proved require low <= high
   claim low <= result <= high
+  claim never panics
 
   (value + noise).floor().to_int_clamped(low, high)
 }
 
 fn round_up(value: F64, low: Int, high: Int) -> Int {
+  proved require low <= high
   claim low <= result <= high
+  claim never panics
 
   (value - noise).ceil().to_int_clamped(low, high)
+}
+
+// There's a number for each bus in each slot of its stay.
+pub spec fn has_rows(power: [List<F64>], depot: Depot) -> Bool {
+  power.size == depot.buses.size and every b, bus in depot.buses { power[b].size == bus.stay() }
 }
 
 // Returns a schedule that's close to `power`. If the depot is feasible, it meets the rules however
@@ -36,9 +45,13 @@ pub fn round(depot: Depot, power: [List<F64>]) -> Schedule {
     schedule.is_valid(depot, result) and schedule.is_exact(depot, result)
   }
 
+  proved require has_rows(power, depot)
+  claim never panics
+
   var plan = rounded_down(depot, power)
   totals = slot_totals(depot, power)
   headroom = depot.slots.map(slot => slot.headroom())
+  proof schedule.partial_sums_are_less(depot, plan)
   used = schedule.charging_by_slot(depot, plan)
   floors = List.filled_by(totals.size, t => round_down(totals[t], used[t], headroom[t]))
   ceilings = List.filled_by(totals.size, t => round_up(totals[t], floors[t], headroom[t]))
@@ -59,7 +72,9 @@ pub fn round(depot: Depot, power: [List<F64>]) -> Schedule {
 }
 
 fn slot_totals(depot: Depot, power: [List<F64>]) -> List<F64> {
+  proved require has_rows(power, depot)
   claim result.size == depot.slots.size
+  claim never panics
 
   var totals = List.filled(depot.slots.size, 0.0)
   for b, bus in depot.buses {
@@ -73,6 +88,8 @@ fn slot_totals(depot: Depot, power: [List<F64>]) -> List<F64> {
 fn rounded_down(depot: Depot, power: [List<F64>]) -> Schedule {
   proved require not depot.is_overloaded()
   claim is_within_limits(depot, result) and overcharges_none(depot, result)
+  proved require has_rows(power, depot)
+  claim never panics
 
   var plan = schedule.idle(depot), room = depot.slots.map(slot => slot.headroom())
   for b, bus in depot.buses {
@@ -116,6 +133,8 @@ fn rounded_up(depot: Depot, power: [List<F64>], low: Schedule) -> Schedule {
   proved require is_within_chargers(depot, low)
   claim is_within_chargers(depot, result)
   claim flow.is_between(depot, low, Bounds { low, high: result })
+  proved require has_rows(power, depot)
+  claim never panics
 
   var high = copy low
   for b, bus in depot.buses {

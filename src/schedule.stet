@@ -138,6 +138,40 @@ proof fn one_row_differs(
   if count > 0 { one_row_differs(depot, before, after, b, t, count - 1) }
 }
 
+// So if a schedule's totals fit in an Int, adding it up can't overflow.
+pub proof fn partial_sums_are_less(depot: Depot, schedule: Schedule) {
+  require has_shape(depot, schedule),
+    every row in schedule.power {
+      every power in row { power >= 0 }
+    }
+
+  claim every row in schedule.power {
+    every k in 0..=row.size { 0 <= row[..k].sum() <= row.sum() }
+  }
+
+  claim every t in 0..depot.slots.size {
+    every count in 0..=depot.buses.size {
+      0 <= drawn_by(depot, schedule, count, t) <= charging(depot, schedule, t)
+    }
+  } by {
+    more_buses_draw_more(depot, schedule, count, depot.buses.size, t)
+  }
+}
+
+proof fn more_buses_draw_more(depot: Depot, schedule: Schedule, fewer: Int, more: Int, t: Int) {
+  require 0 <= fewer <= more,
+    every row in schedule.power {
+      every power in row { power >= 0 }
+    }
+
+  decreases more
+  claim 0 <= drawn_by(depot, schedule, fewer, t) <= drawn_by(depot, schedule, more, t)
+
+  if more > 0 {
+    more_buses_draw_more(depot, schedule, min(fewer, more - 1), more - 1, t)
+  }
+}
+
 // Returns what all of the buses draw in each slot.
 pub fn charging_by_slot(depot: Depot, schedule: Schedule) -> List<Int> {
   require schedule.power.size == depot.buses.size
@@ -146,7 +180,15 @@ pub fn charging_by_slot(depot: Depot, schedule: Schedule) -> List<Int> {
   claim every t in 0..result.size { result[t] == charging(depot, schedule, t) }
 
   var totals = List.filled(depot.slots.size, 0)
-  for b, bus in depot.buses { add_row(edit totals, bus, schedule.power[b]) }
+  for b, bus in depot.buses {
+    invariant every t, total in totals { total == drawn_by(depot, schedule, b, t) }
+
+    prove every t in 0..totals.size {
+      drawn_by(depot, schedule, b + 1, t) == totals[t] + draw(bus, schedule.power[b], t)
+    }
+
+    add_row(edit totals, bus, schedule.power[b])
+  }
 
   totals
 }
@@ -154,7 +196,13 @@ pub fn charging_by_slot(depot: Depot, schedule: Schedule) -> List<Int> {
 fn add_row(edit totals: [Int], bus: Bus, row: [Int]) {
   claim every t in 0..totals.size { totals[t] == (old totals)[t] + draw(bus, row, t) }
 
-  for k, power in row { totals[bus.arrival + k] += power }
+  for k, power in row {
+    invariant every t, total in totals {
+      total == (old totals)[t] + if t < bus.arrival + k { draw(bus, row, t) } else { 0 }
+    }
+
+    totals[bus.arrival + k] += power
+  }
 }
 
 // Tests a schedule against every rule, in exact arithmetic.

@@ -1,6 +1,9 @@
 // The terms and lemmas for the proofs in flow.stet.
 part of flow
 
+// No list is longer than this and no need is larger, so sums of a few such numbers can't overflow.
+const max_size = 1 << 56
+
 spec fn is_there(depot: Depot, b: Int, t: Int) -> Bool {
   depot.buses.get(b) is some(bus) and bus.arrival <= t < bus.departure
 }
@@ -8,6 +11,7 @@ spec fn is_there(depot: Depot, b: Int, t: Int) -> Bool {
 // Those of the first `count` buses that are there in slot t.
 spec fn visitors(depot: Depot, count: Int, t: Int) -> [Int] {
   decreases count
+  claim result.size <= max(count, 0)
   claim every b in result { b < count and is_there(depot, b, t) }
   claim every b in 0..count {
     if is_there(depot, b, t) { result.has(b) }
@@ -63,7 +67,7 @@ spec fn are_spares(spare: [Int], depot: Depot, plan: Schedule, ceilings: [Int]) 
 
 // No bus is overcharged, and no slot is over its ceiling. That's only untrue partway along a path.
 spec fn Network.is_balanced(self) -> Bool {
-  every spare in @spare { spare >= 0 }
+  every spare in @spare { 0 <= spare <= max_size }
 }
 
 // Each step has room, and goes one deeper.
@@ -108,7 +112,7 @@ spec fn Network.has_sources(self, depths: [Int]) -> Bool {
 // A node that was reached is a bus that's short, or is one step on from another.
 spec fn Network.are_explained(self, depths: [Int]) -> Bool {
   depths.size == @spare.size
-    and (every depth in depths { depth >= unreached })
+    and (every depth in depths { unreached <= depth < max_size })
     and (every node, depth in depths {
       if depth == 0 { node < @depot.buses.size and @spare[node] > 0 }
     })
@@ -134,7 +138,9 @@ spec fn Network.are_depths(self, depths: [Int]) -> Bool {
 // The queue has just the nodes that have been reached.
 spec fn is_queue_of(queue: [Size], depths: [Int]) -> Bool {
   (every node in queue { node < depths.size and depths[node] != unreached })
-    and every node, depth in depths { depth == unreached or queue.has(node) }
+    and every node, depth in depths {
+      depth == unreached or (depth < queue.size and queue.has(node))
+    }
 }
 
 spec fn Network.has_room(self, node: Int) -> Bool {
@@ -143,6 +149,11 @@ spec fn Network.has_room(self, node: Int) -> Bool {
 
 spec fn Network.reaches_no_room(self, depths: [Int]) -> Bool {
   every node, depth in depths { depth == unreached or not @has_room(node) }
+}
+
+spec fn Network.are_counts(self, tried: [Int]) -> Bool {
+  tried.size == @spare.size
+    and every node, count in tried { 0 <= count <= neighbors(@depot, node).size }
 }
 
 // No path can end at this node, and every way on from it has been tried.
