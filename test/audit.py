@@ -9,6 +9,7 @@ import json
 import math
 import os
 import random
+import re
 import subprocess
 from decimal import Decimal
 from fractions import Fraction
@@ -112,6 +113,25 @@ def audit_schedule(result, buses, slots):
     assert (result["status"] == "optimal") == ((cost - bound) * 10**9 <= cost)
 
 
+def audit_summary(line, result, minutes):
+    """The line on standard error has to agree with the JSON."""
+    assert line.startswith(f"depot-charge: {result['status']}: "), line
+    if result["status"] != "infeasible":
+        peak, gap = re.search(r"peak (\S+) kW, relative gap (\S+),", line).groups()
+        assert (Decimal(peak), Decimal(gap)) == (result["peak_kw"], result["relative_gap"]), line
+    elif result["buses"]:
+        count, *amounts = re.search(r"(\S+) bus.* (\S+) kWh, .* (\S+) kWh", line).groups()
+        needed = milli(result["needed_kw_slots"])
+        deliverable = needed - milli(result["shortfall_kw_slots"])
+        assert int(count.replace(",", "")) == len(result["buses"]), line
+        assert list(map(milli, amounts)) == [
+            math.ceil(Fraction(needed * minutes, 60)),
+            math.floor(Fraction(deliverable * minutes, 60)),
+        ], line
+    else:
+        assert f"capacity in {len(result['full_slots']):,} slot" in line, line
+
+
 def run(minutes, *options):
     """Returns the status, once the result has passed its audit."""
     command = [os.environ["PROGRAM"], "buses.csv", "site.csv", "--slot-minutes", str(minutes)]
@@ -121,6 +141,7 @@ def run(minutes, *options):
     assert done.returncode == {"optimal": 0, "infeasible": 1, "stalled": 3}[result["status"]]
     audit = audit_certificate if result["status"] == "infeasible" else audit_schedule
     audit(result, *read_job(minutes))
+    audit_summary(done.stderr.decode(), result, minutes)
     return result["status"]
 
 
