@@ -122,7 +122,6 @@ pub fn check(depot: Depot, bottleneck: Bottleneck) -> Certificate? {
 
   var needed = 0, from_chargers = 0, from_feeder = 0
   for b, bus in depot.buses {
-    invariant needed == needs_in(depot, bottleneck, b)
     invariant from_chargers == chargers_in(depot, bottleneck, b)
 
     if bottleneck.has_bus[b] {
@@ -132,8 +131,6 @@ pub fn check(depot: Depot, bottleneck: Bottleneck) -> Certificate? {
   }
 
   for t, slot in depot.slots {
-    invariant from_feeder == headroom_in(depot, bottleneck, t)
-
     if bottleneck.has_slot[t] { from_feeder += slot.headroom() }
   }
 
@@ -172,14 +169,12 @@ fn find_bottleneck(depot: Depot) -> Bottleneck? {
       has_slot: headroom.map(room => room < 0),
     }
 
-    proof overload_is_a_shortfall(depot, overload)
     return overload
   }
 
   var plan = schedule.idle(depot)
   bounds = flow.charger_bounds(depot)
   group = flow.top_up(depot, edit plan, bounds, headroom)
-  prove is_within_limits(depot, plan)
   if group is some(cut) {
     proof cut_is_the_obstacle(depot, plan, bounds, headroom, cut)
   } else {

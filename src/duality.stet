@@ -77,6 +77,8 @@ proof fn bill_so_far(bus: Bus, row: [Int], prices: [Int], value: Int, end: Int) 
         == discounts(prices, bus.arrival, last, value) + max(value - at(prices, last), 0)
       prove bill(bus, row, prices, end)
         == bill(bus, row, prices, last) + at(prices, last) * row[done - 1]
+
+      // This is the heart of it, and a thrifty bus makes the two sides equal.
       prove at(prices, last) * row[done - 1]
         >= value * row[done - 1] - bus.limit * max(value - at(prices, last), 0)
       prove if is_thrifty(bus, row, prices, value) {

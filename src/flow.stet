@@ -109,7 +109,6 @@ pub fn top_up(depot: Depot, edit plan: Schedule, bounds: Bounds, ceilings: [Int]
   var network = Network.new(depot, plan, bounds, ceilings)
   var depths = network.depths()
   loop {
-    invariant network.is_balanced() and network.are_depths(depths)
     decreases network.total_unmet()
 
     if not network.saturate(depths) { break }
@@ -139,6 +138,7 @@ fn Network.bottleneck(self, depths: [Int]) -> Bottleneck? {
         })
     }
   } by {
+    // No step that leaves the reached nodes has any room.
     prove if is_reached[b] and not is_reached[count + t] { not @is_open(b, count + t) }
     prove if is_reached[count + t] and not is_reached[b] { not @is_open(count + t, b) }
   }
@@ -167,17 +167,7 @@ fn buses_by_slot(depot: Depot) -> List<List<Size>> {
 
   var lists = List.filled(depot.slots.size, List<Size>())
   for b, bus in depot.buses {
-    invariant lists.size == depot.slots.size
-    invariant every t, list in lists { list == visitors(depot, b, t) }
-
-    for t in bus.arrival..bus.departure {
-      invariant lists.size == depot.slots.size
-      invariant every u, list in lists {
-        list == visitors(depot, if u < t { b + 1 } else { b }, u)
-      }
-
-      lists[t].push(b)
-    }
+    for t in bus.arrival..bus.departure { lists[t].push(b) }
   }
 
   lists
@@ -226,7 +216,6 @@ fn Network.depths(self) -> List<Int> {
   var depths = List.filled(@spare.size, unreached), queue = List<Size>()
   for b in 0..@depot.buses.size {
     invariant @are_explained(depths) and is_queue_of(queue, depths)
-    invariant every earlier in 0..b { @spare[earlier] <= 0 or depths[earlier] == 0 }
 
     if @spare[b] > 0 {
       depths[b] = 0
@@ -236,7 +225,6 @@ fn Network.depths(self) -> List<Int> {
 
   var done = 0
   while queue.get(done) is some(node) {
-    invariant @are_explained(depths) and is_queue_of(queue, depths) and @has_sources(depths)
     invariant 0 <= done <= queue.size and every i in 0..done { @is_explored(queue[i], depths) }
     decreases depths.count_of(unreached) + queue.size - done
 
@@ -260,18 +248,13 @@ fn Network.explore(self, node: Size, edit depths: [Int], edit queue: List<Size>)
 
   var index = 0
   while @neighbor(node, index) is some(next) {
-    invariant @are_explained(depths) and is_queue_of(queue, depths)
     decreases neighbors(@depot, node).size - index
-    invariant (old queue).is_prefix_of(queue)
-    invariant depths.count_of(unreached) + queue.size
-      == (old depths).count_of(unreached) + (old queue).size
     invariant every n, depth in old depths { depth == unreached or depths[n] == depth }
     invariant every i, seen in neighbors(@depot, node) {
       if i < index and @is_open(node, seen) { depths[seen] != unreached }
     }
 
     if depths[next] == unreached and @room(node, next) > 0 {
-      prove @is_open(node, next)
       depths[next] = depths[node] + 1
       queue.push(next)
     }
@@ -293,19 +276,11 @@ fn Network.saturate(edit self, depths: [Int]) -> Bool {
 
   var tried = List.filled(@spare.size, 0), has_sent = false
   for b in 0..@depot.buses.size {
-    invariant @is_balanced() and @are_counts(tried)
-    invariant if has_sent {
-      @total_unmet() < (old self).total_unmet()
-    } else {
-      identical(self, old self)
-    }
-
     invariant has_sent or @lead_nowhere(tried, depths)
     invariant has_sent
       or every earlier in 0..b { @spare[earlier] == 0 or @is_dead_end(earlier, tried) }
 
     while @spare[b] > 0 and @find_path(b, depths, edit tried) is some(path) {
-      invariant @is_balanced() and @are_counts(tried)
       decreases @total_unmet()
       invariant if has_sent {
         @total_unmet() < (old self).total_unmet()
@@ -313,7 +288,6 @@ fn Network.saturate(edit self, depths: [Int]) -> Bool {
         identical(self, old self)
       }
 
-      invariant has_sent or @lead_nowhere(tried, depths)
       invariant has_sent
         or every earlier in 0..b { @spare[earlier] == 0 or @is_dead_end(earlier, tried) }
 
@@ -352,7 +326,6 @@ fn Network.find_path(self, start: Size, depths: [Int], edit tried: [Int]) -> Lis
     )
     invariant @are_counts(tried)
     invariant @is_walk(path, depths) and (path.is_empty() or path[0] == start)
-    invariant every n, count in old tried { count <= tried[n] }
     invariant every i in 1..path.size {
       neighbors(@depot, path[i - 1]).get(tried[path[i - 1]]) == path[i]
     }

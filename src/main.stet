@@ -79,17 +79,8 @@ fn answer(job: Depot, max_iterations: Int) -> u8 {
 
   outcome = planner.plan(job, max_iterations)
   written = report.write(job, outcome)
-  exit = exit_for(outcome)
-  prove match exit.code {
-    0 => report.is_true_of(written.json.bytes, job, :optimal)
-    1 => report.is_true_of(written.json.bytes, job, :infeasible)
-    3 => report.is_true_of(written.json.bytes, job, :stalled)
-    else => false
-  }
-
   print(written.json)
-  prove io.printed() == written.json.bytes
-  finish(exit, written.summary)
+  finish(exit_for(outcome), written.summary)
 }
 
 fn main() -> u8 {

@@ -63,10 +63,10 @@ pub fn write(depot: Depot, outcome: Outcome) -> Written {
 }
 
 fn schedule_report(depot: Depot, solved: Solved) -> ScheduleReport {
-  claim result.shows(depot, solved.schedule) and result.has_prices(solved.prices)
-  claim result.sum_of_squares_w2 == solved.cost and result.lower_bound_w2 == solved.lower_bound
   proved require solved.prices.slots.size == depot.slots.size
     and solved.prices.buses.size == depot.buses.size
+  claim result.shows(depot, solved.schedule) and result.has_prices(solved.prices)
+  claim result.sum_of_squares_w2 == solved.cost and result.lower_bound_w2 == solved.lower_bound
 
   var buses = List<BusPower>(), slots = List<SlotLoad>()
   for b, bus in depot.buses {

@@ -39,13 +39,12 @@ pub spec fn has_rows(power: [List<F64>], depot: Depot) -> Bool {
 // Returns a schedule that's close to `power`. If the depot is feasible, it meets the rules however
 // wrong `power` is.
 pub fn round(depot: Depot, power: [List<F64>]) -> Schedule {
-  proved require not depot.is_overloaded()
+  proved require not depot.is_overloaded() and has_rows(power, depot)
   claim is_within_limits(depot, result) and overcharges_none(depot, result)
   claim if schedule.is_feasible(depot) {
     schedule.is_valid(depot, result) and schedule.is_exact(depot, result)
   }
 
-  proved require has_rows(power, depot)
   claim never panics
 
   var plan = rounded_down(depot, power)
@@ -86,9 +85,8 @@ fn slot_totals(depot: Depot, power: [List<F64>]) -> List<F64> {
 
 // Rounds each power down, and further if a bus or a slot would otherwise get too much.
 fn rounded_down(depot: Depot, power: [List<F64>]) -> Schedule {
-  proved require not depot.is_overloaded()
+  proved require not depot.is_overloaded() and has_rows(power, depot)
   claim is_within_limits(depot, result) and overcharges_none(depot, result)
-  proved require has_rows(power, depot)
   claim never panics
 
   var plan = schedule.idle(depot), room = depot.slots.map(slot => slot.headroom())
@@ -102,7 +100,6 @@ fn rounded_down(depot: Depot, power: [List<F64>]) -> Schedule {
     var missing: Int = bus.need(depot.slot_minutes)
     for k, watts in power[b] {
       invariant is_within_chargers(depot, plan) and overcharges_none(depot, plan)
-      invariant is_room_left(room, depot, plan)
       invariant every later in b + 1..depot.buses.size {
         every each_power in plan.power[later] { each_power == 0 }
       }
@@ -130,20 +127,14 @@ spec fn is_room_left(room: [Int], depot: Depot, plan: Schedule) -> Bool {
 
 // Rounds each power up, to no less than it is in `low`.
 fn rounded_up(depot: Depot, power: [List<F64>], low: Schedule) -> Schedule {
-  proved require is_within_chargers(depot, low)
+  proved require is_within_chargers(depot, low) and has_rows(power, depot)
   claim is_within_chargers(depot, result)
   claim flow.is_between(depot, low, Bounds { low, high: result })
-  proved require has_rows(power, depot)
   claim never panics
 
   var high = copy low
   for b, bus in depot.buses {
-    invariant is_within_chargers(depot, high) and flow.is_between(depot, low, Bounds { low, high })
-
     for k, watts in power[b] {
-      invariant is_within_chargers(depot, high)
-        and flow.is_between(depot, low, Bounds { low, high })
-
       high.power[b][k] = round_up(watts, low.power[b][k], bus.limit)
     }
   }

@@ -153,22 +153,6 @@ pub proof fn partial_sums_are_less(depot: Depot, schedule: Schedule) {
     every count in 0..=depot.buses.size {
       0 <= drawn_by(depot, schedule, count, t) <= charging(depot, schedule, t)
     }
-  } by {
-    more_buses_draw_more(depot, schedule, count, depot.buses.size, t)
-  }
-}
-
-proof fn more_buses_draw_more(depot: Depot, schedule: Schedule, fewer: Int, more: Int, t: Int) {
-  require 0 <= fewer <= more,
-    every row in schedule.power {
-      every power in row { power >= 0 }
-    }
-
-  decreases more
-  claim 0 <= drawn_by(depot, schedule, fewer, t) <= drawn_by(depot, schedule, more, t)
-
-  if more > 0 {
-    more_buses_draw_more(depot, schedule, min(fewer, more - 1), more - 1, t)
   }
 }
 

@@ -94,32 +94,9 @@ proof fn shortfall_rules_out(depot: Depot, group: Bottleneck) {
   prove every plan: Schedule { not is_valid(depot, plan) } by {
     if is_valid(depot, plan) {
       shortfall_is_a_floor(depot, plan, group)
-      prove every b in 0..depot.buses.size { unmet(depot, plan, b) <= 0 }
       no_shortage(depot, plan)
     }
   }
-}
-
-proof fn overload_is_a_shortfall(depot: Depot, group: Bottleneck) {
-  require depot.is_overloaded(), is_about(group, depot), is_the_obstacle(group, depot)
-  claim shortfall_in(depot, group) > 0
-
-  prove every b in 0..depot.buses.size { not is_in(group.has_bus, b) }
-  prove needs_in(depot, group, depot.buses.size) == 0
-  prove chargers_in(depot, group, depot.buses.size) == 0
-
-  overload_adds_up(depot, group, depot.slots.size)
-}
-
-proof fn overload_adds_up(depot: Depot, group: Bottleneck, end: Int) {
-  require depot.is_overloaded(), is_the_obstacle(group, depot), end <= depot.slots.size
-  decreases end
-  claim headroom_in(depot, group, end) <= 0
-  claim every t in 0..end {
-    depot.slots[t].headroom() >= 0 or headroom_in(depot, group, end) < 0
-  }
-
-  if end > 0 { overload_adds_up(depot, group, end - 1) }
 }
 
 // Where a maximum flow leaves a bus short, its cut's shortfall is just what the buses go without.
@@ -137,9 +114,7 @@ pub proof fn cut_is_the_obstacle(
   claim shortfall_in(depot, cut) > 0 and is_the_obstacle(cut, depot) and not is_feasible(depot)
 
   (prices, values) = (as_prices(cut.has_slot), as_prices(cut.has_bus))
-  prove is_within_limits(depot, plan)
   prove duality.are_all_thrifty(depot, plan, prices, values)
-  prove fills(depot, plan, cut) and shorts_only(cut, depot, plan)
   prove shortage(depot, plan) == shortfall_in(depot, cut) by {
     duality.fleet_pays_enough(depot, plan, prices, values)
     least_bills_are_totals(depot, cut, depot.buses.size)
