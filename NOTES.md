@@ -23,7 +23,8 @@
 
 ## Other rules
 - Columns are found by name, in any order and any case. Other columns, blank lines and spaces around
-  a cell are ignored.
+  a cell are ignored. A line of only spaces or tabs is blank, but one with a comma is a row.
+- A file is refused if it repeats a column that's needed.
 - An amount with more than 3 decimal places is refused, and never rounded.
 - A stay that runs past the last slot, or ends before it starts, is bad input. A stay of no slots is
   allowed, and gets a certificate if the bus needs any energy.
