@@ -52,6 +52,12 @@ test "depots with watts beside gigawatts, whose prices once started too far out"
   expect converges(scaled_depot(each(2060, 3100, 3166, 34_202, 39_485), digits: 9))
 }
 
+test "a day of minutes whose level is just under a whole watt" {
+  slots = List.filled_by(1440, t => (300_000, if t == 0 { -10_001 } else { -10_000 }))
+  depot = hourly([bus(0, 1440, energy: 240_000, limit: 50_000)], slots)
+  expect converges(Depot { ..depot, slot_minutes: 1 })
+}
+
 test "a solver that's cut short never calls a feasible job impossible" (seed: u32) {
   depot = samples.feasible_depot(seed, most_buses: 6, most_slots: 8, digits: 5)
   :optimal(best) = plan(depot, 100) else panic("it should be solved")
