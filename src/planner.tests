@@ -52,6 +52,11 @@ test "depots with watts beside gigawatts, whose prices once started too far out"
   expect converges(scaled_depot(each(2060, 3100, 3166, 34_202, 39_485), digits: 9))
 }
 
+test "a few watts that are shared among thousands still count" (seed: u32) {
+  (depot, least) = samples.plateau(seed)
+  expect plan(depot, 100) is :optimal(solved) | :stalled(solved) and solved.lower_bound == least
+}
+
 test "a day of minutes whose level is just under a whole watt" {
   slots = List.filled_by(1440, t => (300_000, if t == 0 { -10_001 } else { -10_000 }))
   depot = hourly([bus(0, 1440, energy: 240_000, limit: 50_000)], slots)

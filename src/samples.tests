@@ -157,3 +157,30 @@ fn amount(edit rng: random.Rng, digits: Int) -> Int {
   most = 10.pow(if rng.chance(0.7) { digits } else { rng.between(0, digits) })
   rng.between(0, most)
 }
+
+// A depot and its least cost. The buses level every slot but the first, which is a peak. A few odd
+// watts are shared among thousands of slots or buses, so the optimum in floats is very near whole
+// numbers without being whole.
+pub fn plateau(seed: Int) -> (Depot, Int) {
+  var rng = random.new(seed)
+  (few, many) = (rng.between(1, 3), rng.between(1000, 4000))
+  (fleet, width) = if rng.chance(0.3) { (many, few) } else { (few, many) }
+  power = rng.below(3) * 50
+  level = rng.between(-1, 1) * rng.between(0, 100_000)
+  peak = level + 1000
+
+  (odd_need, odd_load) = (rng.below(2), if power == 0 { 0 } else { rng.between(-3, 2) })
+  buses = List.filled_by(fleet, b => {
+    bus(0, 1 + width, energy: power * width + if b == 0 { odd_need } else { 0 }, limit: 200)
+  })
+
+  var other_loads = List.filled(1 + width, level - fleet * power)
+  other_loads[0] = peak
+  other_loads[1] += odd_load
+
+  // The flattest loads differ by no more than a watt.
+  total = level * width + odd_need + odd_load
+  loads = List.filled_by(width, t => (total + t).floor_div(width))
+  depot = hourly(buses, other_loads.map(load => (max_amount, load)))
+  (depot, peak * peak + loads.sum(load => load * load))
+}
