@@ -1,26 +1,13 @@
-// A floor under the cost of every schedule, worked out exactly from the solver's prices.
+// A floor under the cost of every schedule, worked out exactly from some prices.
 //
 // A schedule's cost is its bill at those prices, plus each slot's squared load less that slot's
 // bill. `duality` has a floor for the first part, and each slot's part has a minimum of its own.
 import ./depot { Bus, Depot, Slot }
 import ./duality
-import ./relaxation { Relaxed }
-import ./rounding
 import ./schedule { Schedule, charging, cost_of, is_exact, is_valid }
 
 // In square watts for each watt-slot. Any prices give a true bound, and good ones give a tight one.
 pub data Prices { slots: List<Int>, buses: List<Int> }
-
-// The price at a level is what the next whole watt costs there: (level + 1)² - level².
-pub fn prices_from(depot: Depot, relaxed: Relaxed) -> Prices {
-  // Levels beyond every possible load all have the same meaning.
-  lowest = depot.slots.map(slot => Int(slot.other_load)).min() else 0
-  highest = max(lowest, depot.slots.map(slot => Int(slot.capacity)).max() else 0)
-  Prices {
-    slots: relaxed.slot_levels.map(level => 2 * rounding.round_down(level, lowest, highest) + 1),
-    buses: relaxed.bus_levels.map(level => 2 * rounding.round_down(level, lowest, highest) + 1),
-  }
-}
 
 // The bound as README.md tells a user to work it out.
 pub spec fn bound_at(depot: Depot, prices: Prices) -> Int {

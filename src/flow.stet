@@ -162,7 +162,7 @@ fn Network.new(depot: Depot, plan: Schedule, bounds: Bounds, ceilings: [Int]) ->
   Network { depot, bounds, ceilings, plan, buses_by_slot: buses_by_slot(depot), spare }
 }
 
-fn buses_by_slot(depot: Depot) -> List<List<Size>> {
+pub fn buses_by_slot(depot: Depot) -> List<List<Size>> {
   claim are_visitors(result, depot)
 
   var lists = List.filled(depot.slots.size, List<Size>())

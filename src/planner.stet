@@ -3,6 +3,7 @@
 import ./bound { Prices }
 import ./certificate { Certificate }
 import ./depot { Depot }
+import ./pricing
 import ./relaxation
 import ./rounding
 import ./schedule { Schedule, cost_of, is_exact, is_valid }
@@ -79,7 +80,7 @@ pub fn plan(depot: Depot, max_iterations: Int) -> Outcome {
   prove is_valid(depot, rounded) and is_exact(depot, rounded)
   if not schedule.meets_rules(depot, rounded) { panic("a feasible job can always be rounded") }
 
-  prices = bound.prices_from(depot, relaxed)
+  prices = pricing.best(depot, rounded, relaxed)
   cost = schedule.cost(depot, rounded)
   lower_bound = bound.lower_bound(depot, prices)
   solved = Solved { schedule: rounded, cost, lower_bound, prices, iterations: relaxed.iterations }

@@ -1,7 +1,7 @@
 import ./samples { Tiny, bus, hourly }
 
 fn solved_bound(depot: Depot) -> i128 {
-  lower_bound(depot, prices_from(depot, relaxation.solve(depot, 100)))
+  bound.lower_bound(depot, from_solver(depot, relaxation.solve(depot, 100)))
 }
 
 test "the bound is for whole watts, so it can be above the optimum in floats" {
@@ -17,4 +17,15 @@ test "the bound allows for a full feeder" {
 test "the solver's prices give the least cost that a search finds" (tiny: Tiny) {
   depot = tiny.depot()
   if samples.least_cost_by_search(depot) is some(least) { expect solved_bound(depot) == least }
+}
+
+test "a schedule's own prices give its cost if it's the flattest" (seed: u32) {
+  depot = samples.feasible_depot(seed, most_buses: 3, most_slots: 3, digits: 1)
+  least = samples.least_cost_by_search(depot) else panic("it's feasible")
+  for iterations in [0, 2, 100] {
+    plan = rounding.round(depot, relaxation.solve(depot, iterations).power)
+    if schedule.cost(depot, plan) == least {
+      expect bound.lower_bound(depot, from_schedule(depot, plan)) == least
+    }
+  }
 }

@@ -1,0 +1,65 @@
+// Chooses the prices for the lower bound. A mistake here can only make the bound loose.
+import ./bound { Prices }
+import ./depot { Depot }
+import ./flow
+import ./relaxation { Relaxed }
+import ./rounding
+import ./schedule { Schedule }
+
+// If the schedule is the flattest, its own prices give a bound that's exactly its cost. If it
+// isn't, the solver's usually do better.
+pub fn best(depot: Depot, plan: Schedule, relaxed: Relaxed) -> Prices {
+  (own, solvers) = (from_schedule(depot, plan), from_solver(depot, relaxed))
+  if bound.lower_bound(depot, own) > bound.lower_bound(depot, solvers) { own } else { solvers }
+}
+
+// What the next whole watt costs at this load: (load + 1)² - load².
+fn next_watt(load: Int) -> Int { 2 * load + 1 }
+
+fn highest_load(depot: Depot) -> Int { depot.slots.map(slot => Int(slot.capacity)).max() else 0 }
+
+fn from_solver(depot: Depot, relaxed: Relaxed) -> Prices {
+  // Levels beyond every possible load all have the same meaning.
+  lowest = depot.slots.map(slot => Int(slot.other_load)).min() else 0
+  highest = max(lowest, highest_load(depot))
+  Prices {
+    slots: relaxed.slot_levels.map(level => next_watt(rounding.round_down(level, lowest, highest))),
+    buses: relaxed.bus_levels.map(level => next_watt(rounding.round_down(level, lowest, highest))),
+  }
+}
+
+// A bus's or a slot's price is what one more watt would cost in the lowest slot that it could be
+// passed on to. So each slot that has room, lowest first, prices all that can reach it.
+fn from_schedule(depot: Depot, plan: Schedule) -> Prices {
+  charging = schedule.charging_by_slot(depot, plan)
+  loads = List.filled_by(charging.size, t => depot.slots[t].other_load + charging[t])
+  with_room = List.filled_by(loads.size, t => t).filter(t => loads[t] < depot.slots[t].capacity)
+  visitors = flow.buses_by_slot(depot)
+
+  dearest = next_watt(highest_load(depot))
+  var slots = List.filled(loads.size, dearest), buses = List.filled(depot.buses.size, dearest)
+  var is_priced = List.filled(loads.size, false)
+  for outlet in with_room.sorted_by(t => loads[t]) {
+    price = next_watt(loads[outlet])
+    var reached: List<Int> = [outlet]
+    while reached.pop() is some(t) {
+      decreases (is_priced.count_of(false), reached.size)
+
+      if is_priced[t] { continue }
+      is_priced[t] = true
+      slots[t] = price
+
+      // A bus that could draw more here could draw less in any slot where it's charging.
+      for b in visitors[t] {
+        bus = depot.buses[b]
+        if buses[b] <= price or plan.power[b][t - bus.arrival] == bus.limit { continue }
+        buses[b] = price
+        for k, power in plan.power[b] {
+          if power > 0 { reached.push(bus.arrival + k) }
+        }
+      }
+    }
+  }
+
+  Prices { slots, buses }
+}
