@@ -63,6 +63,15 @@ test "a day of minutes whose level is just under a whole watt" {
   expect converges(Depot { ..depot, slot_minutes: 1 })
 }
 
+test "a day of minutes whose odd watt doesn't belong in the peak" {
+  var slots = List.filled(1440, (300_000, 20_000))
+  slots[0] = (300_000, 120_000)
+  slots[1] = (300_000, 20_001)
+  depot = hourly([bus(0, 1440, energy: 86_340, limit: 50_000)], slots)
+  expect plan(Depot { ..depot, slot_minutes: 1 }, 100) is :optimal(solved)
+    and solved.schedule.power[0][0] == 0
+}
+
 test "a solver that's cut short never calls a feasible job impossible" (seed: u32) {
   depot = samples.feasible_depot(seed, most_buses: 6, most_slots: 8, digits: 5)
   :optimal(best) = plan(depot, 100) else panic("it should be solved")
