@@ -54,7 +54,9 @@ test "depots with watts beside gigawatts, whose prices once started too far out"
 
 test "a few watts that are shared among thousands still count" (seed: u32) {
   (depot, least) = samples.plateau(seed)
-  expect plan(depot, 100) is :optimal(solved) | :stalled(solved) and solved.lower_bound == least
+  expect plan(depot, 100) is :optimal(solved)
+    and solved.lower_bound == least
+    and solved.cost == least
 }
 
 test "a day of minutes whose level is just under a whole watt" {
