@@ -74,7 +74,7 @@ pub fn plan(depot: Depot, max_iterations: Int) -> Outcome {
   if certificate.find(depot) is some(found) { return :infeasible(found) }
 
   relaxed = relaxation.solve(depot, max_iterations)
-  rounded = rounding.round(depot, relaxed.power)
+  rounded = rounding.round(depot, relaxed)
 
   // The rounding is proved to succeed, so this check is only a second line of defense.
   prove is_valid(depot, rounded) and is_exact(depot, rounded)

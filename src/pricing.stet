@@ -3,7 +3,6 @@ import ./bound { Prices }
 import ./depot { Depot }
 import ./flow
 import ./relaxation { Relaxed }
-import ./rounding
 import ./schedule { Schedule }
 
 // If the schedule is the flattest, its own prices give a bound that's exactly its cost. If it
@@ -23,9 +22,17 @@ fn from_solver(depot: Depot, relaxed: Relaxed) -> Prices {
   lowest = depot.slots.map(slot => Int(slot.other_load)).min() else 0
   highest = max(lowest, highest_load(depot))
   Prices {
-    slots: relaxed.slot_levels.map(level => next_watt(rounding.round_down(level, lowest, highest))),
-    buses: relaxed.bus_levels.map(level => next_watt(rounding.round_down(level, lowest, highest))),
+    slots: relaxed.slot_levels.map(level => price_at(level, lowest, highest)),
+    buses: relaxed.bus_levels.map(level => price_at(level, lowest, highest)),
   }
+}
+
+// A level this close below a whole number is taken to be that number. It's above the solver's
+// error, and isn't a simple fraction, which an exact answer could land on.
+const noise = 0.000_731
+
+fn price_at(level: F64, lowest: Int, highest: Int) -> Int {
+  next_watt((level + noise).floor().to_int_clamped(lowest, highest))
 }
 
 // A bus's or a slot's price is what one more watt would cost in the lowest slot that it could be

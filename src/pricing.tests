@@ -1,4 +1,5 @@
 import ./samples { Tiny, bus, hourly }
+import ./rounding
 
 fn solved_bound(depot: Depot) -> i128 {
   bound.lower_bound(depot, from_solver(depot, relaxation.solve(depot, 100)))
@@ -23,7 +24,7 @@ test "a schedule's own prices give its cost if it's the flattest" (seed: u32) {
   depot = samples.feasible_depot(seed, most_buses: 3, most_slots: 3, digits: 1)
   least = samples.least_cost_by_search(depot) else panic("it's feasible")
   for iterations in [0, 2, 100] {
-    plan = rounding.round(depot, relaxation.solve(depot, iterations).power)
+    plan = rounding.round(depot, relaxation.solve(depot, iterations))
     if schedule.cost(depot, plan) == least {
       expect bound.lower_bound(depot, from_schedule(depot, plan)) == least
     }

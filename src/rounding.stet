@@ -5,22 +5,19 @@
 import ./certificate
 import ./depot { Depot }
 import ./flow { Bounds }
+import ./relaxation { Relaxed }
 import ./schedule {
   Schedule, charging, is_within_chargers, is_within_limits, overcharges_none, unmet,
 }
 
-// A float this close to a whole number is taken to be that number. It's above the solver's error,
-// and isn't a simple fraction, which an exact answer could land on.
-const noise = 0.000_731
-
 // These two return the nearest number from `low` to `high`, since a solver that has stalled may
 // propose anything.
-pub fn round_down(value: F64, low: Int, high: Int) -> Int {
+fn round_down(value: F64, low: Int, high: Int) -> Int {
   proved require low <= high
   claim low <= result <= high
   claim never panics
 
-  (value + noise).floor().to_int_clamped(low, high)
+  value.floor().to_int_clamped(low, high)
 }
 
 fn round_up(value: F64, low: Int, high: Int) -> Int {
@@ -28,7 +25,7 @@ fn round_up(value: F64, low: Int, high: Int) -> Int {
   claim low <= result <= high
   claim never panics
 
-  (value - noise).ceil().to_int_clamped(low, high)
+  value.ceil().to_int_clamped(low, high)
 }
 
 // There's a number for each bus in each slot of its stay.
@@ -36,10 +33,12 @@ pub spec fn has_rows(power: [List<F64>], depot: Depot) -> Bool {
   power.size == depot.buses.size and every b, bus in depot.buses { power[b].size == bus.stay() }
 }
 
-// Returns a schedule that's close to `power`. If the depot is feasible, it meets the rules however
-// wrong `power` is.
-pub fn round(depot: Depot, power: [List<F64>]) -> Schedule {
-  proved require not depot.is_overloaded() and has_rows(power, depot)
+// Returns a schedule that's close to the solver's. If the depot is feasible, it meets the rules
+// however wrong the solver is.
+pub fn round(depot: Depot, relaxed: Relaxed) -> Schedule {
+  proved require not depot.is_overloaded() and has_rows(relaxed.power, depot)
+  proved require relaxed.slot_levels.size == depot.slots.size
+    and relaxed.bus_levels.size == depot.buses.size
   claim is_within_limits(depot, result) and overcharges_none(depot, result)
   claim if schedule.is_feasible(depot) {
     schedule.is_valid(depot, result) and schedule.is_exact(depot, result)
@@ -47,27 +46,76 @@ pub fn round(depot: Depot, power: [List<F64>]) -> Schedule {
 
   claim never panics
 
+  power = settled(depot, relaxed)
   var plan = rounded_down(depot, power)
-  totals = slot_totals(depot, power)
-  headroom = depot.slots.map(slot => slot.headroom())
-  proof schedule.partial_sums_are_less(depot, plan)
-  used = schedule.charging_by_slot(depot, plan)
-  floors = List.filled_by(totals.size, t => round_down(totals[t], used[t], headroom[t]))
-  ceilings = List.filled_by(totals.size, t => round_up(totals[t], floors[t], headroom[t]))
 
-  // Filling every slot to its floor first keeps each total within a watt of the solver's.
+  // The loads in a tier are all within a watt of it. Raising them a watt at a time fills the
+  // cheapest places first.
   nearby = Bounds { low: plan, high: rounded_up(depot, power, plan) }
-  if flow.top_up(depot, edit plan, nearby, floors) is none { return plan }
-  if flow.top_up(depot, edit plan, nearby, ceilings) is none { return plan }
+  if fill(depot, edit plan, nearby, tier_totals(depot, relaxed, -1.0)) { return plan }
+  if fill(depot, edit plan, nearby, tier_totals(depot, relaxed, 0.0)) { return plan }
+  if fill(depot, edit plan, nearby, tier_totals(depot, relaxed, 1.0)) { return plan }
 
-  // The solver's answer was off, so allow more: first any power, and then any total.
+  // The solver's answer was off, so allow more: its own totals, then any power, and then any total.
+  totals = slot_totals(depot, relaxed.power)
+  if fill(depot, edit plan, nearby, totals) { return plan }
   anywhere = flow.charger_bounds(depot)
-  if flow.top_up(depot, edit plan, anywhere, ceilings) is none { return plan }
+  if fill(depot, edit plan, anywhere, totals) { return plan }
+  headroom = depot.slots.map(slot => slot.headroom())
   if flow.top_up(depot, edit plan, anywhere, headroom) is some(cut) {
     proof certificate.cut_is_the_obstacle(depot, plan, anywhere, headroom, cut)
   }
 
   plan
+}
+
+// Tops up each slot to at most its total, rounded up. Returns true if no bus is still short.
+fn fill(depot: Depot, edit plan: Schedule, bounds: Bounds, totals: [F64]) -> Bool {
+  proved require is_within_limits(depot, plan) and overcharges_none(depot, plan)
+  proved require flow.is_between(depot, plan, bounds) and is_within_chargers(depot, bounds.high)
+  proved require totals.size == depot.slots.size
+  claim is_within_limits(depot, plan) and overcharges_none(depot, plan)
+  claim flow.is_between(depot, plan, bounds)
+  claim result == every b in 0..depot.buses.size { unmet(depot, plan, b) == 0 }
+  claim never panics
+
+  proof schedule.partial_sums_are_less(depot, plan)
+  used = schedule.charging_by_slot(depot, plan)
+  ceilings = List.filled_by(used.size, t => round_up(totals[t], used[t], depot.slots[t].headroom()))
+  flow.top_up(depot, edit plan, bounds, ceilings) is none
+}
+
+// Levels are grouped by a whole number that's near them. Equal levels mustn't be parted by the
+// solver's error, so the line between two tiers is far from every simple fraction.
+fn tier(level: F64) -> F64 { (level + 0.381_966_011).floor() }
+
+// What the buses draw in each slot if its load is `offset` above its tier.
+fn tier_totals(depot: Depot, relaxed: Relaxed, offset: F64) -> List<F64> {
+  List.filled_by(depot.slots.size, t => {
+    tier(relaxed.slot_levels[t]) + offset - F64(depot.slots[t].other_load)
+  })
+}
+
+// In a slot of another tier, a bus draws nothing or its limit. Those powers are made whole, so that
+// rounding moves no energy between tiers. A power's size can't tell which they are, since a watt
+// that's shared among thousands of slots is as small as the solver's error.
+fn settled(depot: Depot, relaxed: Relaxed) -> List<List<F64>> {
+  proved require has_rows(relaxed.power, depot)
+  proved require relaxed.slot_levels.size == depot.slots.size
+    and relaxed.bus_levels.size == depot.buses.size
+  claim has_rows(result, depot)
+  claim never panics
+
+  var power = copy relaxed.power
+  for b, bus in depot.buses {
+    for k, watts in relaxed.power[b] {
+      if tier(relaxed.slot_levels[bus.arrival + k]) != tier(relaxed.bus_levels[b]) {
+        power[b][k] = watts.round()
+      }
+    }
+  }
+
+  power
 }
 
 fn slot_totals(depot: Depot, power: [List<F64>]) -> List<F64> {

@@ -1,31 +1,45 @@
 import random
-import ./relaxation
 import ./samples { bus, hourly }
 
 test "thirds are shared out so that neither a bus nor a slot is a watt off" {
   depot = hourly(List.filled(3, bus(0, 3, energy: 1, limit: 9)), List.filled(3, (9, 0)))
-  plan = round(depot, List.filled(3, List.filled(3, 1.0 / 3.0)))
+  thirds = List.filled(3, 1.0 / 3.0)
+  relaxed = Relaxed {
+    power: List.filled(3, thirds),
+    slot_levels: thirds,
+    bus_levels: thirds,
+    iterations: 0,
+  }
+
+  plan = round(depot, relaxed)
   expect schedule.meets_rules(depot, plan)
   expect schedule.charging_by_slot(depot, plan) == [1, 1, 1]
 }
 
 test "no power of a solved depot moves by a watt" (seed: u32) {
   depot = samples.feasible_depot(seed, most_buses: 6, most_slots: 8, digits: 5)
-  power = relaxation.solve(depot, 100).power
-  plan = round(depot, power)
+  relaxed = relaxation.solve(depot, 100)
+  plan = round(depot, relaxed)
   expect schedule.meets_rules(depot, plan)
   for b, row in plan.power {
-    for k, watts in row { expect (F64(watts) - power[b][k]).abs() < 1.0 }
+    for k, watts in row { expect (F64(watts) - relaxed.power[b][k]).abs() < 1.0 }
   }
+}
+
+fn nonsense(edit rng: random.Rng, count: Size) -> List<F64> {
+  values = [0.0, 0.5, 7.3, 60.0, -4.0, 1e300, F64.infinity(), F64.nan()]
+  List.filled_by(count, _ => values[rng.below(values.size)])
 }
 
 test "even nonsense is rounded to a schedule that meets the rules" (seed: u32) {
   depot = samples.feasible_depot(seed, most_buses: 6, most_slots: 8, digits: 2)
   var rng = random.new(seed)
-  nonsense = [0.0, 0.5, 7.3, 60.0, -4.0, 1e300, F64.infinity(), F64.nan()]
-  power = depot.buses.map(each_bus => {
-    List.filled_by(each_bus.stay(), _ => nonsense[rng.below(nonsense.size)])
-  })
+  relaxed = Relaxed {
+    power: depot.buses.map(each_bus => nonsense(edit rng, each_bus.stay())),
+    slot_levels: nonsense(edit rng, depot.slots.size),
+    bus_levels: nonsense(edit rng, depot.buses.size),
+    iterations: 0,
+  }
 
-  expect schedule.meets_rules(depot, round(depot, power))
+  expect schedule.meets_rules(depot, round(depot, relaxed))
 }
