@@ -113,21 +113,28 @@ def audit_schedule(result, buses, slots):
     assert (result["status"] == "optimal") == ((cost - bound) * 10**9 <= cost)
 
 
+def energy_of(names):
+    with open("buses.csv") as file:
+        return sum(milli(r["energy_kwh"]) for r in csv.DictReader(file) if r["bus"] in names)
+
+
 def audit_summary(line, result, minutes):
-    """The line on standard error has to agree with the JSON."""
+    """The line on standard error has to agree with the JSON and the input."""
     assert line.startswith(f"depot-charge: {result['status']}: "), line
     if result["status"] != "infeasible":
         peak, gap = re.search(r"peak (\S+) kW, relative gap (\S+),", line).groups()
         assert (Decimal(peak), Decimal(gap)) == (result["peak_kw"], result["relative_gap"]), line
     elif result["buses"]:
-        count, *amounts = re.search(r"(\S+) bus.* (\S+) kWh, .* (\S+) kWh", line).groups()
-        needed = milli(result["needed_kw_slots"])
-        deliverable = needed - milli(result["shortfall_kw_slots"])
+        count = re.search(r"(\S+) bus", line).group(1)
         assert int(count.replace(",", "")) == len(result["buses"]), line
-        assert list(map(milli, amounts)) == [
-            math.ceil(Fraction(needed * minutes, 60)),
-            math.floor(Fraction(deliverable * minutes, 60)),
-        ], line
+        asked = energy_of({row["bus"] for row in result["buses"]})
+        deliverable = milli(result["needed_kw_slots"]) - milli(result["shortfall_kw_slots"])
+        most = Fraction(deliverable * minutes, 60)
+        amounts = [milli(amount) for amount in re.findall(r"(\S+) kWh", line)]
+        if most < asked:
+            assert amounts == [asked, math.floor(most)], line
+        else:
+            assert amounts == [asked] and "whole watts" in line, line
     else:
         assert f"capacity in {len(result['full_slots']):,} slot" in line, line
 
@@ -230,6 +237,12 @@ def main():
         statuses.append(run(minutes))
         assert statuses[-1] != "stalled", seed
     assert min(statuses.count("optimal"), statuses.count("infeasible")) > 100
+
+    # The longer the slot, the more of a bus's need is only rounding.
+    for seed in range(100):
+        rng = random.Random(seed)
+        write_extreme_job(rng, 60)
+        assert run(rng.randint(1, 10 ** rng.randint(2, 18))) != "stalled", seed
 
     # A large fleet, a long horizon and short slots.
     for fleet, days, minutes in [(2000, 1, 15), (200, 30, 15), (300, 1, 1)]:
