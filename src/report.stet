@@ -50,16 +50,25 @@ pub fn write(depot: Depot, outcome: Outcome) -> Written {
     :infeasible(_) => is_true_of(result.json.bytes, depot, :infeasible)
   }
 
-  report: Report = match outcome {
-    :optimal(solved) => :optimal(schedule_report(depot, solved))
-    :stalled(solved) => :stalled(schedule_report(depot, solved))
-    :infeasible(found) => :infeasible(certificate_report(depot, found))
+  (summary, report) = match outcome {
+    :optimal(solved) => {
+      printed = schedule_report(depot, solved)
+      ("optimal: {quality(printed)}", Report.optimal(printed))
+    }
+    :stalled(solved) => {
+      printed = schedule_report(depot, solved)
+      warning = "the schedule meets every limit, but may not be the flattest"
+      ("stalled: {warning}: {quality(printed)}", Report.stalled(printed))
+    }
+    :infeasible(found) => {
+      ("infeasible: {obstacle(depot, found)}", Report.infeasible(certificate_report(depot, found)))
+    }
   }
 
   text = json.pretty(json.encode(report)) + "\n"
   prove json.means(text, report)
   prove report.is_true_of(depot)
-  Written { json: text, summary: summary(report) }
+  Written { json: text, summary }
 }
 
 fn schedule_report(depot: Depot, solved: Solved) -> ScheduleReport {
@@ -141,35 +150,30 @@ fn certificate_report(depot: Depot, found: Certificate) -> CertificateReport {
   }
 }
 
-fn summary(report: Report) -> Text {
-  match report {
-    :optimal(solved) => "optimal: {quality(solved)}"
-    :stalled(solved) => {
-      "stalled: the schedule meets every limit, but may not be the flattest: {quality(solved)}"
-    }
-    :infeasible(found) => "infeasible: {obstacle(found)}"
-  }
-}
-
 fn quality(solved: ScheduleReport) -> Text {
   iterations = solved.iterations.with_noun("iteration", "iterations")
   "peak {solved.peak_kw} kW, relative gap {solved.relative_gap}, after {iterations}"
 }
 
-fn obstacle(found: CertificateReport) -> Text {
-  if found.buses.is_empty() {
-    slots = found.full_slots.size.with_noun("slot", "slots")
+fn obstacle(depot: Depot, found: Certificate) -> Text {
+  group = found.bottleneck
+  if not group.has_bus.has(true) {
+    slots = group.has_slot.count(is_full => is_full).with_noun("slot", "slots")
     return "the other load alone is over the feeder's capacity in {slots}"
   }
 
-  // These are rounded away from each other, so that the least shortfall still shows.
-  deliverable = found.from_chargers_kw_slots + found.from_feeder_kw_slots
-  needed_kwh = watt_hours(found.needed_kw_slots, found.slot_minutes).ceil() / 1000.0
-  deliverable_kwh = watt_hours(deliverable, found.slot_minutes).floor() / 1000.0
-  who = found.buses.size.with_noun("bus needs", "buses need")
-  "{who} {needed_kwh.to_fixed(3)} kWh, and can get at most {deliverable_kwh.to_fixed(3)} kWh in time"
-}
+  var asked_wh = 0
+  for b, bus in depot.buses {
+    if group.has_bus[b] { asked_wh += bus.energy }
+  }
 
-fn watt_hours(kw_slots: Kilo, slot_minutes: Int) -> F64 {
-  F64(kw_slots.units) * F64(slot_minutes) / 60.0
+  // This is rounded down, so that the least shortfall still shows.
+  most_wh = i128(found.from_chargers + found.from_feeder) * depot.slot_minutes / 60
+  who = group.has_bus.count(is_listed => is_listed).with_noun("bus needs", "buses need")
+  demand = "{who} {Kilo.units(asked_wh)} kWh"
+  if most_wh < asked_wh {
+    "{demand}, and can get at most {Kilo.units(Int(most_wh))} kWh in time"
+  } else {
+    "{demand}, which can't be shared out in time with powers in whole watts"
+  }
 }

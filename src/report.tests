@@ -47,6 +47,12 @@ test "the summary gives the energy that was asked for" {
     == "infeasible: 3 buses need 300.000 kWh, and can get at most 150.000 kWh in time"
 }
 
+test "the summary says if only whole watts make a job impossible" {
+  buses = List.filled(3, bus(0, 1, energy: 100_000, limit: 150_000))
+  expect written(Depot { ..hourly(buses, [(400_000, 0)]), slot_minutes: 45 }).summary
+    == "infeasible: 3 buses need 300.000 kWh, which can't be shared out in time with powers in whole watts"
+}
+
 test "an overloaded feeder isn't blamed on the buses" {
   expect written(hourly([bus(0, 1, energy: 1, limit: 1)], [(9, 0), (9, 10)])).summary
     == "infeasible: the other load alone is over the feeder's capacity in 1 slot"
