@@ -1,4 +1,5 @@
 import math
+import sim
 import ./laplacian
 import ./samples { bus, hourly }
 
@@ -46,4 +47,15 @@ test "one bus that's parked throughout doesn't make the linear system dense" {
 
   // A dense one would take over 300 million.
   expect problem.orders.any(order => laplacian.Layout.new(edges, order).work() < 1e6)
+}
+
+// What the solver allocates before its first iteration, for each bus, slot and power in the job.
+fn setup_bytes(depot: Depot) -> Int {
+  size = depot.slots.size + depot.buses.sum(each_bus => 1 + each_bus.stay())
+  sim.bytes_allocated(() => { _ = solve(depot, 0) }) / size
+}
+
+test "a long stay across many outages takes little memory" {
+  slots = List.filled_by(4000, t => (99 * (t % 2), 0))
+  expect setup_bytes(hourly([bus(0, 4000, energy: 5, limit: 9)], slots)) < 5000
 }
