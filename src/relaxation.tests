@@ -1,4 +1,5 @@
 import math
+import random
 import sim
 import ./laplacian
 import ./samples { bus, hourly }
@@ -57,5 +58,22 @@ fn setup_bytes(depot: Depot) -> Int {
 
 test "a long stay across many outages takes little memory" {
   slots = List.filled_by(4000, t => (99 * (t % 2), 0))
-  expect setup_bytes(hourly([bus(0, 4000, energy: 5, limit: 9)], slots)) < 5000
+  expect setup_bytes(hourly([bus(0, 4000, energy: 5, limit: 9)], slots)) < 2000
+}
+
+test "setting up takes memory in proportion to the job, whatever its shape" (seed: u32) {
+  var rng = random.new(seed)
+  (outages, idle) = (rng.float(), rng.float())
+  slots = List.filled_by(3000, _ => (99, if rng.chance(outages) { 99 } else { 0 }))
+  var buses = List<depot.Bus>()
+  for stay in [3, 30, 300, 3000] {
+    for _ in 0..rng.between(0, 2 * slots.size / stay) {
+      arrival = rng.between(0, slots.size - stay)
+      buses.push(
+        bus(arrival, arrival + stay, energy: if rng.chance(idle) { 0 } else { 5 }, limit: 9)
+      )
+    }
+  }
+
+  expect setup_bytes(hourly(buses, slots)) < 2000
 }
