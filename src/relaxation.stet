@@ -75,13 +75,16 @@ fn elimination_orders(depot: Depot) -> List<List<Size>> {
   }
 }
 
-// The short stays come first. Then the slots go by in order, with each long stay as it ends.
+// The short stays come first. Then the slots go by in order, with each long stay as it ends. A
+// slot with no headroom has no arcs, and comes first too, so that it doesn't split the others'
+// runs.
 fn elimination_order(depot: Depot, longest_short_stay: Size) -> List<Size> {
   List.filled_by(depot.buses.size + depot.slots.size, node => Size(node)).sorted_by(node => {
     if depot.buses.get(node) is some(bus) {
       (bus.stay() > longest_short_stay, Int(bus.departure))
     } else {
-      (true, node - depot.buses.size)
+      t = node - depot.buses.size
+      (depot.slots[t].headroom() > 0, t)
     }
   })
 }
