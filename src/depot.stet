@@ -36,7 +36,12 @@ pub fn Bus.need(self, slot_minutes: Minutes) -> Size {
 }
 
 // The power that's left for charging. It's negative if the other load alone is too much.
-pub fn Slot.headroom(self) -> Int { @capacity - @other_load }
+pub fn Slot.headroom(self) -> Int {
+  // Drawing all of it loads the feeder to just its capacity.
+  claim @other_load + result == @capacity
+
+  @capacity - @other_load
+}
 
 // The other load alone is over the feeder's capacity in some slot.
 pub spec fn Depot.is_overloaded(self) -> Bool {

@@ -92,6 +92,11 @@ fn main() -> u8 {
   claim every answer returned code { result == code }
   claim result == 4 or answer never failed
 
+  // A run that gets no answer can't pass for one that did.
+  claim after cli.read(_) returned _ { read_depot called }
+  claim result == 2 or read_depot never failed
+  claim if result == 1 or result == 3 { answer returned _ }
+
   options = cli.read<Options>("depot-charge") catch e { return cli.report(e) }
   job = read_depot(options) catch e { return finish(:bad_input, e.message) }
   answer(job, options.max_iterations) catch e {
