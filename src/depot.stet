@@ -25,7 +25,11 @@ pub data Depot { slot_minutes: Minutes, buses: List<Bus>, slots: List<Slot> }
   where every bus in buses { bus.departure <= slots.size }
 
 // The number of slots that the bus spends at the depot.
-pub fn Bus.stay(self) -> Size { @departure - @arrival }
+pub fn Bus.stay(self) -> Size {
+  claim @arrival + result == @departure
+
+  @departure - @arrival
+}
 
 // The bus's energy in watt-slots, rounded up.
 pub fn Bus.need(self, slot_minutes: Minutes) -> Size {

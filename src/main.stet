@@ -93,6 +93,7 @@ fn main() -> u8 {
   claim result == 4 or answer never failed
 
   // A run that gets no answer can't pass for one that did.
+  claim cli.read called
   claim after cli.read(_) returned _ { read_depot called }
   claim result == 2 or read_depot never failed
   claim if result == 1 or result == 3 { answer returned _ }
