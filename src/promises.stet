@@ -3,7 +3,8 @@ part of report
 
 pub type Status = optimal | stalled | infeasible
 
-// The text is a JSON report that has this status, and all that it says is true.
+// The text is a JSON report that has this status, and what it says is true. That leaves out
+// `relative_gap` and `iterations`.
 pub spec fn is_true_of(text: [u8], depot: Depot, status: Status) -> Bool {
   opaque
 
