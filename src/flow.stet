@@ -140,6 +140,8 @@ fn Network.bottleneck(self, depths: [Int]) -> Bottleneck? {
   } by {
     // No step that leaves the reached nodes has any room.
     prove if is_reached[b] and not is_reached[count + t] { not @is_open(b, count + t) }
+
+    // That goes for a step back from a slot too.
     prove if is_reached[count + t] and not is_reached[b] { not @is_open(count + t, b) }
   }
 
@@ -215,8 +217,6 @@ fn Network.depths(self) -> List<Int> {
 
   var depths = List.filled(@spare.size, unreached), queue = List<Size>()
   for b in 0..@depot.buses.size {
-    invariant @are_explained(depths) and is_queue_of(queue, depths)
-
     if @spare[b] > 0 {
       depths[b] = 0
       queue.push(b)

@@ -94,7 +94,7 @@ proof fn shortfall_rules_out(depot: Depot, group: Bottleneck) {
   prove every plan: Schedule { not is_valid(depot, plan) } by {
     if is_valid(depot, plan) {
       shortfall_is_a_floor(depot, plan, group)
-      no_shortage(depot, plan)
+      no_shortage(depot, plan)  // But a valid schedule leaves no bus short.
     }
   }
 }
