@@ -1,6 +1,6 @@
-// A charging job: the buses, and the feeder in each time slot. Everything is a whole number, so
-// that schedules and certificates can be checked exactly. Energy is counted in watt-slots: one watt
-// for the length of one slot.
+// A charging job: the buses, their power cabinets, and the feeder in each time slot. Everything is
+// a whole number, so that schedules and certificates can be checked exactly. Energy is counted in
+// watt-slots: one watt for the length of one slot.
 
 // A gigawatt, or a gigawatt-hour. That's far beyond any depot, and it leaves the solver's floats
 // precise to well under a watt.
@@ -15,14 +15,29 @@ pub type Minutes = Int where it >= 1, "must be at least 1"
 pub type Kilo = Decimal(3)
 
 // The bus can charge from slot `arrival` up to, but not including, slot `departure`.
-pub data Bus { name: Text, arrival: Size, departure: Size, energy: WattHours, limit: Watts }
-  where arrival <= departure
+pub data Bus {
+  name: Text,
+  arrival: Size,
+  departure: Size,
+  energy: WattHours,
+  limit: Watts,
+  cabinet: Size? = none,  // its place in the depot's list
+} where arrival <= departure
+
+// In each slot, the buses on a cabinet draw at most its limit together.
+pub data Cabinet { name: Text, limit: Watts }
 
 // The other load is negative when the site generates more than it uses.
 pub data Slot { capacity: Watts, other_load: SignedWatts }
 
-pub data Depot { slot_minutes: Minutes, buses: List<Bus>, slots: List<Slot> }
-  where every bus in buses { bus.departure <= slots.size }
+pub data Depot {
+  slot_minutes: Minutes,
+  buses: List<Bus>,
+  slots: List<Slot>,
+  cabinets: List<Cabinet> = [],
+}
+  where every bus in buses { bus.departure <= slots.size },
+    every bus in buses { bus.cabinet is not some(c) or c < cabinets.size }
 
 // The number of slots that the bus spends at the depot.
 pub fn Bus.stay(self) -> Size {

@@ -1,6 +1,6 @@
-// Reads the planner's two CSV files.
+// Reads the planner's CSV files.
 import csv
-import ./depot { Bus, Kilo, SignedWatts, Slot }
+import ./depot { Bus, Cabinet, Kilo, SignedWatts, Slot }
 
 pub data InputError { line: Int, message: Text }
 
@@ -80,21 +80,61 @@ pub fn read_slots(text: Str) -> List<Slot> {
   slots
 }
 
-pub fn read_buses(text: Str, slot_count: Size) -> List<Bus> {
-  var buses = List<Bus>(), lines_by_name = Map<Text, Int>()
-  each_row(text, ["bus", "arrival_slot", "departure_slot", "energy_kwh", "charger_kw"], row => {
-    name = cell(row, "bus")
-    if name.is_empty() { fail invalid(row, "the bus has no name") }
-    if lines_by_name.get(name) is some(line) {
-      fail invalid(row, "the bus on line {line} has the same name")
-    }
+// Returns the name of a bus or a cabinet, which no earlier row may have.
+fn new_name(row: Row, column: Str, edit lines_by_name: Map<Text, Int>) -> Text {
+  name = cell(row, column)
+  if name.is_empty() { fail invalid(row, "the {column} has no name") }
+  if lines_by_name.get(name) is some(line) {
+    fail invalid(row, "the {column} on line {line} has the same name")
+  }
 
-    lines_by_name[name] = row.line
+  lines_by_name[name] = row.line
+  name
+}
+
+pub fn read_cabinets(text: Str) -> List<Cabinet> {
+  var cabinets = List<Cabinet>(), lines_by_name = Map<Text, Int>()
+  each_row(text, ["cabinet", "limit_kw"], row => {
+    name = new_name(row, "cabinet", edit lines_by_name)
+    cabinets.push(Cabinet { name, limit: amount(row, "limit_kw") })
+  })
+
+  cabinets
+}
+
+// Without a file of cabinets the column isn't needed, so a row may have any number of such cells.
+fn named_cabinet(row: Row) -> Str? {
+  for at, column in row.names {
+    name = row.cells[at].trim()
+    if column == "cabinet" and not name.is_empty() { return name }
+  }
+
+  none
+}
+
+// `cabinets` is none if there's no file of them.
+pub fn read_buses(text: Str, slot_count: Size, cabinets: List<Cabinet>? = none) -> List<Bus> {
+  var columns: List<Str> = ["bus", "arrival_slot", "departure_slot", "energy_kwh", "charger_kw"]
+  var places = Map<Text, Size>(), if_unlisted = "needs the option --cabinets"
+  if cabinets is some(listed) {
+    columns.push("cabinet")
+    for c, cabinet in listed { places[cabinet.name] = c }
+    if_unlisted = "isn't in the file of cabinets"
+  }
+
+  var buses = List<Bus>(), lines_by_name = Map<Text, Int>()
+  each_row(text, columns, row => {
+    name = new_name(row, "bus", edit lines_by_name)
     arrival = slot_boundary(row, "arrival_slot", slot_count)
     departure = slot_boundary(row, "departure_slot", slot_count)
     if departure < arrival { fail invalid(row, "departure_slot is before arrival_slot") }
     energy = amount(row, "energy_kwh")
-    buses.push(Bus { name, arrival, departure, energy, limit: amount(row, "charger_kw") })
+    var bus = Bus { name, arrival, departure, energy, limit: amount(row, "charger_kw") }
+    if named_cabinet(row) is some(cabinet) {
+      bus.cabinet = places.get(cabinet) else fail invalid(row, "the bus's cabinet {if_unlisted}")
+    }
+
+    buses.push(bus)
   })
 
   buses

@@ -103,3 +103,61 @@ test "a damaged file is read or refused, without a panic" (position: u8, new_byt
   buses = read_buses(bytes.utf8_lossy(), 4) catch _ { return }
   expect buses.all(bus => bus.departure <= 4)
 }
+
+const cabinet_header = "cabinet,limit_kw\n"
+
+fn cabinet_error(text: Str) -> Text {
+  _ = read_cabinets(text) catch e { return "{e.line}: {e.message}" }
+  "accepted"
+}
+
+// Reads a bus for each of `cells`, which end its row as `columns` ends the header.
+fn cabinets_of(columns: Str, cells: [Str], cabinets: List<Cabinet>?) -> List<Size?> {
+  var text = bus_header.replace("\n", "{columns}\n")
+  for b, ending in cells { text.add("B{b},0,1,1,1{ending}\n") }
+  read_buses(text, 4, cabinets).map(bus => bus.cabinet)
+}
+
+test "cabinets are read by the same rules as the other files" {
+  expect read_cabinets("\u{feff}Limit_kW,note, CABINET\r\n\r\n150.5,x, C1 \r\n0,y,\"c1\"\r\n")
+    == [Cabinet { name: "C1", limit: 150_500 }, Cabinet { name: "c1", limit: 0 }]
+  expect read_cabinets(cabinet_header).is_empty()
+  expect cabinet_error("cabinet\n") == "1: there's no column named limit_kw"
+  expect cabinet_error(cabinet_header + "C1,{each("-1", "0.0001", "1000000.001", "")}")
+    == "2: limit_kw must be a number from 0 to 1000000, with at most 3 decimal places"
+}
+
+test "refuses a cabinet with an empty or repeated name" {
+  expect cabinet_error(cabinet_header + " ,1") == "2: the cabinet has no name"
+  expect cabinet_error(cabinet_header + "C1,1\n C1 ,2")
+    == "3: the cabinet on line 2 has the same name"
+}
+
+test "a bus names a listed cabinet exactly, or none" {
+  listed = read_cabinets(cabinet_header + "C1,1\nC2,1")
+  expect cabinets_of(",Cabinet", [", C2 ", ",", ",C1", ", "], listed) == [1, none, 0, none]
+  expect cabinets_of(",cabinet", [",C1", each(",c1", ",C3", ",C 1")], listed) fails InputError {
+    line: 3,
+    message: "the bus's cabinet isn't in the file of cabinets",
+  }
+}
+
+test "with a file of cabinets, even an empty one, the buses need the column just once" {
+  expect cabinets_of("", [""], List<Cabinet>()) fails InputError {
+    line: 1,
+    message: "there's no column named cabinet",
+  }
+
+  expect cabinets_of(",cabinet,cabinet", [",,"], List<Cabinet>()) fails InputError {
+    line: 1,
+    message: "two columns are named cabinet",
+  }
+}
+
+test "without a file of cabinets, only a bus that names one is refused" {
+  expect cabinets_of(",cabinet,cabinet", [", ,"], none) == [none]
+  expect cabinets_of(",cabinet,Cabinet", [",,", each(",C1,", ",,C1")], none) fails InputError {
+    line: 3,
+    message: "the bus's cabinet needs the option --cabinets",
+  }
+}
