@@ -66,3 +66,12 @@ pub fn Slot.headroom(self) -> Int {
 pub spec fn Depot.is_overloaded(self) -> Bool {
   any slot in @slots { slot.other_load > slot.capacity }
 }
+
+// A cabinet table has a row for each cabinet, with a value for each slot.
+pub spec fn Depot.is_cabinet_table<T: Exact>(self, rows: [List<T>]) -> Bool {
+  rows.size == @cabinets.size and every row in rows { row.size == @slots.size }
+}
+
+pub fn Depot.cabinet_table<T: Copy>(self, value: T) -> List<List<T>> {
+  @cabinets.map(_ => List.filled(@slots.size, value))
+}

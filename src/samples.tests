@@ -1,18 +1,19 @@
 // Depots for the tests.
 import random
-import ./depot { Bus, Depot, Slot, max_amount }
+import ./depot { Bus, Cabinet, Depot, Slot, max_amount }
 
 // With slots of an hour, a watt-hour is a watt-slot.
-pub fn hourly(buses: [Bus], slots: [(Int, Int)]) -> Depot {
+pub fn hourly(buses: [Bus], slots: [(Int, Int)], cabinets: [Int] = []) -> Depot {
   Depot {
     slot_minutes: 60,
     buses,
     slots: slots.map(((capacity, other_load)) => Slot { capacity, other_load }),
+    cabinets: List.filled_by(cabinets.size, c => Cabinet { name: "C{c}", limit: cabinets[c] }),
   }
 }
 
-pub fn bus(arrival: Size, departure: Size, energy: Int, limit: Int) -> Bus {
-  Bus { name: "bus", arrival, departure, energy, limit }
+pub fn bus(arrival: Size, departure: Size, energy: Int, limit: Int, cabinet: Size? = none) -> Bus {
+  Bus { name: "bus", arrival, departure, energy, limit, cabinet }
 }
 
 type Few = Int where 0 <= it <= 3

@@ -34,6 +34,27 @@ pub spec fn charging(depot: Depot, schedule: Schedule, slot: Int) -> Int {
   drawn_by(depot, schedule, depot.buses.size, slot)
 }
 
+// What those of the first `count` buses that are on cabinet c draw together in a slot.
+pub spec fn drawn_from(depot: Depot, schedule: Schedule, c: Int, count: Int, slot: Int) -> Int {
+  range_list(0, count).sum(b => {
+    if depot.buses.get(b) is some(bus) and bus.cabinet is some(own) and own == c {
+      power_at(depot, schedule, b, slot)
+    } else {
+      0
+    }
+  })
+}
+
+pub spec fn cabinet_charging(depot: Depot, schedule: Schedule, c: Int, slot: Int) -> Int {
+  drawn_from(depot, schedule, c, depot.buses.size, slot)
+}
+
+pub spec fn is_within_cabinets(depot: Depot, schedule: Schedule) -> Bool {
+  every c, cabinet in depot.cabinets {
+    every t in 0..depot.slots.size { cabinet_charging(depot, schedule, c, t) <= cabinet.limit }
+  }
+}
+
 // There's a power for each bus in each slot of its stay.
 pub spec fn has_shape(depot: Depot, schedule: Schedule) -> Bool {
   schedule.power.size == depot.buses.size
@@ -57,6 +78,7 @@ pub spec fn serves(row: [Int], bus: Bus, slot_minutes: Int) -> Bool {
 pub spec fn is_valid(depot: Depot, schedule: Schedule) -> Bool {
   schedule.power.size == depot.buses.size
     and (every b, bus in depot.buses { serves(schedule.power[b], bus, depot.slot_minutes) })
+    and is_within_cabinets(depot, schedule)
     and every t, slot in depot.slots {
       slot.other_load + charging(depot, schedule, t) <= slot.capacity
     }
@@ -79,11 +101,13 @@ pub spec fn is_within_chargers(depot: Depot, schedule: Schedule) -> Bool {
   }
 }
 
-// It keeps the chargers' and the feeder's limits, but may leave buses short.
+// It keeps the chargers', the cabinets' and the feeder's limits, but may leave buses short.
 pub spec fn is_within_limits(depot: Depot, schedule: Schedule) -> Bool {
-  is_within_chargers(depot, schedule) and every t, slot in depot.slots {
-    slot.other_load + charging(depot, schedule, t) <= slot.capacity
-  }
+  is_within_chargers(depot, schedule)
+    and is_within_cabinets(depot, schedule)
+    and every t, slot in depot.slots {
+      slot.other_load + charging(depot, schedule, t) <= slot.capacity
+    }
 }
 
 pub spec fn overcharges_none(depot: Depot, schedule: Schedule) -> Bool {
@@ -177,6 +201,23 @@ pub fn charging_by_slot(depot: Depot, schedule: Schedule) -> List<Int> {
   totals
 }
 
+// Returns what each cabinet's buses draw in each slot.
+pub fn charging_by_cabinet(depot: Depot, schedule: Schedule) -> List<List<Int>> {
+  require schedule.power.size == depot.buses.size
+  require every b, bus in depot.buses { schedule.power[b].size == bus.stay() }
+  claim depot.is_cabinet_table(result)
+  claim every c, row in result {
+    every t, total in row { total == cabinet_charging(depot, schedule, c, t) }
+  }
+
+  var totals = depot.cabinet_table(0)
+  for b, bus in depot.buses {
+    if bus.cabinet is some(c) { add_row(edit totals[c], bus, schedule.power[b]) }
+  }
+
+  totals
+}
+
 fn add_row(edit totals: [Int], bus: Bus, row: [Int]) {
   claim every t in 0..totals.size { totals[t] == (old totals)[t] + draw(bus, row, t) }
 
@@ -203,6 +244,10 @@ pub fn meets_rules(depot: Depot, schedule: Schedule) -> Bool {
   totals = charging_by_slot(depot, schedule)
   for t, slot in depot.slots {
     if totals[t] > slot.headroom() { return false }
+  }
+
+  for c, row in charging_by_cabinet(depot, schedule) {
+    if row.any(total => total > depot.cabinets[c].limit) { return false }
   }
 
   true

@@ -34,3 +34,17 @@ test "energy that isn't a whole number of watt-slots is rounded up" {
 test "the cost includes the other load" {
   expect cost(two_buses(), Schedule { power: [[2, 4], [2, 3]] }) == 3 * 3 + 8 * 8 + 0
 }
+
+test "a cabinet limits its own buses, in each slot, to the watt" {
+  buses = [
+    bus(0, 2, energy: 6, limit: 9, cabinet: 1),
+    bus(1, 3, energy: 5, limit: 9, cabinet: 1),
+    bus(0, 3, energy: 9, limit: 9),
+  ]
+  depot = hourly(buses, List.filled(3, (99, 0)), cabinets: [0, 5])
+  full = Schedule { power: [[4, 2], [3, 2], [0, 9, 0]] }
+  expect charging_by_cabinet(depot, full) == [[0, 0, 0], [4, 5, 2]]
+  expect meets_rules(depot, full)
+  expect not meets_rules(depot, Schedule { power: [[3, 3], [3, 2], [0, 9, 0]] })
+  expect not meets_rules(depot, Schedule { power: [[6, 0], [3, 2], [0, 9, 0]] })
+}
