@@ -167,6 +167,7 @@ fn find_bottleneck(depot: Depot) -> Bottleneck? {
     overload = Bottleneck {
       has_bus: List.filled(depot.buses.size, false),
       has_slot: headroom.map(room => room < 0),
+      has_cabinet: depot.cabinet_table(false),
     }
 
     return overload

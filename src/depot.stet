@@ -75,3 +75,13 @@ pub spec fn Depot.is_cabinet_table<T: Exact>(self, rows: [List<T>]) -> Bool {
 pub fn Depot.cabinet_table<T: Copy>(self, value: T) -> List<List<T>> {
   @cabinets.map(_ => List.filled(@slots.size, value))
 }
+
+// An outlet is the feeder or a cabinet, in one slot. The feeder's are numbered first, so that each
+// has its slot's number, and then come each cabinet's.
+pub fn Depot.outlet(self, cabinet: Size?, slot: Size) -> Size {
+  if cabinet is some(c) { (c + 1) * @slots.size + slot } else { slot }
+}
+
+pub fn Depot.slot_of(self, outlet: Size) -> Size {
+  if outlet < @slots.size { outlet } else { outlet % @slots.size }
+}

@@ -3,17 +3,27 @@
 // Energy travels along a path from a bus that's short to a slot that has room. A step from a bus to
 // a slot raises that bus's power there, and a step from a slot to a bus lowers it. So no bus ever
 // loses energy, and no slot's total ever falls.
+//
+// A bus that's on a cabinet steps to the cabinet's outlet in place of the slot. From there the path
+// goes back to another of the cabinet's buses, or on to the slot if the cabinet has room.
 part proofs/flow
 
-import ./depot { Depot, max_amount }
+import ./depot { Bus, Depot, max_amount }
 import ./schedule { Schedule, charging, has_shape, overcharges_none, power_at, unmet }
 
 // The least and the most power for each bus in each slot of its stay.
-pub data Bounds { low: Schedule, high: Schedule }
+// `is_held` marks the slots in which a cabinet's total mustn't fall.
+pub data Bounds { low: Schedule, high: Schedule, is_held: List<List<Bool>> = [] }
+
+// Whether the bus has a cabinet that's marked in slot t. A missing row has no marks.
+pub fn is_marked(marks: [List<Bool>], bus: Bus, t: Int) -> Bool {
+  bus.cabinet is some(c) and marks.get(c) is some(row) and row.get(t) == true
+}
 
 pub spec fn are_chargers(bounds: Bounds, depot: Depot) -> Bool {
   has_shape(depot, bounds.low)
     and has_shape(depot, bounds.high)
+    and bounds.is_held.is_empty()
     and (every row in bounds.low.power {
       every power in row { power == 0 }
     })
@@ -42,17 +52,33 @@ pub spec fn is_between(depot: Depot, plan: Schedule, bounds: Bounds) -> Bool {
     }
 }
 
-// Each power is within its bounds and each slot within its ceiling, and no bus is overcharged.
+// Each power is within its bounds, each cabinet within its limit and each slot within its ceiling,
+// and no bus is overcharged.
 pub spec fn fits(depot: Depot, plan: Schedule, bounds: Bounds, ceilings: [Int]) -> Bool {
   is_between(depot, plan, bounds)
     and ceilings.size == depot.slots.size
     and overcharges_none(depot, plan)
+    and schedule.is_within_cabinets(depot, plan)
     and every t, ceiling in ceilings { charging(depot, plan, t) <= ceiling <= 2 * max_amount }
 }
 
-// The buses that are still short, and the buses and slots that they compete with. Every one of
-// those slots is full, and in any other slot those buses are at their upper bounds.
-pub data Bottleneck { has_bus: List<Bool>, has_slot: List<Bool> }
+// The buses that are still short, the buses that they compete with, and the slots and cabinets that
+// they compete for. Those are all full, and anywhere else those buses are at their upper bounds.
+// `has_cabinet` is a cabinet table, which marks no cabinet in a slot that's full itself.
+pub data Bottleneck {
+  has_bus: List<Bool>,
+  has_slot: List<Bool>,
+  has_cabinet: List<List<Bool>> = [],
+}
+
+pub spec fn Bottleneck.is_about(self, depot: Depot) -> Bool {
+  @has_bus.size == depot.buses.size
+    and @has_slot.size == depot.slots.size
+    and depot.is_cabinet_table(@has_cabinet)
+    and every row in @has_cabinet {
+      every t, is_full in row { not (is_full and @has_slot[t]) }
+    }
+}
 
 // The bottleneck has every bus that's short, and there's no way to get more energy to its buses.
 pub spec fn blocks(
@@ -63,41 +89,46 @@ pub spec fn blocks(
   ceilings: [Int],
 ) -> Bool {
   (has_bus, has_slot) = (bottleneck.has_bus, bottleneck.has_slot)
-  has_bus.size == depot.buses.size
-    and has_slot.size == depot.slots.size
+  bottleneck.is_about(depot)
     and ceilings.size == has_slot.size
     and (every b, is_in in has_bus { is_in or unmet(depot, plan, b) == 0 })
     and (every t, is_full in has_slot { not is_full or charging(depot, plan, t) == ceilings[t] })
+    and (every c, row in bottleneck.has_cabinet {
+      every t, is_full in row {
+        not is_full or schedule.cabinet_charging(depot, plan, c, t) == depot.cabinets[c].limit
+      }
+    })
     and every b, is_in in has_bus {
-      every t, is_full in has_slot {
+      every t in 0..has_slot.size {
+        is_full = has_slot[t] or is_marked(bottleneck.has_cabinet, depot.buses[b], t)
         (if is_in and not is_full {
           power_at(depot, plan, b, t) == power_at(depot, bounds.high, b, t)
         })
-          and (if is_full and not is_in {
+          and (if is_full and not is_in and not is_marked(bounds.is_held, depot.buses[b], t) {
             power_at(depot, plan, b, t) == power_at(depot, bounds.low, b, t)
           })
       }
     }
 }
 
-// Nodes are numbered with the buses first, and then the slots.
+// Nodes are numbered with the buses first, and then the outlets, which start with the slots.
 type Network {
   depot: read Depot,
   bounds: read Bounds,
   ceilings: [Int],
   plan: Schedule,
-  buses_by_slot: List<List<Size>>,
-  // What a bus still needs, or what a slot still has room for.
+  buses_by_outlet: List<List<Size>>,
+  // What a bus still needs, or what an outlet still has room for.
   spare: List<Int>,
 }
   claim is_between(@depot, @plan, @bounds)
   claim are_spares(@spare, @depot, @plan, @ceilings)
-  claim are_visitors(@buses_by_slot, @depot)
+  claim are_visitors(@buses_by_outlet, @depot)
 
 const unreached = -1
 
-// Gives the buses as much of their energy as `bounds` and each slot's ceiling allow. Returns none
-// if every bus now has its full energy.
+// Gives the buses as much of their energy as `bounds`, the cabinets and each slot's ceiling allow.
+// Returns none if every bus now has its full energy.
 pub fn top_up(depot: Depot, edit plan: Schedule, bounds: Bounds, ceilings: [Int]) -> Bottleneck? {
   proved require fits(depot, plan, bounds, ceilings)
   claim fits(depot, plan, bounds, ceilings)
@@ -145,7 +176,16 @@ fn Network.bottleneck(self, depths: [Int]) -> Bottleneck? {
     prove if is_reached[count + t] and not is_reached[b] { not @is_open(count + t, b) }
   }
 
-  Bottleneck { has_bus: is_reached[..count], has_slot: is_reached[count..] }
+  slot_count = @depot.slots.size
+  Bottleneck {
+    has_bus: is_reached[..count],
+    has_slot: is_reached[count..count + slot_count],
+    has_cabinet: List.filled_by(@depot.cabinets.size, c => {
+      List.filled_by(slot_count, t => {
+        is_reached[count + @depot.outlet(c, t)] and not is_reached[count + t]
+      })
+    }),
+  }
 }
 
 fn Network.new(depot: Depot, plan: Schedule, bounds: Bounds, ceilings: [Int]) -> Network {
@@ -161,15 +201,24 @@ fn Network.new(depot: Depot, plan: Schedule, bounds: Bounds, ceilings: [Int]) ->
   }
 
   for t, total in schedule.charging_by_slot(depot, plan) { spare.push(ceilings[t] - total) }
-  Network { depot, bounds, ceilings, plan, buses_by_slot: buses_by_slot(depot), spare }
+  for c, row in schedule.charging_by_cabinet(depot, plan) {
+    for total in row { spare.push(depot.cabinets[c].limit - total) }
+  }
+
+  Network { depot, bounds, ceilings, plan, buses_by_outlet: buses_by_outlet(depot), spare }
 }
 
-pub fn buses_by_slot(depot: Depot) -> List<List<Size>> {
+// A slot lists every bus that's there, and a cabinet's outlet lists those on the cabinet.
+pub fn buses_by_outlet(depot: Depot) -> List<List<Size>> {
   claim are_visitors(result, depot)
 
   var lists = List.filled(depot.slots.size, List<Size>())
+  for _ in depot.cabinets { lists.grow_by(depot.slots.size, []) }
   for b, bus in depot.buses {
-    for t in bus.arrival..bus.departure { lists[t].push(b) }
+    for t in bus.arrival..bus.departure {
+      lists[t].push(b)
+      if bus.cabinet is not none { lists[depot.outlet(bus.cabinet, t)].push(b) }
+    }
   }
 
   lists
@@ -177,24 +226,35 @@ pub fn buses_by_slot(depot: Depot) -> List<List<Size>> {
 
 fn Network.is_bus(self, node: Size) -> Bool { node < @depot.buses.size }
 
-// Returns one of the slots in a bus's stay, or one of the buses that are there in a slot.
+fn Network.is_cabinet(self, node: Size) -> Bool { node >= @depot.buses.size + @depot.slots.size }
+
+// A path ends at a slot that has room.
+fn Network.is_end(self, node: Size) -> Bool {
+  not @is_bus(node) and not @is_cabinet(node) and @spare[node] > 0
+}
+
+// Returns one of a bus's outlets, or one of an outlet's buses. A cabinet's slot comes before those.
 fn Network.neighbor(self, node: Size, index: Size) -> Size? {
   proved require node < @spare.size
   claim result == neighbors(@depot, node).get(index)
   claim never panics
 
-  if not @is_bus(node) {
-    return try @buses_by_slot[node - @depot.buses.size].get(index)
+  count = @depot.buses.size
+  if @is_bus(node) {
+    bus = @depot.buses[node]
+    if index >= bus.stay() { return none }
+    return count + @depot.outlet(bus.cabinet, bus.arrival + index)
   }
 
-  bus = @depot.buses[node]
-  if index < bus.stay() { @depot.buses.size + bus.arrival + index } else { none }
+  buses = @buses_by_outlet[node - count]
+  if not @is_cabinet(node) { return try buses.get(index) }
+  if index == 0 { count + @depot.slot_of(node - count) } else { try buses.get(index - 1) }
 }
 
-// Returns the row and the position in the schedule that a step changes.
+// Returns the row and the position in the schedule that a step to or from a bus changes.
 fn Network.cell(self, from: Size, to: Size) -> (Size, Size) {
   b = min(from, to)
-  (b, max(from, to) - @depot.buses.size - @depot.buses[b].arrival)
+  (b, @depot.slot_of(max(from, to) - @depot.buses.size) - @depot.buses[b].arrival)
 }
 
 fn Network.room(self, from: Size, to: Size) -> Int {
@@ -202,9 +262,13 @@ fn Network.room(self, from: Size, to: Size) -> Int {
   claim result == room_in(@depot, @plan, @bounds, from, to)
   claim never panics
 
+  if not @is_bus(from) and not @is_bus(to) { return @spare[from] }
   (b, k) = @cell(from, to)
   if @is_bus(from) {
     @bounds.high.power[b][k] - @plan.power[b][k]
+  } else if not @is_cabinet(from)
+      and is_marked(@bounds.is_held, @depot.buses[b], from - @depot.buses.size) {
+    0
   } else {
     @plan.power[b][k] - @bounds.low.power[b][k]
   }
@@ -335,7 +399,7 @@ fn Network.find_path(self, start: Size, depths: [Int], edit tried: [Int]) -> Lis
     }
 
     spec tried_before = tried
-    if not @is_bus(node) and @spare[node] > 0 { return path }
+    if @is_end(node) { return path }
     if @neighbor(node, tried[node]) is some(next) {
       if depths[next] == depths[node] + 1 and @room(node, next) > 0 {
         path.push(next)
@@ -375,7 +439,8 @@ fn Network.send(edit self, path: [Size], depths: ProofOnly<List<Int>>) {
       spare == (old @spare)[node] + moved(@depot, first, path[i - 1], amount, node)
     }
 
-    @step(path[i - 1], path[i], amount)
+    // The step into a cabinet has already counted toward its slot.
+    if @is_bus(path[i - 1]) or @is_bus(path[i]) { @step(path[i - 1], path[i], amount) }
   }
 
   prove @spare[..@depot.buses.size]
@@ -405,7 +470,12 @@ fn Network.step(edit self, from: Size, to: Size, amount: Int) {
   change = if @is_bus(from) { amount } else { -amount }
   spec before = @plan
   @plan.power[b][k] += change
-  @spare[from] -= change
-  @spare[to] -= change
+  @spare[b] -= change
+  (count, bus) = (@depot.buses.size, @depot.buses[b])
+  @spare[count + bus.arrival + k] -= change
+  if bus.cabinet is not none {
+    @spare[count + @depot.outlet(bus.cabinet, bus.arrival + k)] -= change
+  }
+
   proof schedule.one_power_differs(@depot, before, @plan, b, k)
 }

@@ -36,3 +36,36 @@ test "one path can move thousands of buses along" {
   expect top_up(depot, edit plan, charger_bounds(depot), List.filled(count + 1, 1)) is none
   expect schedule.meets_rules(depot, plan)
 }
+
+test "a bus moves aside for another on its cabinet" {
+  buses = [bus(0, 2, energy: 5, limit: 5, cabinet: 0), bus(0, 1, energy: 4, limit: 5, cabinet: 0)]
+  depot = hourly(buses, [(99, 0), (99, 0)], cabinets: [5])
+  var plan = schedule.idle(depot)
+  expect top_up(depot, edit plan, charger_bounds(depot), [99, 99]) is none
+  expect plan.power == [[1, 4], [4]]
+}
+
+test "the bottleneck has a cabinet only in the slots where it holds the buses back" {
+  buses = [
+    bus(0, 3, energy: 13, limit: 5, cabinet: 1),
+    bus(0, 2, energy: 3, limit: 5, cabinet: 1),
+    bus(0, 1, energy: 2, limit: 5, cabinet: 0),
+  ]
+  depot = hourly(buses, List.filled(3, (99, 0)), cabinets: [2, 6])
+  var plan = schedule.idle(depot)
+  expect top_up(depot, edit plan, charger_bounds(depot), [99, 4, 99]) == Bottleneck {
+    has_bus: [true, true, false],
+    has_slot: [false, true, false],
+    has_cabinet: [[false, false, false], [true, false, false]],
+  }
+}
+
+test "a cabinet that's held doesn't give way to a bus outside it" (is_held: Bool) {
+  buses = [bus(0, 2, energy: 5, limit: 5, cabinet: 0), bus(0, 1, energy: 4, limit: 5)]
+  depot = hourly(buses, [(5, 0), (5, 0)], cabinets: [5])
+  var plan = Schedule { power: [[5, 0], [0]] }
+  _ = top_up(depot, edit plan, Bounds { ..charger_bounds(depot), is_held: [[is_held, false]] }, [
+    5, 5,
+  ])
+  expect plan.power[1][0] == if is_held { 0 } else { 4 }
+}

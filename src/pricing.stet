@@ -41,7 +41,7 @@ fn from_schedule(depot: Depot, plan: Schedule) -> Prices {
   charging = schedule.charging_by_slot(depot, plan)
   loads = List.filled_by(charging.size, t => depot.slots[t].other_load + charging[t])
   with_room = List.filled_by(loads.size, t => t).filter(t => loads[t] < depot.slots[t].capacity)
-  visitors = flow.buses_by_slot(depot)
+  visitors = flow.buses_by_outlet(depot)
 
   dearest = next_watt(highest_load(depot))
   var slots = List.filled(loads.size, dearest), buses = List.filled(depot.buses.size, dearest)
