@@ -1,6 +1,7 @@
-// A certificate of infeasibility is a group of buses and a group of "full" slots. In the full slots
-// the buses get at most the feeder's headroom, and in the others at most their chargers' limits. If
-// that comes to less than they need, no schedule exists.
+// A certificate of infeasibility is a group of buses, a group of "full" slots, and some cabinets
+// that are full in other slots. In the full slots the buses get at most the feeder's headroom, from
+// a full cabinet at most its limit, and anywhere else at most their chargers' limits. If that comes
+// to less than they need, no schedule exists.
 part proofs/certificate
 
 import ./depot { Bus, Depot }
@@ -13,20 +14,33 @@ pub type Certificate {
   pub readonly bottleneck: Bottleneck,
   pub readonly needed: Int,
   pub readonly from_chargers: Int,
+  pub readonly from_cabinets: Int,
   pub readonly from_feeder: Int,
 }
-  claim @needed > @from_chargers + @from_feeder
+  claim @needed > @from_chargers + @from_cabinets + @from_feeder
 
-pub fn Certificate.shortfall(self) -> Int { @needed - @from_chargers - @from_feeder }
+// The most that the buses can get.
+pub fn Certificate.available(self) -> Int { @from_chargers + @from_cabinets + @from_feeder }
+
+pub fn Certificate.shortfall(self) -> Int { @needed - @available() }
 
 pub spec fn is_in(group: [Bool], index: Int) -> Bool { group.get(index) == true }
 
-// The slots of a bus's stay in which only its charger holds it back.
-pub spec fn other_slots(bus: Bus, is_full: [Bool]) -> Int {
-  range_list(bus.arrival, bus.departure).count(t => not is_in(is_full, t))
+pub spec fn is_full_cabinet(group: Bottleneck, c: Int, t: Int) -> Bool {
+  group.has_cabinet.get(c) is some(row) and is_in(row, t)
 }
 
-// These are a certificate's three totals, over the first `count` buses or slots.
+// Neither the slot nor the bus's own cabinet is full.
+pub spec fn is_other_slot(bus: Bus, group: Bottleneck, t: Int) -> Bool {
+  not is_in(group.has_slot, t) and not (bus.cabinet is some(c) and is_full_cabinet(group, c, t))
+}
+
+// The slots of a bus's stay in which only its charger holds it back.
+pub spec fn other_slots(bus: Bus, group: Bottleneck) -> Int {
+  range_list(bus.arrival, bus.departure).count(t => is_other_slot(bus, group, t))
+}
+
+// These are a certificate's four totals, over the first `count` buses, cabinets or slots.
 pub spec fn needs_in(depot: Depot, group: Bottleneck, count: Int) -> Int {
   range_list(0, count).sum(b => {
     if is_in(group.has_bus, b) and depot.buses.get(b) is some(bus) {
@@ -40,7 +54,22 @@ pub spec fn needs_in(depot: Depot, group: Bottleneck, count: Int) -> Int {
 pub spec fn chargers_in(depot: Depot, group: Bottleneck, count: Int) -> Int {
   range_list(0, count).sum(b => {
     if is_in(group.has_bus, b) and depot.buses.get(b) is some(bus) {
-      bus.limit * other_slots(bus, group.has_slot)
+      bus.limit * other_slots(bus, group)
+    } else {
+      0
+    }
+  })
+}
+
+pub spec fn cabinets_in(depot: Depot, group: Bottleneck, count: Int) -> Int {
+  range_list(0, count).sum(c => limits_in(depot, group, c, depot.slots.size))
+}
+
+// Cabinet c's part of its total, over the slots before `end`.
+pub spec fn limits_in(depot: Depot, group: Bottleneck, c: Int, end: Int) -> Int {
+  range_list(0, end).sum(t => {
+    if is_full_cabinet(group, c, t) and depot.cabinets.get(c) is some(cabinet) {
+      cabinet.limit
     } else {
       0
     }
@@ -60,29 +89,29 @@ pub spec fn headroom_in(depot: Depot, group: Bottleneck, count: Int) -> Int {
 pub spec fn shortfall_in(depot: Depot, group: Bottleneck) -> Int {
   needs_in(depot, group, depot.buses.size)
     - chargers_in(depot, group, depot.buses.size)
+    - cabinets_in(depot, group, depot.cabinets.size)
     - headroom_in(depot, group, depot.slots.size)
 }
 
 pub spec fn Certificate.adds_up(self, depot: Depot) -> Bool {
-  is_about(@bottleneck, depot)
+  @bottleneck.is_about(depot)
     and @needed == needs_in(depot, @bottleneck, depot.buses.size)
     and @from_chargers == chargers_in(depot, @bottleneck, depot.buses.size)
+    and @from_cabinets == cabinets_in(depot, @bottleneck, depot.cabinets.size)
     and @from_feeder == headroom_in(depot, @bottleneck, depot.slots.size)
 }
 
-pub spec fn is_about(group: Bottleneck, depot: Depot) -> Bool {
-  group.has_bus.size == depot.buses.size and group.has_slot.size == depot.slots.size
-}
-
 // It's the group that a planner should be told about.
-// - If the other load alone is too much, that's the slots where it is, and no bus.
+// - If the other load alone is too much, that's the slots where it is, and no bus or cabinet.
 // - Otherwise its shortfall is the least that the buses go without in any schedule within the
 //   limits, and it has every bus that's short in a schedule that does that well.
 pub spec fn is_the_obstacle(group: Bottleneck, depot: Depot) -> Bool {
   if depot.is_overloaded() {
-    return not group.has_bus.has(true) and every t, slot in depot.slots {
-      is_in(group.has_slot, t) == (slot.other_load > slot.capacity)
-    }
+    return not group.has_bus.has(true)
+      and (every row in group.has_cabinet { not row.has(true) })
+      and every t, slot in depot.slots {
+        is_in(group.has_slot, t) == (slot.other_load > slot.capacity)
+      }
   }
 
   least = shortfall_in(depot, group)
@@ -101,12 +130,12 @@ pub spec fn shorts_only(group: Bottleneck, depot: Depot, plan: Schedule) -> Bool
   every b in 0..depot.buses.size { unmet(depot, plan, b) <= 0 or is_in(group.has_bus, b) }
 }
 
-pub fn other_slot_count(bus: Bus, is_full: [Bool]) -> Int {
-  claim result == other_slots(bus, is_full)
+pub fn other_slot_count(bus: Bus, group: Bottleneck) -> Int {
+  claim result == other_slots(bus, group)
 
   var count = 0
   for t in bus.arrival..bus.departure {
-    if not is_full[t] { count += 1 }
+    if not group.has_slot[t] and not flow.is_marked(group.has_cabinet, bus, t) { count += 1 }
   }
 
   count
@@ -114,19 +143,24 @@ pub fn other_slot_count(bus: Bus, is_full: [Bool]) -> Int {
 
 // Adds up a bottleneck from the depot's own numbers. Returns none unless it rules out a schedule.
 pub fn check(depot: Depot, bottleneck: Bottleneck) -> Certificate? {
-  require bottleneck.has_bus.size == depot.buses.size
-  require bottleneck.has_slot.size == depot.slots.size
+  proved require bottleneck.is_about(depot)
   claim (result is not none) == (shortfall_in(depot, bottleneck) > 0)
   claim if result is some(found) { found.bottleneck == bottleneck and found.adds_up(depot) }
   claim if result is not none { not is_feasible(depot) }
 
-  var needed = 0, from_chargers = 0, from_feeder = 0
+  var needed = 0, from_chargers = 0, from_cabinets = 0, from_feeder = 0
   for b, bus in depot.buses {
     invariant from_chargers == chargers_in(depot, bottleneck, b)
 
     if bottleneck.has_bus[b] {
       needed += bus.need(depot.slot_minutes)
-      from_chargers += bus.limit * other_slot_count(bus, bottleneck.has_slot)
+      from_chargers += bus.limit * other_slot_count(bus, bottleneck)
+    }
+  }
+
+  for c, cabinet in depot.cabinets {
+    for is_full in bottleneck.has_cabinet[c] {
+      if is_full { from_cabinets += cabinet.limit }
     }
   }
 
@@ -134,9 +168,9 @@ pub fn check(depot: Depot, bottleneck: Bottleneck) -> Certificate? {
     if bottleneck.has_slot[t] { from_feeder += slot.headroom() }
   }
 
-  if needed <= from_chargers + from_feeder { return none }
+  if needed <= from_chargers + from_cabinets + from_feeder { return none }
   proof shortfall_rules_out(depot, bottleneck)
-  Certificate { bottleneck, needed, from_chargers, from_feeder }
+  Certificate { bottleneck, needed, from_chargers, from_cabinets, from_feeder }
 }
 
 // Returns a certificate if the depot has no schedule. It uses no floats, and has no tolerance or
@@ -159,7 +193,7 @@ fn find_bottleneck(depot: Depot) -> Bottleneck? {
   claim never panics
   claim if result is none { is_feasible(depot) and not depot.is_overloaded() }
   claim if result is some(group) {
-    is_about(group, depot) and shortfall_in(depot, group) > 0 and is_the_obstacle(group, depot)
+    group.is_about(depot) and shortfall_in(depot, group) > 0 and is_the_obstacle(group, depot)
   }
 
   headroom = depot.slots.map(slot => slot.headroom())

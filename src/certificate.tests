@@ -1,4 +1,4 @@
-import ./samples { Tiny, bus, hourly }
+import ./samples { Tiny, TinyShared, bus, hourly }
 
 fn totals(depot: Depot) -> (Int, Int, Int)? {
   find(depot).map(found => (found.needed, found.from_chargers, found.from_feeder))
@@ -32,4 +32,69 @@ test "a bottleneck that's only just full isn't a certificate" {
 test "there's a certificate exactly when a search finds no schedule" (tiny: Tiny) {
   depot = tiny.depot()
   expect (find(depot) is none) == (samples.least_cost_by_search(depot) is not none)
+}
+
+test "a cabinet that's one watt-hour too small" {
+  buses = List.filled(2, bus(0, 2, energy: 5, limit: 9, cabinet: 0))
+  slots = [(99, 0), (99, 0)]
+  expect find(hourly(buses, slots, cabinets: [5])) is none
+  expect find(hourly(buses + [bus(1, 2, energy: 1, limit: 1, cabinet: 0)], slots, cabinets: [5]))
+      is some(found)
+    and (found.needed, found.from_cabinets, found.shortfall()) == (11, 10, 1)
+}
+
+test "with cabinets too, there's a certificate exactly when a search finds no schedule" (
+  tiny: TinyShared,
+) {
+  depot = tiny.depot()
+  expect (find(depot) is none) == (samples.least_cost_by_search(depot) is not none)
+}
+
+fn subsets(size: Size) -> List<List<Bool>> {
+  List.filled_by(1 << size, bits => List.filled_by(size, i => (bits >> i) % 2 == 1))
+}
+
+// Sorts the largest shortfall first, and then the fewest buses, full slots and cabinet rows. It's
+// none if a cabinet row is in a full slot.
+fn rank(depot: Depot, group: Bottleneck) -> (Int, Int, Int, Int)? {
+  var surplus = 0, rows = 0
+  for t, slot in depot.slots {
+    if group.has_slot[t] { surplus += slot.capacity - slot.other_load }
+    for c, cabinet in depot.cabinets {
+      if not group.has_cabinet[c][t] { continue }
+      if group.has_slot[t] { return none }
+      surplus += cabinet.limit
+      rows += 1
+    }
+  }
+
+  for b, each_bus in depot.buses {
+    if not group.has_bus[b] { continue }
+    surplus -= each_bus.need(depot.slot_minutes)
+    for t in each_bus.arrival..each_bus.departure {
+      is_listed = each_bus.cabinet is some(c) and group.has_cabinet[c][t]
+      if not is_listed and not group.has_slot[t] { surplus += each_bus.limit }
+    }
+  }
+
+  (surplus, group.has_bus.count(is_in => is_in), group.has_slot.count(is_in => is_in), rows)
+}
+
+test "no certificate shows more, or as much with fewer buses, slots or cabinet rows" (
+  tiny: TinyShared,
+) {
+  depot = tiny.depot()
+  if depot.slots.any(slot => slot.other_load > slot.capacity) { return }
+  found = find(depot) else return
+  own = rank(depot, found.bottleneck) else panic("a cabinet row is in a full slot")
+  expect own.0 == -found.shortfall()
+  for marks in subsets(12) {
+    other = Bottleneck {
+      has_bus: marks[..3],
+      has_slot: marks[3..6],
+      has_cabinet: [marks[6..9], marks[9..]],
+    }
+
+    if rank(depot, other) is some(theirs) { expect own < theirs or other == found.bottleneck }
+  }
 }

@@ -107,7 +107,7 @@ spec fn CertificateReport.adds_up(self) -> Bool {
 // The rows are the group's buses and slots, each once and in order, with the job's own numbers.
 spec fn CertificateReport.lists(self, depot: Depot, group: Bottleneck) -> Bool {
   @slot_minutes == depot.slot_minutes
-    and certificate.is_about(group, depot)
+    and group.is_about(depot)
     and are_bus_rows(@buses, members(group.has_bus, depot.buses.size), depot, group)
     and are_slot_rows(@full_slots, members(group.has_slot, depot.slots.size), depot)
 }
@@ -122,7 +122,7 @@ spec fn are_bus_rows(rows: [BusNeed], buses: [Int], depot: Depot, group: Bottlen
       and row.bus == bus.name
       and row.needed_kw_slots.units == bus.need(depot.slot_minutes)
       and row.charger_kw.units == bus.limit
-      and row.other_slots == certificate.other_slots(bus, group.has_slot)
+      and row.other_slots == certificate.other_slots(bus, group)
   }
 }
 

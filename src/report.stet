@@ -126,7 +126,7 @@ fn certificate_report(depot: Depot, found: Certificate) -> CertificateReport {
       bus: bus.name,
       needed_kw_slots: Kilo.units(bus.need(depot.slot_minutes)),
       charger_kw: Kilo.units(bus.limit),
-      other_slots: certificate.other_slot_count(bus, found.bottleneck.has_slot),
+      other_slots: certificate.other_slot_count(bus, found.bottleneck),
     })
   }
 

@@ -33,14 +33,57 @@ pub fn Tiny.depot(self) -> Depot {
   Depot { ..hourly(buses, slots), slot_minutes: @slot_minutes.minutes }
 }
 
+// A tiny depot with two cabinets. A bus whose choice is 3 is on neither, and 2 counts as 0.
+pub data TinyShared { tiny: Tiny, choices: [Few; 3], limits: [Few; 2] }
+
+pub fn TinyShared.depot(self) -> Depot {
+  plain = @tiny.depot()
+  var buses = copy plain.buses
+  for b, choice in @choices {
+    if choice < 3 { buses[b].cabinet = choice % 2 }
+  }
+
+  with_cabinets(plain, buses, @limits.map(limit => Int(limit)))
+}
+
+fn with_cabinets(plain: Depot, buses: [Bus], limits: [Int]) -> Depot {
+  slots = plain.slots.map(slot => (Int(slot.capacity), Int(slot.other_load)))
+  Depot { ..hourly(buses, slots, limits), slot_minutes: plain.slot_minutes }
+}
+
+// The load on the feeder and on each cabinet, in each slot.
+data Loads { feeder: List<Int>, cabinets: List<List<Int>> }
+
+fn idle_loads(depot: Depot) -> Loads {
+  Loads {
+    feeder: depot.slots.map(slot => Int(slot.other_load)),
+    cabinets: depot.cabinets.map(_ => depot.slots.map(_ => 0)),
+  }
+}
+
+fn Loads.plus(self, each_bus: Bus, row: [Int]) -> Loads {
+  var loads = copy self
+  for t, power in row {
+    loads.feeder[t] += power
+    if each_bus.cabinet is some(c) { loads.cabinets[c][t] += power }
+  }
+
+  loads
+}
+
+fn Loads.are_within(self, depot: Depot) -> Bool {
+  (every t, slot in depot.slots { @feeder[t] <= slot.capacity })
+    and every c, cabinet in depot.cabinets { @cabinets[c].all(load => load <= cabinet.limit) }
+}
+
 // The least sum of squared loads, found by trying every schedule in whole watts.
 // Returns none if there's no schedule. It calls none of the program's code.
 pub fn least_cost_by_search(depot: Depot) -> Int? {
-  var possible_loads = Set.of([depot.slots.map(slot => Int(slot.other_load))])
+  var possible_loads = Set.of([idle_loads(depot)])
   for each_bus in depot.buses {
-    var next = Set<List<Int>>()
+    var next = Set<Loads>()
     for row in rows_for(each_bus, depot) {
-      for loads in possible_loads { next.add(List.filled_by(loads.size, t => loads[t] + row[t])) }
+      for loads in possible_loads { next.add(loads.plus(each_bus, row)) }
     }
 
     possible_loads = next
@@ -48,9 +91,7 @@ pub fn least_cost_by_search(depot: Depot) -> Int? {
 
   var costs = List<Int>()
   for loads in possible_loads {
-    if every t, slot in depot.slots { loads[t] <= slot.capacity } {
-      costs.push(loads.sum(load => load * load))
-    }
+    if loads.are_within(depot) { costs.push(loads.feeder.sum(load => load * load)) }
   }
 
   costs.min()
@@ -80,16 +121,15 @@ pub data Shortage { total: Int, names: List<Text> }
 // that have it. Returns none if the other load alone is too much. It calls none of the program's
 // code.
 pub fn least_shortage_by_search(depot: Depot) -> Shortage? {
-  var states =
-    Set.of([(depot.slots.map(slot => Int(slot.other_load)), Shortage { total: 0, names: [] })])
+  var states = Set.of([(idle_loads(depot), Shortage { total: 0, names: [] })])
   for each_bus in depot.buses {
-    var next = Set<(List<Int>, Shortage)>()
+    var next = Set<(Loads, Shortage)>()
     for row in all_rows(each_bus, depot) {
       var missing = 0
       while (row.sum() + missing) * depot.slot_minutes < each_bus.energy * 60 { missing += 1 }
       for (before, shortage) in states {
-        loads = List.filled_by(before.size, t => before[t] + row[t])
-        if any t, slot in depot.slots { loads[t] > slot.capacity } { continue }
+        loads = before.plus(each_bus, row)
+        if not loads.are_within(depot) { continue }
         var after = Shortage { ..shortage, total: shortage.total + missing }
         if missing > 0 { after.names.push(each_bus.name) }
         next.add((loads, after))

@@ -19,7 +19,7 @@ proof fn discounts_count_slots(bus: Bus, is_full: [Bool], end: Int) {
 }
 
 proof fn least_bills_are_totals(depot: Depot, group: Bottleneck, count: Int) {
-  require is_about(group, depot), 0 <= count <= depot.buses.size
+  require group.is_about(depot), 0 <= count <= depot.buses.size
   decreases count
 
   spec prices = as_prices(group.has_slot)
@@ -41,7 +41,7 @@ spec fn fills(depot: Depot, plan: Schedule, group: Bottleneck) -> Bool {
 }
 
 proof fn feeder_limits_bill(depot: Depot, plan: Schedule, group: Bottleneck, end: Int) {
-  require is_within_limits(depot, plan), is_about(group, depot), end <= depot.slots.size
+  require is_within_limits(depot, plan), group.is_about(depot), end <= depot.slots.size
   decreases end
 
   spec bill =
@@ -54,7 +54,7 @@ proof fn feeder_limits_bill(depot: Depot, plan: Schedule, group: Bottleneck, end
 
 // The group goes without no more than the whole fleet does, and less if another bus is short.
 proof fn group_is_part_of_fleet(depot: Depot, plan: Schedule, group: Bottleneck, count: Int) {
-  require is_about(group, depot), 0 <= count <= depot.buses.size
+  require group.is_about(depot), 0 <= count <= depot.buses.size
   decreases count
 
   spec of_group = duality.unmet_value(depot, plan, as_prices(group.has_bus), count)
@@ -72,7 +72,7 @@ proof fn group_is_part_of_fleet(depot: Depot, plan: Schedule, group: Bottleneck,
 }
 
 proof fn shortfall_is_a_floor(depot: Depot, plan: Schedule, group: Bottleneck) {
-  require is_within_limits(depot, plan), is_about(group, depot)
+  require is_within_limits(depot, plan), group.is_about(depot)
   claim shortage(depot, plan) >= shortfall_in(depot, group)
   claim if shortage(depot, plan) == shortfall_in(depot, group) { shorts_only(group, depot, plan) }
 
@@ -88,7 +88,7 @@ proof fn no_shortage(depot: Depot, plan: Schedule) {
 }
 
 proof fn shortfall_rules_out(depot: Depot, group: Bottleneck) {
-  require is_about(group, depot), shortfall_in(depot, group) > 0
+  require group.is_about(depot), shortfall_in(depot, group) > 0
   claim not is_feasible(depot)
 
   prove every plan: Schedule { not is_valid(depot, plan) } by {
