@@ -82,6 +82,8 @@ pub fn Depot.outlet(self, cabinet: Size?, slot: Size) -> Size {
   if cabinet is some(c) { (c + 1) * @slots.size + slot } else { slot }
 }
 
+pub fn Depot.outlet_count(self) -> Size { (@cabinets.size + 1) * @slots.size }
+
 pub fn Depot.slot_of(self, outlet: Size) -> Size {
   if outlet < @slots.size { outlet } else { outlet % @slots.size }
 }

@@ -1,14 +1,16 @@
-// States a depot's quadratic program as a flow from buses, through slots, to the feeder, and solves
-// it in floats.
+// States a depot's quadratic program as a flow from buses, through their cabinets and the slots, to
+// the feeder, and solves it in floats.
 import ./depot { Depot }
 import ./interior { Arc, Problem }
 
 // `power` has a schedule's shape. A slot's level is the feeder's load there, unless a limit binds.
 // A bus charges flat out in the slots whose level is below its own, and not at all in those above.
+// A bus that's on a cabinet goes by the cabinet's levels, which are the slots' unless it's full.
 pub data Relaxed {
   power: List<List<F64>>,
   slot_levels: List<F64>,
   bus_levels: List<F64>,
+  cabinet_levels: List<List<F64>> = [],
   iterations: Int,
 }
 
@@ -19,45 +21,67 @@ pub fn solve(depot: Depot, max_iterations: Int) -> Relaxed {
   var power = depot.buses.map(bus => List.filled(bus.stay(), 0.0))
   for a, (b, k) in cells { power[b][k] = solution.flows[a] }
 
-  // A bus or a slot that was left out gets a level at which no charging is the best choice.
+  // A bus or an outlet that was left out gets a level at which no charging is the best choice.
   var levels = List.filled(solution.prices.size, -F64.infinity())
   for arc in problem.arcs { levels[arc.from] = solution.prices[arc.from] }
   for t, slot in depot.slots {
     if slot.headroom() <= 0 { levels[depot.buses.size + t] = F64.infinity() }
   }
 
+  outlet_levels = levels[depot.buses.size..]
   Relaxed {
     power,
-    slot_levels: levels[depot.buses.size..],
+    slot_levels: outlet_levels[..depot.slots.size],
     bus_levels: levels[..depot.buses.size],
+    cabinet_levels: List.filled_by(depot.cabinets.size, c => {
+      List.filled_by(
+        depot.slots.size,
+        t => max(outlet_levels[depot.outlet(c, t)], outlet_levels[t]),
+      )
+    }),
     iterations: solution.iterations,
   }
 }
 
-// The nodes are the buses and then the slots. Also returns the place in a schedule that each of the
-// first arcs stands for. An arc that could only carry 0 is left out.
+// The nodes are the buses and then the outlets. Also returns the place in a schedule that each of
+// the first arcs stands for. An arc that could only carry 0 is left out.
 //
 // A limit that's far beyond what could be used is cut to twice that. It still never binds, and the
 // solver starts nearer to the answer.
 fn formulate(depot: Depot) -> (Problem, List<(Size, Size)>) {
-  var arcs = List<Arc>(), cells = List<(Size, Size)>(), usable = List.filled(depot.slots.size, 0)
-  var supplies = List.filled(depot.buses.size + depot.slots.size, 0.0)
+  count = depot.buses.size
+  var arcs = List<Arc>()
+  var cells = List<(Size, Size)>()
+  var usable = List.filled(depot.outlet_count(), 0)
+  var supplies = List.filled(count + usable.size, 0.0)
   for b, bus in depot.buses {
     need = bus.need(depot.slot_minutes)
     supplies[b] = F64(need)
-    limit = min(bus.limit, 2 * need)
+    most = if bus.cabinet is some(c) { min(need, depot.cabinets[c].limit) } else { need }
+    limit = min(bus.limit, 2 * most)
     for t in bus.arrival..bus.departure {
       if limit == 0 or depot.slots[t].headroom() <= 0 { continue }
-      arcs.push(Arc { from: b, to: :node(depot.buses.size + t), capacity: F64(limit) })
+      outlet = depot.outlet(bus.cabinet, t)
+      arcs.push(Arc { from: b, to: :node(count + outlet), capacity: F64(limit) })
       cells.push((b, t - bus.arrival))
-      usable[t] += limit
+      usable[outlet] += limit
+    }
+  }
+
+  for c, cabinet in depot.cabinets {
+    for t in 0..depot.slots.size {
+      outlet = depot.outlet(c, t)
+      if usable[outlet] == 0 { continue }
+      limit = min(cabinet.limit, 2 * usable[outlet])
+      arcs.push(Arc { from: count + outlet, to: :node(count + t), capacity: F64(limit) })
+      usable[t] += min(limit, usable[outlet])
     }
   }
 
   for t, slot in depot.slots {
     if usable[t] == 0 { continue }
     capacity = F64(min(slot.headroom(), 2 * usable[t]))
-    arcs.push(Arc { from: depot.buses.size + t, to: :ground(F64(slot.other_load)), capacity })
+    arcs.push(Arc { from: count + t, to: :ground(F64(slot.other_load)), capacity })
   }
 
   (Problem { supplies, arcs, orders: elimination_orders(depot) }, cells)
@@ -67,24 +91,80 @@ fn formulate(depot: Depot) -> (Problem, List<(Size, Size)>) {
 // Eliminating it after them links it to the other buses there, which is cheap if they're few. So
 // each order divides the stays into short and long at a different length.
 fn elimination_orders(depot: Depot) -> List<List<Size>> {
+  spells = spells_by_outlet(depot)
   var orders = List<List<Size>>(), longest_short_stay = depot.slots.size
   loop {
-    orders.push_unique(elimination_order(depot, longest_short_stay))
+    orders.push_unique(elimination_order(depot, spells, longest_short_stay))
     if longest_short_stay == 0 { return orders }
     longest_short_stay /= 4
   }
 }
 
-// The short stays come first. Then the slots go by in order, with each long stay as it ends. A
-// slot with no headroom has no arcs, and comes first too, so that it doesn't split the others'
-// runs.
-fn elimination_order(depot: Depot, longest_short_stay: Size) -> List<Size> {
-  List.filled_by(depot.buses.size + depot.slots.size, node => Size(node)).sorted_by(node => {
-    if depot.buses.get(node) is some(bus) {
-      (bus.stay() > longest_short_stay, Int(bus.departure))
-    } else {
-      t = node - depot.buses.size
-      (depot.slots[t].headroom() > 0, t)
+// Stays that overlap on one cabinet are linked through it. So a spell of them, from one moment
+// when it has no bus until the next, is eliminated as if it were one stay.
+type Spell { slots: Size = 0, buses: Size = 0 }
+
+// Returns the spell that each of the cabinets' outlets is in. Any other outlet's is empty.
+fn spells_by_outlet(depot: Depot) -> List<Spell> {
+  stays = depot.buses
+    .filter_map(bus => {
+      if bus.cabinet is none or bus.stay() == 0 { return none }
+      (depot.outlet(bus.cabinet, bus.arrival), depot.outlet(bus.cabinet, bus.departure))
+    })
+    .sorted()
+
+  var spells = List.filled(depot.outlet_count(), Spell {}), next = 0
+  while stays.get(next) is some((start, _)) {
+    var end = start + 1, buses = 0
+    while stays.get(next) is some((arrival, departure)) and arrival < end {
+      end = max(end, departure)
+      buses += 1
+      next += 1
     }
+
+    for outlet in start..end { spells[outlet] = Spell { slots: end - start, buses } }
+  }
+
+  spells
+}
+
+// The stages of an order of elimination.
+// - A cabinet's outlets come before its buses, unless the spell has more buses than slots.
+// - The short stays come next, a cabinet at a time.
+// - Then the slots go by in order, with each long stay as it ends.
+// An outlet with no headroom has no arcs, and comes early so that it doesn't split the others'
+// runs.
+type Stage = cabinets | short_stays | crowded_cabinets | slots
+
+fn elimination_order(depot: Depot, spells: [Spell], longest_short_stay: Size) -> List<Size> {
+  places = List.filled_by(depot.buses.size + spells.size, node => {
+    (stage, cabinet, time) = place(depot, spells, longest_short_stay, node)
+    (Int(stage), cabinet, time)
   })
+
+  List.filled_by(places.size, node => Size(node)).sorted_by(node => places[node])
+}
+
+// Returns a node's stage, and the cabinet and the time that order it within that stage.
+fn place(depot: Depot, spells: [Spell], longest_short_stay: Size, node: Size) -> (Stage, Int, Int) {
+  if depot.buses.get(node) is some(bus) {
+    length = if bus.stay() == 0 {
+      0
+    } else {
+      max(bus.stay(), spells[depot.outlet(bus.cabinet, bus.arrival)].slots)
+    }
+
+    if length > longest_short_stay { return (:slots, 0, bus.departure) }
+    return (:short_stays, bus.cabinet else 0, bus.departure)
+  }
+
+  outlet = node - depot.buses.size
+  t = depot.slot_of(outlet)
+  has_headroom = depot.slots[t].headroom() > 0
+  if outlet == t {
+    return (if has_headroom { :slots } else { :short_stays }, 0, t)
+  }
+
+  is_crowded = has_headroom and spells[outlet].buses > spells[outlet].slots
+  (if is_crowded { :crowded_cabinets } else { :cabinets }, 0, 0)
 }

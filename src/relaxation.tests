@@ -40,6 +40,14 @@ test "depots on which the solver once lost its balance or went round in a cycle"
   }
 }
 
+test "a full cabinet pushes load into a dearer slot, and has that slot's level" {
+  buses = List.filled(2, bus(0, 2, energy: 80, limit: 100, cabinet: 1))
+  depot = hourly(buses, [(300, 0), (300, 100)], cabinets: [7, 100])
+  expect power(depot) == "50.00 30.00, 50.00 30.00"
+  expect solve(depot, 100).cabinet_levels.map(row => row.map(level => level.to_fixed(2)).join(" "))
+    == ["100.00 160.00", "160.00 160.00"]
+}
+
 test "one bus that's parked throughout doesn't make the linear system dense" {
   var buses = List.filled_by(1000, b => bus(b, b + 4, energy: 5, limit: 9))
   buses.push(bus(0, 1004, energy: 5, limit: 9))
@@ -48,6 +56,23 @@ test "one bus that's parked throughout doesn't make the linear system dense" {
 
   // A dense one would take over 300 million.
   expect problem.orders.any(order => laplacian.Layout.new(edges, order).work() < 1e6)
+}
+
+fn least_work(depot: Depot) -> F64 {
+  (problem, _) = formulate(depot)
+  edges = problem.arcs.filter_map(arc => if arc.to is :node(to) { (arc.from, to) } else { none })
+  problem.orders.map(order => laplacian.Layout.new(edges, order).work()).min() else panic("none")
+}
+
+test "a cabinet that's never empty doesn't make the linear system dense" {
+  var buses = List.filled_by(1000, b => bus(b, b + 4, energy: 5, limit: 9, cabinet: 0))
+  buses.append(List.filled(1000, bus(0, 4, energy: 5, limit: 9)))
+  expect least_work(hourly(buses, List.filled(1004, (9999, 0)), cabinets: [9])) < 1e6
+}
+
+test "nor does a cabinet that has a thousand buses at once" {
+  buses = List.filled(1000, bus(0, 10, energy: 5, limit: 9, cabinet: 0))
+  expect least_work(hourly(buses, List.filled(10, (9999, 0)), cabinets: [999])) < 1e6
 }
 
 // What the solver allocates before its first iteration, for each bus, slot and power in the job.
