@@ -11,7 +11,8 @@ pub type Outlet = node(Size) | ground(offset: F64)
 
 pub data Arc { from: Size, to: Outlet, capacity: F64 } where capacity > 0.0
 
-// The linear solver eliminates the nodes in whichever of `orders` is the least work.
+// The linear solver eliminates the nodes in whichever of `orders` is the least work. It lays
+// out the last of them in full, so that one should be cheap to lay out for any problem.
 pub data Problem { supplies: List<F64>, arcs: List<Arc>, orders: List<List<Size>> }
 
 // A node's price is the cost of one more unit of supply there. Every number is finite.
@@ -87,8 +88,12 @@ fn Arc.carry(self, flow: F64, edit excesses: [F64]) {
 
 fn cheapest_layout(problem: Problem) -> Layout {
   edges = problem.arcs.filter_map(arc => if arc.to is :node(to) { (arc.from, to) } else { none })
-  order = problem.orders.min_by(each_order => Layout.new(edges, each_order).work())
-  Layout.new(edges, order else panic("a problem has at least one order"))
+  var cheapest = Layout.new(edges, problem.orders.last() else panic("a problem has an order"))
+  for _, order in reverse problem.orders[..problem.orders.size - 1] {
+    if Layout.within(cheapest.work(), edges, order) is some(layout) { cheapest = layout }
+  }
+
+  cheapest
 }
 
 // Every arc starts half full, with multipliers that outweigh any price. A narrow arc's are larger,

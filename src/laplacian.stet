@@ -41,14 +41,22 @@ pub type Layout {
 
 // `order` lists every node once, and each edge joins two different nodes.
 pub fn Layout.new(edges: [(Size, Size)], take order: List<Size>) -> Layout {
+  Layout.within(F64.infinity(), edges, order) else panic("any work is within infinity")
+}
+
+// Gives up as soon as the work is over `most_work`, since even the layout of a bad order can take
+// memory that grows with the square of the nodes.
+pub fn Layout.within(most_work: F64, edges: [(Size, Size)], take order: List<Size>) -> Layout? {
   var ranks = List.filled(order.size, 0)
   for rank, node in order { ranks[node] = rank }
   ranked = edges.map(((a, b)) => (Size(min(ranks[a], ranks[b])), Size(max(ranks[a], ranks[b]))))
 
-  var rows = List.filled(order.size, List<Run>())
+  var rows = List.filled(order.size, List<Run>()), work = 0.0
   for (early, late) in ranked { rows[early].push(Run { first: late, size: 1 }) }
   for rank in 0..rows.size {
     rows[rank] = merged(replace(edit rows[rank], []))
+    work += row_work(rows[rank])
+    if work > most_work { return none }
 
     // Eliminating a node links its neighbors. The first of them passes that on to the rest.
     var rest = copy rows[rank]
@@ -69,10 +77,10 @@ pub fn Layout.new(edges: [(Size, Size)], take order: List<Size>) -> Layout {
 const run_overhead = 16
 
 // The time that a factorization takes is roughly in proportion to this.
-pub fn Layout.work(self) -> F64 {
-  math.sum_of(@rows, runs => {
-    F64(entry_count(runs)) * F64(entry_count(runs) + run_overhead * runs.size)
-  })
+pub fn Layout.work(self) -> F64 { math.sum_of(@rows, runs => row_work(runs)) }
+
+fn row_work(runs: [Run]) -> F64 {
+  F64(entry_count(runs)) * F64(entry_count(runs) + run_overhead * runs.size)
 }
 
 pub type Factors { layout: read Layout, links: List<List<F64>>, pivots: List<F64> }

@@ -38,3 +38,10 @@ test "eliminating a hub last is less work" {
   star: List<(Size, Size)> = [(0, 1), (0, 2), (0, 3)]
   expect Layout.new(star, [1, 2, 3, 0]).work() < Layout.new(star, [0, 1, 2, 3]).work()
 }
+
+test "a layout is given up only if it's more work than was allowed" {
+  star: List<(Size, Size)> = [(0, 1), (0, 2), (0, 3)]
+  work = Layout.new(star, [0, 1, 2, 3]).work()
+  expect Layout.within(work, star, [0, 1, 2, 3]) is not none
+  expect Layout.within(work - 1.0, star, [0, 1, 2, 3]) is none
+}

@@ -102,3 +102,9 @@ test "setting up takes memory in proportion to the job, whatever its shape" (see
 
   expect setup_bytes(hourly(buses, slots)) < 2000
 }
+
+test "a long stay beside a cabinet that's never empty takes little memory" {
+  var buses = List.filled_by(7999, b => bus(b, b + 2, energy: 5, limit: 9, cabinet: 0))
+  buses.push(bus(0, 2000, energy: 5, limit: 9))
+  expect setup_bytes(hourly(buses, List.filled(8000, (99, 0)), cabinets: [9])) < 2000
+}
