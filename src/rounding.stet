@@ -3,7 +3,7 @@
 // Rounding each number alone would do both. But in a flow with whole supplies, there's always a way
 // to round every arc up or down that keeps every balance, and a maximum flow finds it.
 import ./certificate
-import ./depot { Depot }
+import ./depot { Bus, Depot }
 import ./flow { Bounds }
 import ./relaxation { Relaxed }
 import ./schedule {
@@ -33,12 +33,18 @@ pub spec fn has_rows(power: [List<F64>], depot: Depot) -> Bool {
   power.size == depot.buses.size and every b, bus in depot.buses { power[b].size == bus.stay() }
 }
 
+// There's a level for each bus, each slot and each cabinet in each slot.
+pub spec fn has_levels(relaxed: Relaxed, depot: Depot) -> Bool {
+  relaxed.slot_levels.size == depot.slots.size
+    and relaxed.bus_levels.size == depot.buses.size
+    and depot.is_cabinet_table(relaxed.cabinet_levels)
+}
+
 // Returns a schedule that's close to the solver's. If the depot is feasible, it meets the rules
 // however wrong the solver is.
 pub fn round(depot: Depot, relaxed: Relaxed) -> Schedule {
   proved require not depot.is_overloaded() and has_rows(relaxed.power, depot)
-  proved require relaxed.slot_levels.size == depot.slots.size
-    and relaxed.bus_levels.size == depot.buses.size
+  proved require has_levels(relaxed, depot)
   claim is_within_limits(depot, result) and overcharges_none(depot, result)
   claim if schedule.is_feasible(depot) {
     schedule.is_valid(depot, result) and schedule.is_exact(depot, result)
@@ -49,9 +55,17 @@ pub fn round(depot: Depot, relaxed: Relaxed) -> Schedule {
   power = settled(depot, relaxed)
   var plan = rounded_down(depot, power)
 
+  // A cabinet that's above its slot's tier is full in the flattest schedule. Those are filled first
+  // and then held, or their buses' odd watts could end up in dearer slots.
+  is_held = dear_cabinets(depot, relaxed)
+  nearby = Bounds { low: plan, high: rounded_up(depot, power, plan, (_, _) => true), is_held }
+  if is_held.any(row => row.has(true)) {
+    high = rounded_up(depot, power, plan, (bus, t) => flow.is_marked(is_held, bus, t))
+    _ = fill(depot, edit plan, Bounds { low: nearby.low, high }, slot_totals(depot, power))
+  }
+
   // The loads in a tier are all within a watt of it. Raising them a watt at a time fills the
   // cheapest places first.
-  nearby = Bounds { low: plan, high: rounded_up(depot, power, plan) }
   if fill(depot, edit plan, nearby, tier_totals(depot, relaxed, -1.0)) { return plan }
   if fill(depot, edit plan, nearby, tier_totals(depot, relaxed, 0.0)) { return plan }
   if fill(depot, edit plan, nearby, tier_totals(depot, relaxed, 1.0)) { return plan }
@@ -96,20 +110,31 @@ fn tier_totals(depot: Depot, relaxed: Relaxed, offset: F64) -> List<F64> {
   })
 }
 
-// In a slot of another tier, a bus draws nothing or its limit. Those powers are made whole, so that
-// rounding moves no energy between tiers. A power's size can't tell which they are, since a watt
-// that's shared among thousands of slots is as small as the solver's error.
+// Marks each cabinet in the slots whose tier is below its own.
+fn dear_cabinets(depot: Depot, relaxed: Relaxed) -> List<List<Bool>> {
+  relaxed.cabinet_levels.map(levels => {
+    List.filled_by(depot.slots.size, t => tier(levels[t]) > tier(relaxed.slot_levels[t]))
+  })
+}
+
+// At an outlet of another tier, a bus draws nothing or its limit. Those powers are made whole, so
+// that rounding moves no energy between tiers. A power's size can't tell which they are, since a
+// watt that's shared among thousands of slots is as small as the solver's error.
 fn settled(depot: Depot, relaxed: Relaxed) -> List<List<F64>> {
-  proved require has_rows(relaxed.power, depot)
-  proved require relaxed.slot_levels.size == depot.slots.size
-    and relaxed.bus_levels.size == depot.buses.size
+  proved require has_rows(relaxed.power, depot) and has_levels(relaxed, depot)
   claim has_rows(result, depot)
   claim never panics
 
   var power = copy relaxed.power
   for b, bus in depot.buses {
+    levels = if bus.cabinet is some(c) {
+      relaxed.cabinet_levels[c][..]
+    } else {
+      relaxed.slot_levels[..]
+    }
+
     for k, watts in relaxed.power[b] {
-      if tier(relaxed.slot_levels[bus.arrival + k]) != tier(relaxed.bus_levels[b]) {
+      if tier(levels[bus.arrival + k]) != tier(relaxed.bus_levels[b]) {
         power[b][k] = watts.round()
       }
     }
@@ -131,13 +156,14 @@ fn slot_totals(depot: Depot, power: [List<F64>]) -> List<F64> {
   totals
 }
 
-// Rounds each power down, and further if a bus or a slot would otherwise get too much.
+// Rounds each power down, and further if a bus, a cabinet or a slot would otherwise get too much.
 fn rounded_down(depot: Depot, power: [List<F64>]) -> Schedule {
   proved require not depot.is_overloaded() and has_rows(power, depot)
   claim is_within_limits(depot, result) and overcharges_none(depot, result)
   claim never panics
 
   var plan = schedule.idle(depot), room = depot.slots.map(slot => slot.headroom())
+  var cabinet_room = depot.cabinets.map(cabinet => List.filled(room.size, Int(cabinet.limit)))
   for b, bus in depot.buses {
     invariant is_within_chargers(depot, plan) and overcharges_none(depot, plan)
     invariant is_room_left(room, depot, plan)
@@ -155,12 +181,16 @@ fn rounded_down(depot: Depot, power: [List<F64>]) -> Schedule {
       invariant every later in k..plan.power[b].size { plan.power[b][later] == 0 }
       invariant missing == unmet(depot, plan, b)
 
-      whole = round_down(watts, 0, min(bus.limit, min(missing, room[bus.arrival + k])))
+      t = bus.arrival + k
+      var most = min(bus.limit, min(missing, room[t]))
+      if bus.cabinet is some(c) { most = min(most, cabinet_room[c][t]) }
+      whole = round_down(watts, 0, most)
       spec before = plan
       plan.power[b][k] = whole
       proof schedule.one_power_differs(depot, before, plan, b, k)
       missing -= whole
-      room[bus.arrival + k] -= whole
+      room[t] -= whole
+      if bus.cabinet is some(c) { cabinet_room[c][t] -= whole }
     }
   }
 
@@ -173,8 +203,13 @@ spec fn is_room_left(room: [Int], depot: Depot, plan: Schedule) -> Bool {
   }
 }
 
-// Rounds each power up, to no less than it is in `low`.
-fn rounded_up(depot: Depot, power: [List<F64>], low: Schedule) -> Schedule {
+// Rounds up each power that may rise, to no less than it is in `low`. The others are as in `low`.
+fn rounded_up(
+  depot: Depot,
+  power: [List<F64>],
+  low: Schedule,
+  may_rise: fn(Bus, Int) -> Bool,
+) -> Schedule {
   proved require is_within_chargers(depot, low) and has_rows(power, depot)
   claim is_within_chargers(depot, result)
   claim flow.is_between(depot, low, Bounds { low, high: result })
@@ -183,6 +218,7 @@ fn rounded_up(depot: Depot, power: [List<F64>], low: Schedule) -> Schedule {
   var high = copy low
   for b, bus in depot.buses {
     for k, watts in power[b] {
+      if not may_rise(bus, bus.arrival + k) { continue }
       high.power[b][k] = round_up(watts, low.power[b][k], bus.limit)
     }
   }

@@ -17,7 +17,8 @@ test "thirds are shared out so that neither a bus nor a slot is a watt off" {
 }
 
 test "no power of a solved depot moves by a watt" (seed: u32) {
-  depot = samples.feasible_depot(seed, most_buses: 6, most_slots: 8, digits: 5)
+  depot =
+    samples.feasible_depot(seed, most_buses: 6, most_slots: 8, digits: 5, cabinet_count: each(0, 2))
   relaxed = relaxation.solve(depot, 100)
   plan = round(depot, relaxed)
   expect schedule.meets_rules(depot, plan)
@@ -32,14 +33,32 @@ fn nonsense(edit rng: random.Rng, count: Size) -> List<F64> {
 }
 
 test "even nonsense is rounded to a schedule that meets the rules" (seed: u32) {
-  depot = samples.feasible_depot(seed, most_buses: 6, most_slots: 8, digits: 2)
+  depot =
+    samples.feasible_depot(seed, most_buses: 6, most_slots: 8, digits: 2, cabinet_count: each(0, 2))
   var rng = random.new(seed)
   relaxed = Relaxed {
     power: depot.buses.map(each_bus => nonsense(edit rng, each_bus.stay())),
     slot_levels: nonsense(edit rng, depot.slots.size),
     bus_levels: nonsense(edit rng, depot.buses.size),
+    cabinet_levels: depot.cabinets.map(_ => nonsense(edit rng, depot.slots.size)),
     iterations: 0,
   }
 
   expect schedule.meets_rules(depot, round(depot, relaxed))
+}
+
+test "a full cabinet stays full, so that no odd watt goes to a dearer slot" (is_first: Bool) {
+  // In floats, each of the cabinet's three buses has a third of it in slots 0 and 1.
+  shared_buses = List.filled(3, bus(0, 4, energy: 21, limit: 99, cabinet: 0))
+  other = bus(0, 2, energy: 5, limit: 99)
+  buses: List<Bus> = if is_first { [other] + shared_buses } else { shared_buses + [other] }
+  depot = hourly(buses, [(999, 0), (999, 0), (999, 100), (999, 100)], cabinets: [20])
+  plan = round(depot, relaxation.solve(depot, 100))
+  expect schedule.charging_by_cabinet(depot, plan)[0][..2] == [20, 20]
+}
+
+test "with cabinets, rounding gives the least cost that a search finds" (seed: u32) {
+  depot = samples.feasible_depot(seed, most_buses: 3, most_slots: 3, digits: 1, cabinet_count: 1)
+  plan = round(depot, relaxation.solve(depot, 100))
+  expect samples.least_cost_by_search(depot) == Int(schedule.cost(depot, plan))
 }

@@ -156,6 +156,7 @@ pub fn feasible_depot(
   most_slots: Int,
   digits: Int,
   slot_minutes: Int = 60,
+  cabinet_count: Int = 0,
 ) -> Depot {
   // A multiple of this many watts is a whole number of watt-hours in a slot.
   step = 60 / slot_minutes.gcd(60)
@@ -163,10 +164,17 @@ pub fn feasible_depot(
 
   var rng = random.new(seed), buses = List<Bus>()
   var used = List.filled(rng.between(1, most_slots), 0)
+  var drawn = List.filled(cabinet_count, used)
   for _ in 0..rng.between(1, most_buses) {
     (a, b) = (rng.between(0, used.size), rng.between(0, used.size))
     limit = amount(edit rng, digits) / step * step
     flat_out = rng.float() * 1.3
+    cabinet = if cabinet_count > 0 and rng.chance(0.8) {
+      Size.of(rng.below(cabinet_count))
+    } else {
+      none
+    }
+
     var need = 0
     for t in min(a, b)..max(a, b) {
       wanted = if rng.chance(min(flat_out, 1.0)) {
@@ -178,9 +186,10 @@ pub fn feasible_depot(
       power = min(wanted, min(max_amount - used[t], most_need - need)) / step * step
       used[t] += power
       need += power
+      if cabinet is some(c) { drawn[c][t] += power }
     }
 
-    buses.push(bus(min(a, b), max(a, b), need * slot_minutes / 60, limit))
+    buses.push(bus(min(a, b), max(a, b), need * slot_minutes / 60, limit, cabinet))
   }
 
   tightness = min(rng.float() * 1.3, 1.0)
@@ -191,7 +200,12 @@ pub fn feasible_depot(
     slots.push(((other_load + charging + spare).clamp(0, max_amount), other_load))
   }
 
-  Depot { ..hourly(buses, slots), slot_minutes }
+  limits = drawn.map(row => {
+    spare = if rng.chance(0.7) { 0 } else { amount(edit rng, digits) }
+    min((row.max() else 0) + spare, max_amount)
+  })
+
+  Depot { ..hourly(buses, slots, limits), slot_minutes }
 }
 
 fn amount(edit rng: random.Rng, digits: Int) -> Int {
