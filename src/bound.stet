@@ -7,16 +7,26 @@ import ./duality
 import ./schedule { Schedule, charging, cost_of, is_exact, is_valid }
 
 // In square watts for each watt-slot. Any prices give a true bound, and good ones give a tight one.
-pub data Prices { slots: List<Int>, buses: List<Int> }
+// `surcharges` is a cabinet table of what a cabinet's buses pay on top of each slot's price.
+pub data Prices { slots: List<Int>, buses: List<Int>, surcharges: List<List<Int>> }
+  where surcharges.all(row => row.all(amount => amount >= 0))
+
+pub spec fn Prices.are_for(self, depot: Depot) -> Bool {
+  @slots.size == depot.slots.size
+    and @buses.size == depot.buses.size
+    and depot.is_cabinet_table(@surcharges)
+}
 
 // The bound as README.md tells a user to work it out.
 pub spec fn bound_at(depot: Depot, prices: Prices) -> Int {
-  bills = duality.least_fleet_bill(depot, prices.slots, prices.buses)
+  bills = duality.least_fleet_bill(depot, prices.slots, prices.surcharges, prices.buses)
   max(bills + least_remainders(depot, prices.slots, depot.slots.size), 0)
 }
 
 pub fn lower_bound(depot: Depot, prices: Prices) -> i128 {
   require prices.slots.size == depot.slots.size, prices.buses.size == depot.buses.size
+  require prices.surcharges.size == depot.cabinets.size
+  require every row in prices.surcharges { row.size == depot.slots.size }
   claim result == bound_at(depot, prices)
   claim every plan: Schedule {
     if is_valid(depot, plan) and is_exact(depot, plan) { result <= cost_of(depot, plan) }
@@ -24,13 +34,14 @@ pub fn lower_bound(depot: Depot, prices: Prices) -> i128 {
 
   var bills: i128 = 0, remainders: i128 = 0
   for b, bus in depot.buses {
-    invariant bills
-      == range_list(0, b).sum(done => duality.least_bill(depot, done, prices.slots, prices.buses))
+    invariant bills == range_list(0, b)
+      .sum(done => duality.least_bill(depot, done, prices.slots, prices.surcharges, prices.buses))
 
     value = prices.buses[b]
-    bills += i128(value) * bus.need(depot.slot_minutes)
-      - bus.limit * discounts(bus, prices.slots, value)
+    bills += i128(value) * bus.need(depot.slot_minutes) - bus.limit * discounts(bus, prices, value)
   }
+
+  bills -= most_surcharges(depot, prices.surcharges)
 
   for t, slot in depot.slots {
     invariant remainders == least_remainders(depot, prices.slots, t)
@@ -44,7 +55,7 @@ pub fn lower_bound(depot: Depot, prices: Prices) -> i128 {
     }
   } by {
     if is_valid(depot, plan) and is_exact(depot, plan) {
-      duality.fleet_pays_enough(depot, plan, prices.slots, prices.buses)
+      duality.fleet_pays_enough(depot, plan, prices.slots, prices.surcharges, prices.buses)
       slots_cost_enough(depot, plan, prices.slots, depot.slots.size)
     }
   }
@@ -52,11 +63,26 @@ pub fn lower_bound(depot: Depot, prices: Prices) -> i128 {
   max(bills + remainders, 0)  // A sum of squares is never negative.
 }
 
-fn discounts(bus: Bus, prices: [Int], value: Int) -> i128 {
-  claim result == duality.discounts(prices, bus.arrival, bus.departure, value)
+fn discounts(bus: Bus, prices: Prices, value: Int) -> i128 {
+  spec own_prices = duality.prices_for(bus, prices.slots, prices.surcharges)
+  claim result == duality.discounts(own_prices, bus.arrival, bus.departure, value)
 
   var sum: i128 = 0
-  for t in bus.arrival..bus.departure { sum += max(i128(value) - prices[t], 0) }
+  for t in bus.arrival..bus.departure {
+    surcharge = if bus.cabinet is some(c) { prices.surcharges[c][t] } else { 0 }
+    sum += max(i128(value) - prices.slots[t] - surcharge, 0)
+  }
+
+  sum
+}
+
+fn most_surcharges(depot: Depot, surcharges: [List<Int>]) -> i128 {
+  claim result == duality.most_surcharges(depot, surcharges, depot.cabinets.size)
+
+  var sum: i128 = 0
+  for c, cabinet in depot.cabinets {
+    for t in 0..depot.slots.size { sum += i128(surcharges[c][t]) * cabinet.limit }
+  }
 
   sum
 }

@@ -30,8 +30,7 @@ spec fn Solved.is_right_for(self, depot: Depot) -> Bool {
   is_valid(depot, @schedule)
     and is_exact(depot, @schedule)
     and @cost == cost_of(depot, @schedule)
-    and @prices.slots.size == depot.slots.size
-    and @prices.buses.size == depot.buses.size
+    and @prices.are_for(depot)
     and @lower_bound == bound.bound_at(depot, @prices)
     and every other: Schedule {
       if is_valid(depot, other) and is_exact(depot, other) { @lower_bound <= cost_of(depot, other) }

@@ -1,4 +1,4 @@
-import ./samples { Tiny, bus, hourly }
+import ./samples { Tiny, TinyShared, bus, hourly }
 
 fn agrees_with_search(depot: Depot) -> Bool {
   least = samples.least_cost_by_search(depot)
@@ -13,6 +13,10 @@ test "the verdict and the cost agree with a search of every schedule" (tiny: Tin
   expect agrees_with_search(tiny.depot())
 }
 
+test "they agree with it when there are cabinets too" (tiny: TinyShared) {
+  expect agrees_with_search(tiny.depot())
+}
+
 test "a small feasible depot gets the best schedule that a search finds" (seed: u32) {
   expect agrees_with_search(samples.feasible_depot(seed, most_buses: 3, most_slots: 3, digits: 1))
 }
@@ -22,13 +26,26 @@ fn converges(depot: Depot) -> Bool {
   plan(depot, 100) is :optimal(solved) and solved.gap() == 0 and solved.iterations < 100
 }
 
-fn scaled_depot(seed: Int, digits: Int) -> Depot {
+fn scaled_depot(seed: Int, digits: Int, cabinet_count: Int = 0) -> Depot {
   minutes = [60, 120, 15, 1, 45][seed % 5]
-  samples.feasible_depot(seed, most_buses: 8, most_slots: 10, digits: digits, slot_minutes: minutes)
+  samples.feasible_depot(
+    seed,
+    most_buses: 8,
+    most_slots: 10,
+    digits: digits,
+    slot_minutes: minutes,
+    cabinet_count: cabinet_count,
+  )
 }
 
 test "tight and badly scaled depots are solved" (seed: u32) {
   for digits in 1..=9 { expect converges(scaled_depot(seed, digits)) }
+}
+
+test "so are those with cabinets" (seed: u32) {
+  for digits in 1..=9 {
+    expect converges(scaled_depot(seed, digits, cabinet_count: 1 + seed % 3))
+  }
 }
 
 test "a large job with nothing to spare, whose prices once drifted away" {
@@ -75,7 +92,8 @@ test "a day of minutes whose odd watt doesn't belong in the peak" {
 }
 
 test "a solver that's cut short never calls a feasible job impossible" (seed: u32) {
-  depot = samples.feasible_depot(seed, most_buses: 6, most_slots: 8, digits: 5)
+  depot =
+    samples.feasible_depot(seed, most_buses: 6, most_slots: 8, digits: 5, cabinet_count: each(0, 2))
   :optimal(best) = plan(depot, 100) else panic("it should be solved")
   match plan(depot, max_iterations: seed % 5) {
     :optimal(early) | :stalled(early) => expect early.lower_bound <= best.cost

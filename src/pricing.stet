@@ -21,9 +21,13 @@ fn from_solver(depot: Depot, relaxed: Relaxed) -> Prices {
   // Levels beyond every possible load all have the same meaning.
   lowest = depot.slots.map(slot => Int(slot.other_load)).min() else 0
   highest = max(lowest, highest_load(depot))
+  slots = relaxed.slot_levels.map(level => price_at(level, lowest, highest))
   Prices {
-    slots: relaxed.slot_levels.map(level => price_at(level, lowest, highest)),
+    slots,
     buses: relaxed.bus_levels.map(level => price_at(level, lowest, highest)),
+    surcharges: relaxed.cabinet_levels.map(levels => {
+      List.filled_by(slots.size, t => price_at(levels[t], lowest, highest) - slots[t])
+    }),
   }
 }
 
@@ -35,38 +39,56 @@ fn price_at(level: F64, lowest: Int, highest: Int) -> Int {
   next_watt((level + noise).floor().to_int_clamped(lowest, highest))
 }
 
-// A bus's or a slot's price is what one more watt would cost in the lowest slot that it could be
+// A bus's or an outlet's price is what one more watt would cost in the lowest slot that it could be
 // passed on to. So each slot that has room, lowest first, prices all that can reach it.
 fn from_schedule(depot: Depot, plan: Schedule) -> Prices {
   charging = schedule.charging_by_slot(depot, plan)
   loads = List.filled_by(charging.size, t => depot.slots[t].other_load + charging[t])
   with_room = List.filled_by(loads.size, t => t).filter(t => loads[t] < depot.slots[t].capacity)
+  drawn = schedule.charging_by_cabinet(depot, plan)
   visitors = flow.buses_by_outlet(depot)
 
   dearest = next_watt(highest_load(depot))
-  var slots = List.filled(loads.size, dearest), buses = List.filled(depot.buses.size, dearest)
-  var is_priced = List.filled(loads.size, false)
-  for outlet in with_room.sorted_by(t => loads[t]) {
-    price = next_watt(loads[outlet])
-    var reached: List<Int> = [outlet]
-    while reached.pop() is some(t) {
+  var outlets = List.filled(visitors.size, dearest), buses = List.filled(depot.buses.size, dearest)
+  var is_priced = List.filled(visitors.size, false)
+  for lowest in with_room.sorted_by(t => loads[t]) {
+    price = next_watt(loads[lowest])
+    var reached: List<Int> = [lowest]
+    while reached.pop() is some(outlet) {
       decreases (is_priced.count_of(false), reached.size)
 
-      if is_priced[t] { continue }
-      is_priced[t] = true
-      slots[t] = price
+      if is_priced[outlet] { continue }
+      is_priced[outlet] = true
+      outlets[outlet] = price
 
-      // A bus that could draw more here could draw less in any slot where it's charging.
-      for b in visitors[t] {
+      t = depot.slot_of(outlet)
+      for b in visitors[outlet] {
         bus = depot.buses[b]
+
+        // A bus that's on a cabinet can only draw more from the slot if the cabinet has room.
+        if outlet == t and bus.cabinet is some(c) {
+          if drawn[c][t] < depot.cabinets[c].limit { reached.push(depot.outlet(c, t)) }
+          continue
+        }
+
+        // A bus that could draw more here could draw less in any slot where it's charging.
         if buses[b] <= price or plan.power[b][t - bus.arrival] == bus.limit { continue }
         buses[b] = price
         for k, power in plan.power[b] {
-          if power > 0 { reached.push(bus.arrival + k) }
+          if power == 0 { continue }
+          reached.push(bus.arrival + k)
+          if bus.cabinet is some(c) { reached.push(depot.outlet(c, bus.arrival + k)) }
         }
       }
     }
   }
 
-  Prices { slots, buses }
+  surcharges = List.filled_by(depot.cabinets.size, c => {
+    List.filled_by(loads.size, t => {
+      outlet = depot.outlet(c, t)
+      if visitors[outlet].is_empty() { 0 } else { outlets[outlet] - outlets[t] }
+    })
+  })
+
+  Prices { slots: outlets[..loads.size], buses, surcharges }
 }

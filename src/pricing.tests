@@ -1,4 +1,4 @@
-import ./samples { Tiny, bus, hourly }
+import ./samples { Tiny, TinyShared, bus, hourly }
 import ./rounding
 
 fn solved_bound(depot: Depot) -> i128 {
@@ -20,8 +20,19 @@ test "the solver's prices give the least cost that a search finds" (tiny: Tiny) 
   if samples.least_cost_by_search(depot) is some(least) { expect solved_bound(depot) == least }
 }
 
+test "so do its surcharges, with cabinets" (tiny: TinyShared) {
+  depot = tiny.depot()
+  if samples.least_cost_by_search(depot) is some(least) { expect solved_bound(depot) == least }
+}
+
 test "a schedule's own prices give its cost if it's the flattest" (seed: u32) {
-  depot = samples.feasible_depot(seed, most_buses: 3, most_slots: 3, digits: 1)
+  depot = samples.feasible_depot(
+    seed,
+    most_buses: 3,
+    most_slots: 3,
+    digits: 1,
+    cabinet_count: each(0, 1, 2),
+  )
   least = samples.least_cost_by_search(depot) else panic("it's feasible")
   for iterations in [0, 2, 100] {
     plan = rounding.round(depot, relaxation.solve(depot, iterations))

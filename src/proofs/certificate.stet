@@ -8,14 +8,28 @@ spec fn as_prices(group: [Bool]) -> [Int] {
   group.map(is_member => if is_member { 1 } else { 0 })
 }
 
-proof fn discounts_count_slots(bus: Bus, is_full: [Bool], end: Int) {
-  require end <= is_full.size
-  decreases end
-  claim duality.discounts(as_prices(is_full), bus.arrival, end, 1)
-    == range_list(bus.arrival, end).count(t => not is_in(is_full, t))
-  claim duality.discounts(as_prices(is_full), bus.arrival, end, 0) == 0
+spec fn as_surcharges(group: Bottleneck) -> [List<Int>] {
+  claim duality.are_surcharges(result)
+  claim every c, row in group.has_cabinet {
+    every t in 0..row.size {
+      duality.surcharge(result, c, t) == Int(is_full_cabinet(group, c, t))
+    }
+  }
 
-  if end > bus.arrival { discounts_count_slots(bus, is_full, end - 1) }
+  group.has_cabinet.map(row => row.map(is_member => if is_member { 1 } else { 0 }))
+}
+
+proof fn discounts_count_slots(depot: Depot, b: Int, group: Bottleneck, end: Int) {
+  require group.is_about(depot), 0 <= b < depot.buses.size, end <= depot.buses[b].departure
+  decreases end
+
+  spec bus = depot.buses[b]
+  spec prices = duality.prices_for(bus, as_prices(group.has_slot), as_surcharges(group))
+  claim duality.discounts(prices, bus.arrival, end, 1)
+    == range_list(bus.arrival, end).count(t => is_other_slot(bus, group, t))
+  claim duality.discounts(prices, bus.arrival, end, 0) == 0
+
+  if end > bus.arrival { discounts_count_slots(depot, b, group, end - 1) }
 }
 
 proof fn least_bills_are_totals(depot: Depot, group: Bottleneck, count: Int) {
@@ -24,14 +38,35 @@ proof fn least_bills_are_totals(depot: Depot, group: Bottleneck, count: Int) {
 
   spec prices = as_prices(group.has_slot)
   spec values = as_prices(group.has_bus)
-  claim range_list(0, count).sum(b => duality.least_bill(depot, b, prices, values))
+  claim range_list(0, count)
+      .sum(b => duality.least_bill(depot, b, prices, as_surcharges(group), values))
     == needs_in(depot, group, count) - chargers_in(depot, group, count)
 
   if count > 0 {
-    bus = depot.buses[count - 1]
     least_bills_are_totals(depot, group, count - 1)
-    discounts_count_slots(bus, group.has_slot, bus.departure)
+    discounts_count_slots(depot, count - 1, group, depot.buses[count - 1].departure)
   }
+}
+
+proof fn surcharges_are_limits(depot: Depot, group: Bottleneck, count: Int) {
+  require group.is_about(depot), count <= depot.cabinets.size
+  decreases count
+  claim duality.most_surcharges(depot, as_surcharges(group), count)
+    == cabinets_in(depot, group, count)
+
+  if count > 0 {
+    surcharges_are_limits(depot, group, count - 1)
+    one_cabinet_pays_its_limits(depot, group, count - 1, depot.slots.size)
+  }
+}
+
+proof fn one_cabinet_pays_its_limits(depot: Depot, group: Bottleneck, c: Int, end: Int) {
+  require group.is_about(depot), 0 <= c < depot.cabinets.size, end <= depot.slots.size
+  decreases end
+  claim duality.surcharges_on_limit(depot, as_surcharges(group), c, end)
+    == limits_in(depot, group, c, end)
+
+  if end > 0 { one_cabinet_pays_its_limits(depot, group, c, end - 1) }
 }
 
 spec fn fills(depot: Depot, plan: Schedule, group: Bottleneck) -> Bool {
@@ -76,7 +111,14 @@ proof fn shortfall_is_a_floor(depot: Depot, plan: Schedule, group: Bottleneck) {
   claim shortage(depot, plan) >= shortfall_in(depot, group)
   claim if shortage(depot, plan) == shortfall_in(depot, group) { shorts_only(group, depot, plan) }
 
-  duality.fleet_pays_enough(depot, plan, as_prices(group.has_slot), as_prices(group.has_bus))
+  duality.fleet_pays_enough(
+    depot,
+    plan,
+    as_prices(group.has_slot),
+    as_surcharges(group),
+    as_prices(group.has_bus),
+  )
+  surcharges_are_limits(depot, group, depot.cabinets.size)
   least_bills_are_totals(depot, group, depot.buses.size)
   feeder_limits_bill(depot, plan, group, depot.slots.size)
   group_is_part_of_fleet(depot, plan, group, depot.buses.size)
@@ -114,9 +156,12 @@ pub proof fn cut_is_the_obstacle(
   claim shortfall_in(depot, cut) > 0 and is_the_obstacle(cut, depot) and not is_feasible(depot)
 
   (prices, values) = (as_prices(cut.has_slot), as_prices(cut.has_bus))
-  prove duality.are_all_thrifty(depot, plan, prices, values)
+  surcharges = as_surcharges(cut)
+  prove duality.are_all_thrifty(depot, plan, prices, surcharges, values)
+  prove duality.fills_cabinets(depot, plan, surcharges)
   prove shortage(depot, plan) == shortfall_in(depot, cut) by {
-    duality.fleet_pays_enough(depot, plan, prices, values)
+    duality.fleet_pays_enough(depot, plan, prices, surcharges, values)
+    surcharges_are_limits(depot, cut, depot.cabinets.size)
     least_bills_are_totals(depot, cut, depot.buses.size)
     feeder_limits_bill(depot, plan, cut, depot.slots.size)
     group_is_part_of_fleet(depot, plan, cut, depot.buses.size)
