@@ -35,8 +35,10 @@ pub data Depot {
   buses: List<Bus>,
   slots: List<Slot>,
   cabinets: List<Cabinet> = [],
+  has_cabinet_file: Bool = false,  // The result then reports on cabinets, even if there are none.
 }
-  where every bus in buses { bus.departure <= slots.size },
+  where has_cabinet_file or cabinets.is_empty(),
+    every bus in buses { bus.departure <= slots.size },
     every bus in buses { bus.cabinet is not some(c) or c < cabinets.size }
 
 // The number of slots that the bus spends at the depot.

@@ -1,10 +1,10 @@
-// depot-charge BUSES SITE --slot-minutes N
+// depot-charge BUSES SITE --slot-minutes N [--cabinets FILE]
 //
 // Prints the flattest charging schedule, or a certificate that there's none, as JSON.
 import cli
 import io
 import system
-import ./depot { Depot, Minutes }
+import ./depot { Cabinet, Depot, Minutes }
 import ./input
 import ./planner { Outcome }
 import ./report
@@ -17,6 +17,7 @@ data Options {
   buses: cli.File,              // CSV: bus, arrival_slot, departure_slot, energy_kwh, charger_kw
   site: cli.File,               // CSV: slot, capacity_kw, other_load_kw
   slot_minutes: Minutes,        // the length of a slot
+  cabinets: cli.File?,          // CSV: cabinet, limit_kw. BUSES then needs a cabinet column
   max_iterations: Count = 500,  // stop the solver after this many iterations
 }
 
@@ -43,8 +44,17 @@ fn read_csv<T: Owned>(file: cli.File, parse: fn(Str) -> T fails input.InputError
 
 fn read_depot(options: Options) -> Depot {
   slots = read_csv(options.site, text => input.read_slots(text))
-  buses = read_csv(options.buses, text => input.read_buses(text, slots.size))
-  Depot { slot_minutes: options.slot_minutes, buses, slots }
+  var cabinets: List<Cabinet>? = none
+  if options.cabinets is some(file) { cabinets = read_csv(file, text => input.read_cabinets(text)) }
+  buses = read_csv(options.buses, text => input.read_buses(text, slots.size, cabinets))
+  has_cabinet_file = cabinets is not none
+  Depot {
+    slot_minutes: options.slot_minutes,
+    buses,
+    slots,
+    cabinets: cabinets else [],
+    has_cabinet_file,
+  }
 }
 
 table exit_for(outcome: Outcome) -> Exit {

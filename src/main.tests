@@ -75,3 +75,53 @@ test "a reader that goes away ends the tool with 141" with scenarios {
     expect process.wait_for_exit(1m) == 141
   })
 }
+
+const bus_header = "bus,arrival_slot,departure_slot,energy_kwh,charger_kw,cabinet\n"
+
+// Takes each file's rows, with a semicolon between them.
+fn run_job(
+  bus_rows: Str,
+  slot_rows: Str,
+  cabinet_rows: Str,
+  options: Str = "--slot-minutes 60 --cabinets cabinets",
+) -> CommandResult {
+  write_file("buses", bus_header + bus_rows.replace(";", "\n"))
+  write_file("site", "slot,capacity_kw,other_load_kw\n" + slot_rows.replace(";", "\n"))
+  write_file("cabinets", "cabinet,limit_kw\n" + cabinet_rows.replace(";", "\n"))
+  run_command("buses site {options}")
+}
+
+fn compact(text: Str) -> Text { text.replace("\n", "").replace(" ", "") }
+
+test "a bad cabinet is refused, with its file and line" with scenarios {
+  with_tool(() => {
+    slots = "0,300,0;1,300,100"
+    expect run_job("E1,0,2,80,100,C1;E2,0,2,80,100,c1", slots, "C1,100")
+      == refusal("buses: line 3: the bus's cabinet isn't in the file of cabinets")
+    expect run_job("E1,0,2,80,100,C1;E2,0,2,80,100,C1", slots, "C1,100; C1 ,150")
+      == refusal("cabinets: line 3: the cabinet on line 2 has the same name")
+    expect run_job("E1,0,2,80,100,C1;E2,0,2,80,100,C1", slots, "", "--slot-minutes 60")
+      == refusal("buses: line 2: the bus's cabinet needs the option --cabinets")
+  })
+}
+
+test "the cabinets' fields are there just when the option is, even with no cabinet" with scenarios {
+  with_tool(() => {
+    for energy in [1, 99] {
+      expect not run_job("E1,0,1,{energy},9,", "0,9,0", "", "--slot-minutes 60").stdout
+        .contains("cabinet")
+    }
+
+    expect compact(run_job("E1,0,1,1,9,", "0,9,0", "").stdout).ends_with(`"cabinets":[]}`)
+    printed = compact(run_job("E1,0,1,99,9,", "0,9,0", "").stdout)
+    expect printed.contains(`"from_cabinets_kw_slots":0.000,`)
+      and printed.ends_with(`"full_cabinets":[]}`)
+  })
+}
+
+test "a cabinet in a job with no slots has a peak of 0" with scenarios {
+  with_tool(() => {
+    expect compact(run_job("E1,0,0,0,9,C1", "", "C1,5").stdout)
+      .contains(`"peak_kw":0.000,"charging_kw":[]`)
+  })
+}

@@ -55,7 +55,7 @@ spec fn ScheduleReport.is_within_a_billionth(self) -> Bool {
   (@sum_of_squares_w2 - @lower_bound_w2) * 1_000_000_000 <= @sum_of_squares_w2
 }
 
-// Every bus and every slot is there, in order, with this schedule's powers and loads.
+// Every bus, slot and cabinet is there, in order, with this schedule's powers and loads.
 spec fn ScheduleReport.shows(self, depot: Depot, plan: Schedule) -> Bool {
   if @buses.size != depot.buses.size
       or @slots.size != depot.slots.size
@@ -79,11 +79,32 @@ spec fn ScheduleReport.shows(self, depot: Depot, plan: Schedule) -> Bool {
   has_peak = (every row in @slots { row.load_kw <= @peak_kw })
     and (@slots.is_empty() or any row in @slots { row.load_kw == @peak_kw })
 
-  @slot_minutes == depot.slot_minutes and has_powers and has_loads and has_peak
+  has_cabinets = (@cabinets is not none) == depot.has_cabinet_file
+    and are_cabinet_loads(@cabinets else [], depot, plan)
+
+  @slot_minutes == depot.slot_minutes and has_powers and has_loads and has_peak and has_cabinets
+}
+
+spec fn are_cabinet_loads(rows: [CabinetLoad], depot: Depot, plan: Schedule) -> Bool {
+  rows.size == depot.cabinets.size and every c, row in rows { row.shows(depot, plan, c) }
+}
+
+spec fn CabinetLoad.shows(self, depot: Depot, plan: Schedule, c: Int) -> Bool {
+  depot.cabinets.get(c) is some(cabinet)
+    and @cabinet == cabinet.name
+    and @limit_kw.units == cabinet.limit
+    and @charging_kw.size == depot.slots.size
+    and (every t, load in @charging_kw {
+      load.units == schedule.cabinet_charging(depot, plan, c, t)
+    })
+    and (every load in @charging_kw { load <= @peak_kw })
+    and if @charging_kw.is_empty() { @peak_kw == 0 } else { @charging_kw.has(@peak_kw) }
 }
 
 spec fn ScheduleReport.has_prices(self, prices: Prices) -> Bool {
-  prices.buses == @buses.map(row => row.price) and prices.slots == @slots.map(row => row.price)
+  prices.buses == @buses.map(row => row.price)
+    and prices.slots == @slots.map(row => row.price)
+    and prices.surcharges == (@cabinets else []).map(row => row.surcharge)
 }
 
 spec fn CertificateReport.is_true_of(self, depot: Depot) -> Bool {
@@ -96,20 +117,33 @@ spec fn CertificateReport.is_true_of(self, depot: Depot) -> Bool {
 
 // This is README.md's table, which needs nothing but the printed numbers.
 spec fn CertificateReport.adds_up(self) -> Bool {
+  from_cabinets = if @from_cabinets_kw_slots is some(total) { total.units } else { 0 }
   @needed_kw_slots.units == @buses.sum(row => row.needed_kw_slots.units)
     and @from_chargers_kw_slots.units == @buses.sum(row => row.charger_kw.units * row.other_slots)
+    and from_cabinets == (@full_cabinets else []).sum(row => row.limit_kw.units)
     and @from_feeder_kw_slots.units == @full_slots.sum(row => row.headroom_kw.units)
     and @shortfall_kw_slots.units
-      == @needed_kw_slots.units - @from_chargers_kw_slots.units - @from_feeder_kw_slots.units
+      == @needed_kw_slots.units
+        - @from_chargers_kw_slots.units
+        - from_cabinets
+        - @from_feeder_kw_slots.units
     and @shortfall_kw_slots.units > 0
 }
 
-// The rows are the group's buses and slots, each once and in order, with the job's own numbers.
+// The rows are the group's buses, slots and cabinets, each once and in order, with the job's own
+// numbers.
 spec fn CertificateReport.lists(self, depot: Depot, group: Bottleneck) -> Bool {
   @slot_minutes == depot.slot_minutes
     and group.is_about(depot)
     and are_bus_rows(@buses, members(group.has_bus, depot.buses.size), depot, group)
     and are_slot_rows(@full_slots, members(group.has_slot, depot.slots.size), depot)
+    and (@full_cabinets is not none) == depot.has_cabinet_file
+    and (@from_cabinets_kw_slots is not none) == depot.has_cabinet_file
+    and are_cabinet_rows(
+      @full_cabinets else [],
+      cabinet_members(depot, group, depot.cabinets.size),
+      depot,
+    )
 }
 
 spec fn members(group: [Bool], count: Int) -> [Int] {
@@ -131,5 +165,26 @@ spec fn are_slot_rows(rows: [FullSlot], slots: [Int], depot: Depot) -> Bool {
     row.slot == slots[i]
       and depot.slots.get(row.slot) is some(slot)
       and row.headroom_kw.units == slot.capacity - slot.other_load
+  }
+}
+
+// The first `count` cabinets, each paired with every slot in which it's full.
+spec fn cabinet_members(depot: Depot, group: Bottleneck, count: Int) -> [(Int, Int)] {
+  decreases count
+
+  if count <= 0 { return [] }
+  cabinet_members(depot, group, count - 1) + slots_of_cabinet(group, count - 1, depot.slots.size)
+}
+
+spec fn slots_of_cabinet(group: Bottleneck, c: Int, end: Int) -> [(Int, Int)] {
+  range_list(0, end).filter(t => certificate.is_full_cabinet(group, c, t)).map(t => (c, t))
+}
+
+spec fn are_cabinet_rows(rows: [FullCabinet], places: [(Int, Int)], depot: Depot) -> Bool {
+  rows.size == places.size and every i, row in rows {
+    depot.cabinets.get(places[i].0) is some(cabinet)
+      and row.cabinet == cabinet.name
+      and row.slot == places[i].1
+      and row.limit_kw.units == cabinet.limit
   }
 }

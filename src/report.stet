@@ -13,6 +13,7 @@ type Report = optimal(ScheduleReport) | stalled(ScheduleReport) | infeasible(Cer
 
 Report is Json { tag = :member("status") }
 
+// The optional fields are about cabinets, and are left out for a job that has no file of them.
 data ScheduleReport {
   slot_minutes: Int,
   iterations: Int,
@@ -22,23 +23,35 @@ data ScheduleReport {
   relative_gap: F64,
   buses: List<BusPower>,
   slots: List<SlotLoad>,
+  cabinets: List<CabinetLoad>?,
 }
 
 data BusPower { bus: Text, arrival_slot: Int, power_kw: List<Kilo>, price: Int }
 data SlotLoad { slot: Int, charging_kw: Kilo, load_kw: Kilo, price: Int }
 
+data CabinetLoad {
+  cabinet: Text,
+  limit_kw: Kilo,
+  peak_kw: Kilo,
+  charging_kw: List<Kilo>,
+  surcharge: List<Int>,
+}
+
 data CertificateReport {
   slot_minutes: Int,
   needed_kw_slots: Kilo,
   from_chargers_kw_slots: Kilo,
+  from_cabinets_kw_slots: Kilo?,
   from_feeder_kw_slots: Kilo,
   shortfall_kw_slots: Kilo,
   buses: List<BusNeed>,
   full_slots: List<FullSlot>,
+  full_cabinets: List<FullCabinet>?,
 }
 
 data BusNeed { bus: Text, needed_kw_slots: Kilo, charger_kw: Kilo, other_slots: Int }
 data FullSlot { slot: Int, headroom_kw: Kilo }
+data FullCabinet { cabinet: Text, slot: Int, limit_kw: Kilo }
 
 pub data Written { json: Text, summary: Text }
 
@@ -72,8 +85,7 @@ pub fn write(depot: Depot, outcome: Outcome) -> Written {
 }
 
 fn schedule_report(depot: Depot, solved: Solved) -> ScheduleReport {
-  proved require solved.prices.slots.size == depot.slots.size
-    and solved.prices.buses.size == depot.buses.size
+  proved require solved.prices.are_for(depot)
   claim result.shows(depot, solved.schedule) and result.has_prices(solved.prices)
   claim result.sum_of_squares_w2 == solved.cost and result.lower_bound_w2 == solved.lower_bound
 
@@ -105,7 +117,28 @@ fn schedule_report(depot: Depot, solved: Solved) -> ScheduleReport {
     relative_gap: if solved.cost == 0 { 0.0 } else { F64(solved.gap()) / F64(solved.cost) },
     buses,
     slots,
+    cabinets: if depot.has_cabinet_file { cabinet_loads(depot, solved) } else { none },
   }
+}
+
+fn cabinet_loads(depot: Depot, solved: Solved) -> List<CabinetLoad> {
+  proved require solved.prices.are_for(depot)
+  claim are_cabinet_loads(result, depot, solved.schedule)
+  claim result.map(row => row.surcharge) == solved.prices.surcharges
+
+  var rows = List<CabinetLoad>()
+  for c, charging in schedule.charging_by_cabinet(depot, solved.schedule) {
+    charging_kw = charging.map(watts => Kilo.units(watts))
+    rows.push(CabinetLoad {
+      cabinet: depot.cabinets[c].name,
+      limit_kw: Kilo.units(depot.cabinets[c].limit),
+      peak_kw: charging_kw.max() else 0,
+      charging_kw,
+      surcharge: solved.prices.surcharges[c],
+    })
+  }
+
+  rows
 }
 
 fn certificate_report(depot: Depot, found: Certificate) -> CertificateReport {
@@ -143,11 +176,38 @@ fn certificate_report(depot: Depot, found: Certificate) -> CertificateReport {
     slot_minutes: depot.slot_minutes,
     needed_kw_slots: Kilo.units(found.needed),
     from_chargers_kw_slots: Kilo.units(found.from_chargers),
+    from_cabinets_kw_slots: if depot.has_cabinet_file {
+      Kilo.units(found.from_cabinets)
+    } else {
+      none
+    },
     from_feeder_kw_slots: Kilo.units(found.from_feeder),
     shortfall_kw_slots: Kilo.units(found.shortfall()),
     buses,
     full_slots,
+    full_cabinets: if depot.has_cabinet_file {
+      full_cabinets(depot, found.bottleneck)
+    } else {
+      none
+    },
   }
+}
+
+fn full_cabinets(depot: Depot, group: Bottleneck) -> List<FullCabinet> {
+  proved require group.is_about(depot)
+  claim are_cabinet_rows(result, cabinet_members(depot, group, depot.cabinets.size), depot)
+  claim result.sum(row => row.limit_kw.units)
+    == certificate.cabinets_in(depot, group, depot.cabinets.size)
+
+  var rows = List<FullCabinet>()
+  for c, cabinet in depot.cabinets {
+    for t, is_full in group.has_cabinet[c] {
+      if not is_full { continue }
+      rows.push(FullCabinet { cabinet: cabinet.name, slot: t, limit_kw: Kilo.units(cabinet.limit) })
+    }
+  }
+
+  rows
 }
 
 fn quality(solved: ScheduleReport) -> Text {
@@ -168,7 +228,7 @@ fn obstacle(depot: Depot, found: Certificate) -> Text {
   }
 
   // This is rounded down, so that the least shortfall still shows.
-  most_wh = i128(found.from_chargers + found.from_feeder) * depot.slot_minutes / 60
+  most_wh = i128(found.available()) * depot.slot_minutes / 60
   who = group.has_bus.count(is_listed => is_listed).with_noun("bus needs", "buses need")
   demand = "{who} {Kilo.units(asked_wh)} kWh"
   if most_wh < asked_wh {

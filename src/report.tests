@@ -1,4 +1,4 @@
-import ./samples { Shortage, Tiny, bus, hourly }
+import ./samples { Shortage, Tiny, TinyShared, bus, hourly }
 
 fn written(depot: Depot, max_iterations: Int = 100) -> Written {
   write(depot, planner.plan(depot, max_iterations))
@@ -20,6 +20,22 @@ test "a schedule is written in kilowatts, with its bound" {
       \{"slot": 2, "charging_kw": 4.500, "load_kw": 4.500, "price": 9001}]}
     """))
   expect report.summary.starts_with("optimal: peak 4.500 kW, relative gap 0, after ")
+}
+
+test "cabinets come after the slots, with their surcharges" {
+  buses = List.filled(2, bus(0, 2, energy: 80_000, limit: 100_000, cabinet: 1))
+  report = written(hourly(buses, [(300_000, 0), (300_000, 100_000)], cabinets: [0, 100_000]))
+  expect compact(report.json).ends_with(compact("""
+    "slots": [
+      \{"slot": 0, "charging_kw": 100.000, "load_kw": 100.000, "price": 200001},
+      \{"slot": 1, "charging_kw": 60.000, "load_kw": 160.000, "price": 320001}],
+    "cabinets": [
+      \{"cabinet": "C0", "limit_kw": 0.000, "peak_kw": 0.000, "charging_kw": [0.000, 0.000],
+        "surcharge": [0, 0]},
+      \{"cabinet": "C1", "limit_kw": 100.000, "peak_kw": 100.000, "charging_kw": [100.000, 60.000],
+        "surcharge": [120000, 0]}]}
+    """))
+  expect report.summary.starts_with("optimal: peak 160.000 kW, relative gap 0, after ")
 }
 
 test "a certificate lists only the buses and slots that it's about" {
@@ -68,6 +84,13 @@ fn printed_shortage(depot: Depot) -> Shortage {
 }
 
 test "the printed shortfall and buses are those that a search finds" (tiny: Tiny) {
+  depot = tiny.depot()
+  if samples.least_shortage_by_search(depot) is some(least) {
+    expect printed_shortage(depot) == least
+  }
+}
+
+test "and so they are with cabinets" (tiny: TinyShared) {
   depot = tiny.depot()
   if samples.least_shortage_by_search(depot) is some(least) {
     expect printed_shortage(depot) == least

@@ -9,6 +9,7 @@ pub fn hourly(buses: [Bus], slots: [(Int, Int)], cabinets: [Int] = []) -> Depot 
     buses,
     slots: slots.map(((capacity, other_load)) => Slot { capacity, other_load }),
     cabinets: List.filled_by(cabinets.size, c => Cabinet { name: "C{c}", limit: cabinets[c] }),
+    has_cabinet_file: not cabinets.is_empty(),
   }
 }
 
