@@ -159,7 +159,12 @@ pub fn check(depot: Depot, bottleneck: Bottleneck) -> Certificate? {
   }
 
   for c, cabinet in depot.cabinets {
-    for is_full in bottleneck.has_cabinet[c] {
+    invariant from_cabinets == cabinets_in(depot, bottleneck, c)
+
+    for t, is_full in bottleneck.has_cabinet[c] {
+      invariant from_cabinets
+        == cabinets_in(depot, bottleneck, c) + limits_in(depot, bottleneck, c, t)
+
       if is_full { from_cabinets += cabinet.limit }
     }
   }

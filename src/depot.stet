@@ -48,6 +48,8 @@ pub fn Bus.stay(self) -> Size {
   @departure - @arrival
 }
 
+pub spec fn Bus.is_on(self, c: Int) -> Bool { @cabinet is some(own) and own == c }
+
 // The bus's energy in watt-slots, rounded up.
 pub fn Bus.need(self, slot_minutes: Minutes) -> Size {
   // It's the least whole number that gives the bus its full energy.

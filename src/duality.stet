@@ -265,7 +265,7 @@ proof fn one_more_on_cabinet(
   require 0 <= b < depot.buses.size
   decreases end
 
-  spec is_own = depot.buses[b].cabinet is some(own) and own == c
+  spec is_own = depot.buses[b].is_on(c)
   claim cabinet_bill(depot, plan, surcharges, c, 0, end) == 0
   claim cabinet_bill(depot, plan, surcharges, c, b + 1, end)
     == cabinet_bill(depot, plan, surcharges, c, b, end)

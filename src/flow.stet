@@ -16,7 +16,13 @@ import ./schedule { Schedule, charging, has_shape, overcharges_none, power_at, u
 pub data Bounds { low: Schedule, high: Schedule, is_held: List<List<Bool>> = [] }
 
 // Whether the bus has a cabinet that's marked in slot t. A missing row has no marks.
+pub spec fn has_mark(marks: [List<Bool>], bus: Bus, t: Int) -> Bool {
+  bus.cabinet is some(c) and 0 <= c < marks.size and 0 <= t < marks[c].size and marks[c][t]
+}
+
 pub fn is_marked(marks: [List<Bool>], bus: Bus, t: Int) -> Bool {
+  claim result == has_mark(marks, bus, t)
+
   bus.cabinet is some(c) and marks.get(c) is some(row) and row.get(t) == true
 }
 
@@ -98,17 +104,29 @@ pub spec fn blocks(
         not is_full or schedule.cabinet_charging(depot, plan, c, t) == depot.cabinets[c].limit
       }
     })
-    and every b, is_in in has_bus {
-      every t in 0..has_slot.size {
-        is_full = has_slot[t] or is_marked(bottleneck.has_cabinet, depot.buses[b], t)
-        (if is_in and not is_full {
-          power_at(depot, plan, b, t) == power_at(depot, bounds.high, b, t)
-        })
-          and (if is_full and not is_in and not is_marked(bounds.is_held, depot.buses[b], t) {
-            power_at(depot, plan, b, t) == power_at(depot, bounds.low, b, t)
-          })
-      }
+    and every b in 0..has_bus.size {
+      every t in 0..has_slot.size { is_stuck(bottleneck, depot, plan, bounds, b, t) }
     }
+}
+
+// A bus in the bottleneck draws all that it may outside it, and any other as little as it may
+// inside.
+pub spec fn is_stuck(
+  bottleneck: Bottleneck,
+  depot: Depot,
+  plan: Schedule,
+  bounds: Bounds,
+  b: Int,
+  t: Int,
+) -> Bool {
+  bus = depot.buses.get(b) else return false
+  is_full = bottleneck.has_slot.get(t) == true or has_mark(bottleneck.has_cabinet, bus, t)
+  power = power_at(depot, plan, b, t)
+  if bottleneck.has_bus.get(b) == true {
+    is_full or power == power_at(depot, bounds.high, b, t)
+  } else {
+    not is_full or has_mark(bounds.is_held, bus, t) or power == power_at(depot, bounds.low, b, t)
+  }
 }
 
 // Nodes are numbered with the buses first, and then the outlets, which start with the slots.
@@ -147,6 +165,7 @@ pub fn top_up(depot: Depot, edit plan: Schedule, bounds: Bounds, ceilings: [Int]
   }
 
   bottleneck = network.bottleneck(depths)
+  proof no_cabinet_is_overloaded(network)
   plan = take network.plan
   bottleneck
 }
@@ -159,33 +178,47 @@ fn Network.bottleneck(self, depths: [Int]) -> Bottleneck? {
   count = @depot.buses.size
   if @spare[..count].all(need => need == 0) { return none }
   is_reached = depths.map(depth => depth != unreached)
-  prove every b in 0..count {
-    every t in 0..@depot.slots.size {
-      (if is_reached[b] and not is_reached[count + t] {
-        power_at(@depot, @plan, b, t) == power_at(@depot, @bounds.high, b, t)
-      })
-        and (if is_reached[count + t] and not is_reached[b] {
-          power_at(@depot, @plan, b, t) == power_at(@depot, @bounds.low, b, t)
-        })
-    }
-  } by {
-    // No step that leaves the reached nodes has any room.
-    prove if is_reached[b] and not is_reached[count + t] { not @is_open(b, count + t) }
-
-    // That goes for a step back from a slot too.
-    prove if is_reached[count + t] and not is_reached[b] { not @is_open(count + t, b) }
-  }
-
-  slot_count = @depot.slots.size
-  Bottleneck {
+  found = Bottleneck {
     has_bus: is_reached[..count],
-    has_slot: is_reached[count..count + slot_count],
-    has_cabinet: List.filled_by(@depot.cabinets.size, c => {
-      List.filled_by(slot_count, t => {
-        is_reached[count + @depot.outlet(c, t)] and not is_reached[count + t]
-      })
-    }),
+    has_slot: is_reached[count..count + @depot.slots.size],
+    has_cabinet: @full_cabinets(depths),
   }
+
+  prove every b in 0..count {
+    every t in 0..@depot.slots.size { is_stuck(found, @depot, @plan, @bounds, b, t) }
+  } by {
+    cut_has_no_room(self, depths, b, t)
+  }
+
+  found
+}
+
+// Marks each cabinet that was reached in a slot that wasn't.
+fn Network.full_cabinets(self, depths: [Int]) -> List<List<Bool>> {
+  proved require @is_balanced() and @are_depths(depths)
+  claim @depot.is_cabinet_table(result)
+  claim every c, row in result {
+    every t, is_full in row {
+      slot = @depot.buses.size + t
+      is_full == (depths[slot + first_outlet(@depot, c)] != unreached and depths[slot] == unreached)
+    }
+  }
+
+  claim every c, row in result {
+    every t, is_full in row { not is_full or cabinet_room(@depot, @plan, c, t) == 0 }
+  } by {
+    slot = @depot.buses.size + t
+    prove not is_full or not @is_open(slot + first_outlet(@depot, c), slot)
+  }
+
+  claim never panics
+
+  count = @depot.buses.size
+  List.filled_by(@depot.cabinets.size, c => {
+    List.filled_by(@depot.slots.size, t => {
+      depths[count + @depot.outlet(c, t)] != unreached and depths[count + t] == unreached
+    })
+  })
 }
 
 fn Network.new(depot: Depot, plan: Schedule, bounds: Bounds, ceilings: [Int]) -> Network {
@@ -201,8 +234,20 @@ fn Network.new(depot: Depot, plan: Schedule, bounds: Bounds, ceilings: [Int]) ->
   }
 
   for t, total in schedule.charging_by_slot(depot, plan) { spare.push(ceilings[t] - total) }
+  proof outlets_follow_on(depot, 0)
   for c, row in schedule.charging_by_cabinet(depot, plan) {
-    for total in row { spare.push(depot.cabinets[c].limit - total) }
+    invariant spare.size == depot.buses.size + first_outlet(depot, c)
+    invariant are_first_spares(spare, depot, plan, ceilings)
+    invariant every each_spare in spare { 0 <= each_spare <= max_size }
+
+    proof outlets_follow_on(depot, c)
+    for t, total in row {
+      invariant spare.size == depot.buses.size + first_outlet(depot, c) + t
+      invariant are_first_spares(spare, depot, plan, ceilings)
+      invariant every each_spare in spare { 0 <= each_spare <= max_size }
+
+      spare.push(depot.cabinets[c].limit - total)
+    }
   }
 
   Network { depot, bounds, ceilings, plan, buses_by_outlet: buses_by_outlet(depot), spare }
@@ -211,11 +256,28 @@ fn Network.new(depot: Depot, plan: Schedule, bounds: Bounds, ceilings: [Int]) ->
 // A slot lists every bus that's there, and a cabinet's outlet lists those on the cabinet.
 pub fn buses_by_outlet(depot: Depot) -> List<List<Size>> {
   claim are_visitors(result, depot)
+  claim never panics
 
   var lists = List.filled(depot.slots.size, List<Size>())
-  for _ in depot.cabinets { lists.grow_by(depot.slots.size, []) }
+  proof outlets_follow_on(depot, 0)
+  for c in 0..depot.cabinets.size {
+    invariant lists.size == first_outlet(depot, c) and every list in lists { list.is_empty() }
+
+    proof outlets_follow_on(depot, c)
+    lists.grow_by(depot.slots.size, [])
+  }
+
   for b, bus in depot.buses {
+    invariant lists.size == outlet_count(depot)
+    invariant every outlet, list in lists { list == visitors(depot, b, outlet) }
+
     for t in bus.arrival..bus.departure {
+      invariant lists.size == outlet_count(depot)
+      invariant every outlet, list in lists {
+        is_done = bus.arrival <= outlet < t or bus.arrival <= outlet - offset(depot, bus) < t
+        list == visitors(depot, if is_done { b + 1 } else { b }, outlet)
+      }
+
       lists[t].push(b)
       if bus.cabinet is not none { lists[depot.outlet(bus.cabinet, t)].push(b) }
     }
@@ -259,7 +321,7 @@ fn Network.cell(self, from: Size, to: Size) -> (Size, Size) {
 
 fn Network.room(self, from: Size, to: Size) -> Int {
   proved require are_linked(@depot, from, to)
-  claim result == room_in(@depot, @plan, @bounds, from, to)
+  claim result == @room_on(from, to)
   claim never panics
 
   if not @is_bus(from) and not @is_bus(to) { return @spare[from] }
@@ -433,10 +495,26 @@ fn Network.send(edit self, path: [Size], depths: ProofOnly<List<Int>>) {
     amount = min(amount, @room(path[i - 1], path[i]))
   }
 
+  spec first_cabinet = @depot.buses.size + @depot.slots.size
   for i in 1..path.size {
-    invariant every j in i..path.size { amount <= @room_on(path[j - 1], path[j]) }
-    invariant every node, spare in @spare {
-      spare == (old @spare)[node] + moved(@depot, first, path[i - 1], amount, node)
+    invariant every j in i..path.size {
+      min(path[j - 1], path[j]) >= @depot.buses.size or amount <= @room_on(path[j - 1], path[j])
+    }
+
+    invariant every node in 0..first_cabinet {
+      @spare[node] == (old @spare)[node] + moved(@depot, first, path[i - 1], amount, node)
+    }
+
+    // Only the cabinet that the path has just come into can be overloaded.
+    invariant every node in first_cabinet..@spare.size {
+      @spare[node] <= max_size
+        and if node == path[i - 1] {
+          @spare[node] >= (old @spare)[node] - amount
+        } else if depths[node] > depths[path[i - 1]] {
+          @spare[node] >= (old @spare)[node]
+        } else {
+          @spare[node] >= 0
+        }
     }
 
     // The step into a cabinet has already counted toward its slot.
@@ -450,18 +528,26 @@ fn Network.send(edit self, path: [Size], depths: ProofOnly<List<Int>>) {
 // Along a path, the next step undoes what this one does to the spare of `to`.
 fn Network.step(edit self, from: Size, to: Size, amount: Int) {
   proved require are_linked(@depot, from, to) and 0 <= amount <= @room_on(from, to)
-  proved require amount <= max_size
-    and @spare[from].abs() <= 2 * max_size
-    and @spare[to].abs() <= 2 * max_size
+  proved require min(from, to) < @depot.buses.size
+  proved require amount <= max_size and every spare in @spare { spare.abs() <= 2 * max_size }
   claim never panics
-  claim every node, spare in @spare {
-    spare == (old @spare)[node] + moved(@depot, from, to, amount, node)
+
+  spec first_cabinet = (old @depot).buses.size + (old @depot).slots.size
+  claim @spare.size == (old @spare).size
+  claim every node in 0..first_cabinet {
+    @spare[node] == (old @spare)[node] + moved(@depot, from, to, amount, node)
+  }
+
+  claim every node in first_cabinet..@spare.size {
+    @spare[node] <= max_size
+      and @spare[node] - (old @spare)[node]
+        >= if node == to { -amount } else if node == from { amount } else { 0 }
   }
 
   claim every a in 0..@spare.size {
     every z in 0..@spare.size {
-      if are_linked(@depot, a, z) and z != from and z != to {
-        @room_on(a, z) == (old self).room_on(a, z)
+      if are_linked(@depot, a, z) and min(a, z) < @depot.buses.size and z != from and z != to {
+        @room_on(a, z) >= (old self).room_on(a, z)
       }
     }
   }
@@ -478,4 +564,5 @@ fn Network.step(edit self, from: Size, to: Size, amount: Int) {
   }
 
   proof schedule.one_power_differs(@depot, before, @plan, b, k)
+  proof schedule.partial_sums_are_less(@depot, @plan)
 }

@@ -48,7 +48,12 @@ spec fn ScheduleReport.is_true_of(self, depot: Depot) -> Bool {
     @has_prices(prices) and @lower_bound_w2 == bound.bound_at(depot, prices)
   }
 
-  is_schedule and is_bound and can_be_checked
+  // No cabinet is shown over its limit.
+  is_safe = every row in (@cabinets else []) {
+    row.peak_kw <= row.limit_kw and every load in row.charging_kw { load <= row.limit_kw }
+  }
+
+  is_schedule and is_bound and can_be_checked and is_safe
 }
 
 spec fn ScheduleReport.is_within_a_billionth(self) -> Bool {

@@ -201,7 +201,18 @@ fn full_cabinets(depot: Depot, group: Bottleneck) -> List<FullCabinet> {
 
   var rows = List<FullCabinet>()
   for c, cabinet in depot.cabinets {
+    invariant are_cabinet_rows(rows, cabinet_members(depot, group, c), depot)
+    invariant rows.sum(row => row.limit_kw.units) == certificate.cabinets_in(depot, group, c)
+
     for t, is_full in group.has_cabinet[c] {
+      invariant are_cabinet_rows(
+        rows,
+        cabinet_members(depot, group, c) + slots_of_cabinet(group, c, t),
+        depot,
+      )
+      invariant rows.sum(row => row.limit_kw.units)
+        == certificate.cabinets_in(depot, group, c) + certificate.limits_in(depot, group, c, t)
+
       if not is_full { continue }
       rows.push(FullCabinet { cabinet: cabinet.name, slot: t, limit_kw: Kilo.units(cabinet.limit) })
     }

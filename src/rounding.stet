@@ -3,7 +3,7 @@
 // Rounding each number alone would do both. But in a flow with whole supplies, there's always a way
 // to round every arc up or down that keeps every balance, and a maximum flow finds it.
 import ./certificate
-import ./depot { Bus, Depot }
+import ./depot { Depot }
 import ./flow { Bounds }
 import ./relaxation { Relaxed }
 import ./schedule {
@@ -58,11 +58,12 @@ pub fn round(depot: Depot, relaxed: Relaxed) -> Schedule {
   // A cabinet that's above its slot's tier is full in the flattest schedule. Those are filled first
   // and then held, or their buses' odd watts could end up in dearer slots.
   is_held = dear_cabinets(depot, relaxed)
-  nearby = Bounds { low: plan, high: rounded_up(depot, power, plan, (_, _) => true), is_held }
+  nearby = Bounds { low: plan, high: rounded_up(depot, power, plan), is_held }
   if is_held.any(row => row.has(true)) {
-    high = rounded_up(depot, power, plan, (bus, t) => flow.is_marked(is_held, bus, t))
-    _ = fill(depot, edit plan, Bounds { low: nearby.low, high }, slot_totals(depot, power))
+    _ = fill(depot, edit plan, only_held(depot, nearby), slot_totals(depot, power))
   }
+
+  prove flow.is_between(depot, plan, nearby)
 
   // The loads in a tier are all within a watt of it. Raising them a watt at a time fills the
   // cheapest places first.
@@ -166,7 +167,7 @@ fn rounded_down(depot: Depot, power: [List<F64>]) -> Schedule {
   var cabinet_room = depot.cabinets.map(cabinet => List.filled(room.size, Int(cabinet.limit)))
   for b, bus in depot.buses {
     invariant is_within_chargers(depot, plan) and overcharges_none(depot, plan)
-    invariant is_room_left(room, depot, plan)
+    invariant is_room_left(room, depot, plan) and is_cabinet_room_left(cabinet_room, depot, plan)
     invariant every later in b..depot.buses.size {
       every watts in plan.power[later] { watts == 0 }
     }
@@ -179,6 +180,7 @@ fn rounded_down(depot: Depot, power: [List<F64>]) -> Schedule {
       }
 
       invariant every later in k..plan.power[b].size { plan.power[b][later] == 0 }
+      invariant is_room_left(room, depot, plan) and is_cabinet_room_left(cabinet_room, depot, plan)
       invariant missing == unmet(depot, plan, b)
 
       t = bus.arrival + k
@@ -203,13 +205,16 @@ spec fn is_room_left(room: [Int], depot: Depot, plan: Schedule) -> Bool {
   }
 }
 
-// Rounds up each power that may rise, to no less than it is in `low`. The others are as in `low`.
-fn rounded_up(
-  depot: Depot,
-  power: [List<F64>],
-  low: Schedule,
-  may_rise: fn(Bus, Int) -> Bool,
-) -> Schedule {
+spec fn is_cabinet_room_left(room: [List<Int>], depot: Depot, plan: Schedule) -> Bool {
+  depot.is_cabinet_table(room) and every c, row in room {
+    every t, left in row {
+      left >= 0 and left == depot.cabinets[c].limit - schedule.cabinet_charging(depot, plan, c, t)
+    }
+  }
+}
+
+// Rounds each power up, to no less than it is in `low`.
+fn rounded_up(depot: Depot, power: [List<F64>], low: Schedule) -> Schedule {
   proved require is_within_chargers(depot, low) and has_rows(power, depot)
   claim is_within_chargers(depot, result)
   claim flow.is_between(depot, low, Bounds { low, high: result })
@@ -218,10 +223,25 @@ fn rounded_up(
   var high = copy low
   for b, bus in depot.buses {
     for k, watts in power[b] {
-      if not may_rise(bus, bus.arrival + k) { continue }
       high.power[b][k] = round_up(watts, low.power[b][k], bus.limit)
     }
   }
 
   high
+}
+
+// Narrows the bounds, so that a power can only rise where its cabinet is held.
+fn only_held(depot: Depot, bounds: Bounds) -> Bounds {
+  proved require flow.is_between(depot, bounds.low, bounds)
+  claim result.low == bounds.low and flow.is_between(depot, result.high, bounds)
+  claim never panics
+
+  var high = copy bounds.low
+  for b, bus in depot.buses {
+    for k, most in bounds.high.power[b] {
+      if flow.is_marked(bounds.is_held, bus, bus.arrival + k) { high.power[b][k] = most }
+    }
+  }
+
+  Bounds { low: bounds.low, high }
 }

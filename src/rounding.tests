@@ -52,7 +52,7 @@ test "a full cabinet stays full, so that no odd watt goes to a dearer slot" (is_
   // slots come first, where a flow would choose them if it could.
   shared_buses = List.filled(3, bus(0, 4, energy: 21, limit: 99, cabinet: 0))
   other = bus(2, 4, energy: 5, limit: 99)
-  buses: List<Bus> = if is_first { [other] + shared_buses } else { shared_buses + [other] }
+  buses: List<depot.Bus> = if is_first { [other] + shared_buses } else { shared_buses + [other] }
   depot = hourly(buses, [(999, 100), (999, 100), (999, 0), (999, 0)], cabinets: [20])
   plan = round(depot, relaxation.solve(depot, 100))
   expect schedule.charging_by_cabinet(depot, plan)[0][2..] == [20, 20]

@@ -12,6 +12,9 @@ pub fn idle(depot: Depot) -> Schedule {
   }
 
   claim every t in 0..depot.slots.size { charging(depot, result, t) == 0 }
+  claim every c in 0..depot.cabinets.size {
+    every t in 0..depot.slots.size { cabinet_charging(depot, result, c, t) == 0 }
+  }
 
   Schedule { power: depot.buses.map(bus => List.filled(bus.stay(), 0)) }
 }
@@ -37,7 +40,7 @@ pub spec fn charging(depot: Depot, schedule: Schedule, slot: Int) -> Int {
 // What those of the first `count` buses that are on cabinet c draw together in a slot.
 pub spec fn drawn_from(depot: Depot, schedule: Schedule, c: Int, count: Int, slot: Int) -> Int {
   range_list(0, count).sum(b => {
-    if depot.buses.get(b) is some(bus) and bus.cabinet is some(own) and own == c {
+    if depot.buses.get(b) is some(bus) and bus.is_on(c) {
       power_at(depot, schedule, b, slot)
     } else {
       0
@@ -126,7 +129,7 @@ pub spec fn power_at(depot: Depot, schedule: Schedule, b: Int, t: Int) -> Int {
   draw(bus, row, t)
 }
 
-// Changing one power changes the total of its own slot alone.
+// Changing one power changes the totals of its own slot and its own cabinet there, and no other.
 pub proof fn one_power_differs(depot: Depot, before: Schedule, after: Schedule, b: Int, k: Int) {
   require has_shape(depot, before), has_shape(depot, after)
   require 0 <= b < depot.buses.size, 0 <= k < before.power[b].size
@@ -137,6 +140,16 @@ pub proof fn one_power_differs(depot: Depot, before: Schedule, after: Schedule, 
   claim every t in 0..depot.slots.size {
     charging(depot, after, t) - charging(depot, before, t)
       == if t == depot.buses[b].arrival + k { change } else { 0 }
+  } by {
+    one_row_differs(depot, before, after, b, t, depot.buses.size)
+  }
+
+  spec bus = depot.buses[b]
+  claim every c in 0..depot.cabinets.size {
+    every t in 0..depot.slots.size {
+      cabinet_charging(depot, after, c, t) - cabinet_charging(depot, before, c, t)
+        == if bus.is_on(c) and t == bus.arrival + k { change } else { 0 }
+    }
   } by {
     one_row_differs(depot, before, after, b, t, depot.buses.size)
   }
@@ -158,6 +171,14 @@ proof fn one_row_differs(
   decreases count
   claim drawn_by(depot, after, count, t) - drawn_by(depot, before, count, t)
     == if b < count { power_at(depot, after, b, t) - power_at(depot, before, b, t) } else { 0 }
+  claim every c in 0..depot.cabinets.size {
+    drawn_from(depot, after, c, count, t) - drawn_from(depot, before, c, count, t)
+      == if b < count and depot.buses[b].is_on(c) {
+        power_at(depot, after, b, t) - power_at(depot, before, b, t)
+      } else {
+        0
+      }
+  }
 
   if count > 0 { one_row_differs(depot, before, after, b, t, count - 1) }
 }
@@ -176,6 +197,14 @@ pub proof fn partial_sums_are_less(depot: Depot, schedule: Schedule) {
   claim every t in 0..depot.slots.size {
     every count in 0..=depot.buses.size {
       0 <= drawn_by(depot, schedule, count, t) <= charging(depot, schedule, t)
+    }
+  }
+
+  claim every c in 0..depot.cabinets.size {
+    every t in 0..depot.slots.size {
+      every count in 0..=depot.buses.size {
+        0 <= drawn_from(depot, schedule, c, count, t) <= cabinet_charging(depot, schedule, c, t)
+      }
     }
   }
 }
@@ -212,6 +241,18 @@ pub fn charging_by_cabinet(depot: Depot, schedule: Schedule) -> List<List<Int>> 
 
   var totals = depot.cabinet_table(0)
   for b, bus in depot.buses {
+    invariant depot.is_cabinet_table(totals)
+    invariant every c, row in totals {
+      every t, total in row { total == drawn_from(depot, schedule, c, b, t) }
+    }
+
+    prove every c, row in totals {
+      every t, total in row {
+        drawn_from(depot, schedule, c, b + 1, t)
+          == total + if bus.is_on(c) { draw(bus, schedule.power[b], t) } else { 0 }
+      }
+    }
+
     if bus.cabinet is some(c) { add_row(edit totals[c], bus, schedule.power[b]) }
   }
 

@@ -4,11 +4,75 @@ part of flow
 // No list is longer than this and no need is larger, so sums of a few such numbers can't overflow.
 const max_size = 1 << 56
 
-spec fn is_there(depot: Depot, b: Int, t: Int) -> Bool {
-  depot.buses.get(b) is some(bus) and bus.arrival <= t < bus.departure
+// These four have all of the multiplying and dividing in the outlets' numbers.
+spec fn outlet_count(depot: Depot) -> Int {
+  opaque
+
+  claim result >= depot.slots.size
+
+  (depot.cabinets.size + 1) * depot.slots.size
 }
 
-// Those of the first `count` buses that are there in slot t.
+spec fn slot_at(depot: Depot, outlet: Int) -> Int {
+  opaque
+
+  claim if outlet < depot.slots.size { result == outlet }
+  claim if 0 <= outlet < outlet_count(depot) { 0 <= result < depot.slots.size }
+
+  if outlet < depot.slots.size or depot.slots.is_empty() {
+    outlet
+  } else {
+    outlet % depot.slots.size
+  }
+}
+
+spec fn cabinet_at(depot: Depot, outlet: Int) -> Int {
+  opaque
+
+  claim if depot.slots.size <= outlet < outlet_count(depot) {
+    0 <= result < depot.cabinets.size
+      and outlet == (result + 1) * depot.slots.size + slot_at(depot, outlet)
+  }
+
+  if depot.slots.is_empty() { 0 } else { outlet / depot.slots.size - 1 }
+}
+
+spec fn first_outlet(depot: Depot, c: Int) -> Int {
+  opaque
+
+  claim if 0 <= c < depot.cabinets.size {
+    depot.slots.size <= result <= outlet_count(depot) - depot.slots.size
+      and every outlet in result..result + depot.slots.size {
+        slot_at(depot, outlet) == outlet - result and cabinet_at(depot, outlet) == c
+      }
+  }
+
+  (c + 1) * depot.slots.size
+}
+
+// Each cabinet's outlets start where those before them end.
+proof fn outlets_follow_on(depot: Depot, c: Int) {
+  claim first_outlet(depot, 0) == depot.slots.size
+  claim first_outlet(depot, c + 1) == first_outlet(depot, c) + depot.slots.size
+  claim first_outlet(depot, depot.cabinets.size) == outlet_count(depot)
+}
+
+// What's added to a slot to get the bus's own outlet there.
+spec fn offset(depot: Depot, bus: Bus) -> Int {
+  if bus.cabinet is some(c) { first_outlet(depot, c) } else { 0 }
+}
+
+spec fn is_own_outlet(depot: Depot, b: Int, outlet: Int) -> Bool {
+  depot.buses.get(b) is some(bus) and bus.arrival <= outlet - offset(depot, bus) < bus.departure
+}
+
+// The outlet is the bus's own, or the slot's, at some time in its stay.
+spec fn is_there(depot: Depot, b: Int, outlet: Int) -> Bool {
+  is_own_outlet(depot, b, outlet)
+    or (depot.buses.get(b) is some(bus) and bus.arrival <= outlet < bus.departure)
+}
+
+// Those of the first `count` buses that are there at outlet t.
 spec fn visitors(depot: Depot, count: Int, t: Int) -> [Int] {
   decreases count
   claim result.size <= max(count, 0)
@@ -23,33 +87,65 @@ spec fn visitors(depot: Depot, count: Int, t: Int) -> [Int] {
 }
 
 spec fn are_visitors(lists: [List<Size>], depot: Depot) -> Bool {
-  lists.size == depot.slots.size
+  lists.size == outlet_count(depot)
     and every t, list in lists { list == visitors(depot, depot.buses.size, t) }
 }
 
-// One node is a bus, and the other a slot of its stay.
+// A step goes from a bus to its own outlet, from an outlet to a bus that's there, or from a cabinet
+// to its slot.
 spec fn are_linked(depot: Depot, from: Int, to: Int) -> Bool {
-  is_there(depot, min(from, to), max(from, to) - depot.buses.size)
+  claim if result {
+    0 <= min(from, to)
+      and depot.buses.size <= max(from, to) < depot.buses.size + outlet_count(depot)
+  }
+
+  count = depot.buses.size
+  if from < count { return is_own_outlet(depot, from, to - count) }
+  if to < count { return is_there(depot, to, from - count) }
+  depot.slots.size <= from - count < outlet_count(depot) and to == site(depot, from)
+}
+
+// For a cabinet's node that's its slot's, and for any other it's the node itself.
+spec fn site(depot: Depot, node: Int) -> Int {
+  depot.buses.size + slot_at(depot, node - depot.buses.size)
 }
 
 spec fn neighbors(depot: Depot, node: Int) -> [Int] {
   claim every next in result { node < 0 or are_linked(depot, node, next) }
 
   count = depot.buses.size
-  bus = depot.buses.get(node) else return visitors(depot, count, node - count)
-  range_list(count + bus.arrival, count + bus.departure)
-}
+  if depot.buses.get(node) is some(bus) {
+    first = count + offset(depot, bus)
+    return range_list(first + bus.arrival, first + bus.departure)
+  }
 
-spec fn room_in(depot: Depot, plan: Schedule, bounds: Bounds, from: Int, to: Int) -> Int {
-  count = depot.buses.size
-  if from < count {
-    power_at(depot, bounds.high, from, to - count) - power_at(depot, plan, from, to - count)
+  buses = visitors(depot, count, node - count)
+  if depot.slots.size <= node - count < outlet_count(depot) {
+    [site(depot, node)] + buses
   } else {
-    power_at(depot, plan, to, from - count) - power_at(depot, bounds.low, to, from - count)
+    buses
   }
 }
 
+// The room for a step to or from a bus.
+spec fn room_in(depot: Depot, plan: Schedule, bounds: Bounds, from: Int, to: Int) -> Int {
+  count = depot.buses.size
+  if from < count {
+    t = slot_at(depot, to - count)
+    return power_at(depot, bounds.high, from, t) - power_at(depot, plan, from, t)
+  }
+
+  t = slot_at(depot, from - count)
+  if from - count < depot.slots.size and is_held(depot, bounds, to, t) { return 0 }
+  power_at(depot, plan, to, t) - power_at(depot, bounds.low, to, t)
+}
+
+spec fn is_held(depot: Depot, bounds: Bounds, b: Int, t: Int) -> Bool {
+  depot.buses.get(b) is some(bus) and has_mark(bounds.is_held, bus, t)
+}
+
 spec fn Network.room_on(self, from: Int, to: Int) -> Int {
+  if min(from, to) >= @depot.buses.size { return @spare.get(from) else 0 }
   room_in(@depot, @plan, @bounds, from, to)
 }
 
@@ -59,15 +155,44 @@ spec fn Network.is_open(self, from: Int, to: Int) -> Bool {
 
 spec fn are_spares(spare: [Int], depot: Depot, plan: Schedule, ceilings: [Int]) -> Bool {
   count = depot.buses.size
-  ceilings.size == depot.slots.size
-    and spare.size == count + ceilings.size
-    and (every b in 0..count { spare[b] == unmet(depot, plan, b) })
-    and every t, ceiling in ceilings { spare[count + t] == ceiling - charging(depot, plan, t) }
+  spare.size == count + outlet_count(depot) and are_first_spares(spare, depot, plan, ceilings)
 }
 
-// No bus is overcharged, and no slot is over its ceiling. That's only untrue partway along a path.
+// The list has all of the buses and slots, and perhaps only some of the cabinets' outlets.
+spec fn are_first_spares(spare: [Int], depot: Depot, plan: Schedule, ceilings: [Int]) -> Bool {
+  count = depot.buses.size
+  ceilings.size == depot.slots.size
+    and spare.size >= count + ceilings.size
+    and (every b in 0..count { spare[b] == unmet(depot, plan, b) })
+    and (every t, ceiling in ceilings { spare[count + t] == ceiling - charging(depot, plan, t) })
+    and every node in count + ceilings.size..spare.size {
+      spare[node]
+        == cabinet_room(depot, plan, cabinet_at(depot, node - count), slot_at(depot, node - count))
+    }
+}
+
+spec fn cabinet_room(depot: Depot, plan: Schedule, c: Int, t: Int) -> Int {
+  cabinet = depot.cabinets.get(c) else return 0
+  cabinet.limit - schedule.cabinet_charging(depot, plan, c, t)
+}
+
+// No bus is overcharged, and no outlet is overloaded. That's only untrue partway along a path.
 spec fn Network.is_balanced(self) -> Bool {
   every spare in @spare { 0 <= spare <= max_size }
+}
+
+proof fn no_cabinet_is_overloaded(network: Network) {
+  require network.is_balanced()
+
+  spec depot = network.depot
+  claim schedule.is_within_cabinets(depot, network.plan)
+
+  prove every c in 0..depot.cabinets.size {
+    every t in 0..depot.slots.size { cabinet_room(depot, network.plan, c, t) >= 0 }
+  } by {
+    prove network.spare[depot.buses.size + first_outlet(depot, c) + t]
+      == cabinet_room(depot, network.plan, c, t)
+  }
 }
 
 // Each step has room, and goes one deeper.
@@ -82,25 +207,52 @@ spec fn Network.is_walk(self, path: [Size], depths: [Int]) -> Bool {
 spec fn Network.is_path(self, path: [Size], depths: [Int]) -> Bool {
   @is_walk(path, depths)
     and path.size > 0
-    and path[0] < @depot.buses.size <= path[path.size - 1]
-    and @spare[path[path.size - 1]] > 0
+    and path[0] < @depot.buses.size
+    and @has_room(path[path.size - 1])
 }
 
-// The change in a node's spare when an amount moves from one node to another.
+// The change in a bus's or a slot's spare when an amount moves from one node to another.
 spec fn moved(depot: Depot, from: Int, to: Int, amount: Int, node: Int) -> Int {
-  gain = (if node == to { amount } else { 0 }) - (if node == from { amount } else { 0 })
+  gain = (if node == site(depot, to) { amount } else { 0 })
+    - (if node == site(depot, from) { amount } else { 0 })
   if node < depot.buses.size { gain } else { -gain }
 }
 
 proof fn lists_every_link(depot: Depot, node: Int) {
   require node >= 0
-  claim every next in 0..depot.buses.size + depot.slots.size {
+  claim every next in 0..depot.buses.size + outlet_count(depot) {
     if are_linked(depot, node, next) { neighbors(depot, node).has(next) }
   } by {
     if depot.buses.get(node) is some(bus) {
-      prove neighbors(depot, node)[next - depot.buses.size - bus.arrival] == next
+      prove neighbors(depot, node)[next - depot.buses.size - offset(depot, bus) - bus.arrival]
+        == next
     }
   }
+}
+
+// No step that leaves the reached nodes has any room.
+proof fn cut_has_no_room(network: Network, depths: [Int], b: Int, t: Int) {
+  require network.are_depths(depths),
+    0 <= b < network.depot.buses.size,
+    0 <= t < network.depot.slots.size
+
+  spec depot = network.depot
+  spec slot = depot.buses.size + t
+  spec own = slot + offset(depot, depot.buses[b])
+  spec power = power_at(depot, network.plan, b, t)
+  claim if depths[b] != unreached and depths[own] == unreached {
+    power == power_at(depot, network.bounds.high, b, t)
+  }
+
+  claim if depths[b] == unreached
+      and (depths[own] != unreached or depths[slot] != unreached)
+      and not is_held(depot, network.bounds, b, t) {
+    power == power_at(depot, network.bounds.low, b, t)
+  }
+
+  prove if depths[b] != unreached and depths[own] == unreached { not network.is_open(b, own) }
+  prove if depths[b] == unreached and depths[own] != unreached { not network.is_open(own, b) }
+  prove if depths[b] == unreached and depths[slot] != unreached { not network.is_open(slot, b) }
 }
 
 // Every bus that's short is where a search starts.
@@ -144,7 +296,7 @@ spec fn is_queue_of(queue: [Size], depths: [Int]) -> Bool {
 }
 
 spec fn Network.has_room(self, node: Int) -> Bool {
-  node >= @depot.buses.size and (@spare.get(node) else 0) > 0
+  0 <= node - @depot.buses.size < @depot.slots.size and (@spare.get(node) else 0) > 0
 }
 
 spec fn Network.reaches_no_room(self, depths: [Int]) -> Bool {
