@@ -5,6 +5,10 @@ import server/scenarios { CommandResult, run_command, start_command, write_file 
 const site: Str = embed "../example/site.csv"
 const buses: Str = embed "../example/buses.csv"
 const late_buses: Str = embed "../example/buses-late.csv"
+const shared_site: Str = embed "../example/cabinets/site.csv"
+const shared_buses: Str = embed "../example/cabinets/buses.csv"
+const cabinets: Str = embed "../example/cabinets/cabinets.csv"
+const small_cabinets: Str = embed "../example/cabinets/cabinets-small.csv"
 
 fn with_tool(scene: fn()) {
   files = [("site", site), ("buses", buses), ("late", late_buses)]
@@ -92,6 +96,22 @@ fn run_job(
 }
 
 fn compact(text: Str) -> Text { text.replace("\n", "").replace(" ", "") }
+
+test "the example with cabinets is as README.md says" with scenarios {
+  with_tool(() => {
+    write_file("site", shared_site)
+    write_file("buses", shared_buses)
+    write_file("cabinets", cabinets)
+    write_file("small", small_cabinets)
+    run = run_command("buses site --slot-minutes 60 --cabinets cabinets")
+    expect run.exit_code == 0 and run.stderr.contains("optimal: peak 160.000 kW, relative gap 0,")
+    expect compact(run.stdout).ends_with(`"charging_kw":[100.000,60.000],"surcharge":[120000,0]}]}`)
+
+    short = run_command("buses site --slot-minutes 60 --cabinets small")
+    expect short.exit_code == 1
+      and short.stderr.contains("need 160.000 kWh, and can get at most 140.000")
+  })
+}
 
 test "a bad cabinet is refused, with its file and line" with scenarios {
   with_tool(() => {

@@ -1,0 +1,2 @@
+cabinet,limit_kw
+C1,100
