@@ -259,20 +259,14 @@ pub fn buses_by_outlet(depot: Depot) -> List<List<Size>> {
   claim never panics
 
   var lists = List.filled(depot.slots.size, List<Size>())
-  proof outlets_follow_on(depot, 0)
   for c in 0..depot.cabinets.size {
     invariant lists.size == first_outlet(depot, c) and every list in lists { list.is_empty() }
 
-    proof outlets_follow_on(depot, c)
     lists.grow_by(depot.slots.size, [])
   }
 
   for b, bus in depot.buses {
-    invariant lists.size == outlet_count(depot)
-    invariant every outlet, list in lists { list == visitors(depot, b, outlet) }
-
     for t in bus.arrival..bus.departure {
-      invariant lists.size == outlet_count(depot)
       invariant every outlet, list in lists {
         is_done = bus.arrival <= outlet < t or bus.arrival <= outlet - offset(depot, bus) < t
         list == visitors(depot, if is_done { b + 1 } else { b }, outlet)

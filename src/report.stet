@@ -201,7 +201,6 @@ fn full_cabinets(depot: Depot, group: Bottleneck) -> List<FullCabinet> {
 
   var rows = List<FullCabinet>()
   for c, cabinet in depot.cabinets {
-    invariant are_cabinet_rows(rows, cabinet_members(depot, group, c), depot)
     invariant rows.sum(row => row.limit_kw.units) == certificate.cabinets_in(depot, group, c)
 
     for t, is_full in group.has_cabinet[c] {

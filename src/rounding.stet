@@ -175,9 +175,6 @@ fn rounded_down(depot: Depot, power: [List<F64>]) -> Schedule {
     var missing: Int = bus.need(depot.slot_minutes)
     for k, watts in power[b] {
       invariant is_within_chargers(depot, plan) and overcharges_none(depot, plan)
-      invariant every later in b + 1..depot.buses.size {
-        every each_power in plan.power[later] { each_power == 0 }
-      }
 
       invariant every later in k..plan.power[b].size { plan.power[b][later] == 0 }
       invariant is_room_left(room, depot, plan) and is_cabinet_room_left(cabinet_room, depot, plan)

@@ -158,7 +158,6 @@ pub proof fn cut_is_the_obstacle(
   (prices, values) = (as_prices(cut.has_slot), as_prices(cut.has_bus))
   surcharges = as_surcharges(cut)
   prove duality.are_all_thrifty(depot, plan, prices, surcharges, values)
-  prove duality.fills_cabinets(depot, plan, surcharges)
   prove shortage(depot, plan) == shortfall_in(depot, cut) by {
     duality.fleet_pays_enough(depot, plan, prices, surcharges, values)
     surcharges_are_limits(depot, cut, depot.cabinets.size)

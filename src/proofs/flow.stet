@@ -250,8 +250,13 @@ proof fn cut_has_no_room(network: Network, depths: [Int], b: Int, t: Int) {
     power == power_at(depot, network.bounds.low, b, t)
   }
 
+  // The bus can't draw more at an outlet that wasn't reached.
   prove if depths[b] != unreached and depths[own] == unreached { not network.is_open(b, own) }
+
+  // A bus that wasn't reached can't give way at its own outlet, if that was.
   prove if depths[b] == unreached and depths[own] != unreached { not network.is_open(own, b) }
+
+  // Nor can it give way in the slot.
   prove if depths[b] == unreached and depths[slot] != unreached { not network.is_open(slot, b) }
 }
 
