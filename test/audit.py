@@ -292,7 +292,7 @@ def write_extreme_job(rng, minutes, cabinets=()):
             other = amount() * rng.choice([-1, 0, 1]) // 2
             spare = rng.choices([0, amount(), -1], [10, 10, 1])[0]
             print(f"{t},{kilo(max(other + charging + spare, 0))},{kilo(other)}", file=file)
-    spares = {name: rng.choices([0, amount(), -1, -amount()], [10, 3, 2, 1])[0] for name in cabinets}
+    spares = {c: rng.choices([0, amount(), -1, -amount()], [10, 3, 2, 1])[0] for c in cabinets}
     limits = {name: kilo(max(max(drawn[name]) + spare, 0)) for name, spare in spares.items()}
     return add_cabinets(limits, cabinet_of.get) if cabinets else ()
 
@@ -320,7 +320,7 @@ def audit_cabinets():
         assert statuses[-1] != "stalled", seed
     assert min(statuses.count("optimal"), statuses.count("infeasible")) > 100
 
-    # A week of 300 buses a day, and then one cabinet for a large fleet. The time includes the audit.
+    # A week of 300 buses a day, and then one cabinet for a large fleet. The audit is timed too.
     for fleet, days, count, limit_kw, expected in [
         (300, 7, 100, 165, "optimal"),
         (300, 7, 100, 100, "infeasible"),
