@@ -1,7 +1,12 @@
 # Notes
 
 ## Open questions about the spec
-None.
+- What should `--table` give for a job that has a schedule, but none in steps of 0.1 kW? One is a
+  bus that needs 7.36 kWh in an hour from a 7.36 kW charger. The ticket asks for a table, but any
+  table would break one of rules 1 to 4, and a certificate would break rule 5. For now it prints
+  nothing, says why, and exits with 2.
+- Should a bus be allowed a little more than its need, so that it can have a table? Rule 1 leaves no
+  other way, so for now it is, by less than 0.1 kW for one slot.
 
 ## Rules that must always hold
 1. Every bus leaves with its full energy, by the numbers that are printed.
@@ -12,6 +17,9 @@ None.
    with numbers that I can check from my files, and with no schedule.
 6. The schedule is never further from the flattest one that the limits allow than I'm told.
 7. A solver that stalls says so. It never calls its schedule optimal, or the job impossible.
+8. The controller can always load a table: it has the header, just one row for each bus in each slot
+   of its stay, and one decimal place in every power. A table is a schedule, so the rules above hold
+   of its own numbers.
 
 ## Other rules
 - Columns are found by name, in any order and any case. Other columns, blank lines and spaces around
@@ -39,3 +47,11 @@ None.
   get from chargers, cabinets and feeder. If only whole watts make the job impossible, it says that
   in place of the second figure.
 - Buses, slots and cabinets are printed in the order of the input files.
+- If all of the JSON's powers are whole tenths of a kilowatt, `--table` prints just those. Otherwise
+  the job is planned again in tenths, and a power can differ from the JSON's by more than 0.1 kW.
+- A table's summary has the table's own peak and gap. It says `optimal` only within the usual
+  tolerance, and `rounded`, still with code 0, if the steps of 0.1 kW cost more than that.
+- `--max-iterations` limits each of a table's two solves. The summary counts the longer one, and
+  says `stalled` if either stalls.
+- In a table, a carriage return in a name counts as a line break. A name is never altered, even if
+  a spreadsheet would take it for a formula.
