@@ -63,6 +63,18 @@ pub fn lower_bound(depot: Depot, prices: Prices) -> i128 {
   max(bills + remainders, 0)  // A sum of squares is never negative.
 }
 
+// The bound for schedules that may give each bus up to its need rounded up to a multiple of `step`.
+// That surplus only lowers it where a bus's price is negative, as when the site exports.
+pub fn lower_bound_with_surplus(depot: Depot, prices: Prices, step: Int) -> i128 {
+  var savings: i128 = 0
+  for b, bus in depot.buses {
+    need = bus.need(depot.slot_minutes)
+    savings += max(-i128(prices.buses[b]), 0) * (need.round_up(step) - need)
+  }
+
+  max(lower_bound(depot, prices) - savings, 0)
+}
+
 fn discounts(bus: Bus, prices: Prices, value: Int) -> i128 {
   spec own_prices = duality.prices_for(bus, prices.slots, prices.surcharges)
   claim result == duality.discounts(own_prices, bus.arrival, bus.departure, value)

@@ -24,6 +24,8 @@ const tolerance_parts = 1_000_000_000
 
 pub fn Solved.gap(self) -> i128 { @cost - @lower_bound }
 
+pub fn Solved.is_optimal(self) -> Bool { @gap() <= @cost / tolerance_parts }
+
 // The schedule serves every bus within every limit. Its cost is as reported, and no other
 // schedule's is below the bound, which is the one that the prices give.
 spec fn Solved.is_right_for(self, depot: Depot) -> Bool {
@@ -83,5 +85,5 @@ pub fn plan(depot: Depot, max_iterations: Int) -> Outcome {
   cost = schedule.cost(depot, rounded)
   lower_bound = bound.lower_bound(depot, prices)
   solved = Solved { schedule: rounded, cost, lower_bound, prices, iterations: relaxed.iterations }
-  if solved.gap() <= cost / tolerance_parts { :optimal(solved) } else { :stalled(solved) }
+  if solved.is_optimal() { :optimal(solved) } else { :stalled(solved) }
 }

@@ -2,6 +2,7 @@
 //
 // Rounding each power alone would leave buses short and break limits. So the job is restated in
 // whole steps, with each need rounded up and each limit rounded down, and is planned again.
+import ./bound
 import ./certificate { Certificate }
 import ./depot { Bus, Cabinet, Depot, Slot }
 import ./planner { Solved }
@@ -9,27 +10,36 @@ import ./schedule { Schedule }
 
 pub const step = 100  // in watts
 
-// The schedule is in watts, like any other, and each of its powers is a whole number of steps.
-pub data Stepped { schedule: Schedule, iterations: Int, has_stalled: Bool }
+// The schedule is in watts, like any other, and each of its powers is a whole number of steps. Its
+// cost and its bound are for the job as it was read, so the gap includes what the steps cost.
+pub data Stepped { solved: Solved, has_stalled: Bool }
 
 // The certificate is about the job in steps. It doesn't rule out a schedule in watts.
 pub type Outcome = found(Stepped) | too_coarse(Certificate)
 
 // `fine` is the job's schedule in whole watts, which is kept if it's already in steps.
-pub fn plan(depot: Depot, fine: Solved, has_stalled: Bool, max_iterations: Int) -> Outcome {
+pub fn plan(depot: Depot, fine: Solved, max_iterations: Int) -> Outcome {
   if fine.schedule.power.all(row => row.all(watts => watts % step == 0)) {
-    return :found(Stepped { schedule: fine.schedule, iterations: fine.iterations, has_stalled })
+    return :found(Stepped { solved: fine, has_stalled: not fine.is_optimal() })
   }
 
-  outcome = planner.plan(in_steps(depot), max_iterations)
-  match outcome {
+  match planner.plan(in_steps(depot), max_iterations) {
     :infeasible(found) => :too_coarse(found)
-    :optimal(coarse) | :stalled(coarse) => :found(Stepped {
-      schedule: in_watts(coarse.schedule),
-      iterations: max(fine.iterations, coarse.iterations),
-      has_stalled: has_stalled or outcome is :stalled(_),
-    })
+    :optimal(coarse) | :stalled(coarse) => :found(measured(depot, fine, coarse))
   }
+}
+
+fn measured(depot: Depot, fine: Solved, coarse: Solved) -> Stepped {
+  stepped = in_watts(coarse.schedule)
+  solved = Solved {
+    cost: schedule.cost(depot, stepped),
+    schedule: stepped,
+    lower_bound: bound.lower_bound_with_surplus(depot, fine.prices, step),
+    prices: fine.prices,
+    iterations: max(fine.iterations, coarse.iterations),
+  }
+
+  Stepped { solved, has_stalled: not (fine.is_optimal() and coarse.is_optimal()) }
 }
 
 // The same job with steps in place of watts. Its slots last an hour, so each energy is a need.

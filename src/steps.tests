@@ -2,12 +2,14 @@ import random
 import ./samples { TinyShared, bus, hourly }
 
 // Returns none if the job only has a schedule in watts.
-fn powers(depot: Depot) -> List<List<Int>>? {
+fn solved(depot: Depot) -> Solved? {
   :optimal(fine) = planner.plan(depot, 100) else panic("the job should have a schedule")
-  :found(stepped) = plan(depot, fine, false, 100) else return none
+  :found(stepped) = plan(depot, fine, 100) else return none
   expect not stepped.has_stalled
-  stepped.schedule.power
+  stepped.solved
 }
+
+fn powers(depot: Depot) -> List<List<Int>>? { solved(depot)?.schedule.power }
 
 const roomy = (300_000, 0)
 
@@ -72,6 +74,30 @@ test "the verdict and the cost agree with a search of every table" (tiny: TinySh
     return
   }
 
-  cost = powers(job).map(power => Int(schedule.cost(job, Schedule { power })))
-  expect cost == least.map(in_square_steps => in_square_steps * 100 * 100)
+  found = solved(job)
+  expect found.map(best => Int(best.cost)) == least.map(square_steps => square_steps * 100 * 100)
+  if found is some(best) { expect best.gap() >= 0 }
+}
+
+fn cost_and_bound(depot: Depot) -> (Int, Int)? {
+  solved(depot).map(best => (Int(best.cost), Int(best.lower_bound)))
+}
+
+test "the gap includes what the steps cost" {
+  depot = hourly([bus(0, 2, energy: 100, limit: 900)], [roomy, roomy])
+  expect cost_and_bound(depot) == (100 * 100, 2 * 50 * 50)
+}
+
+test "where a surplus flattens the site's export, the bound is still under every table" {
+  depot = hourly([bus(0, 2, energy: 1, limit: 900)], [(0, -1001), (0, -1099)])
+  expect cost_and_bound(depot) is some((cost, least)) and least <= 1001 * 1001 + 999 * 999 <= cost
+}
+
+test "a stall in either solve is reported" {
+  depot = hourly([bus(0, 3, energy: 100_001, limit: 90_000)], [roomy, (300_000, 50_000), roomy])
+  (first, second) = each((0, 100), (100, 0))
+  (:optimal(fine) | :stalled(fine)) = planner.plan(depot, first) else panic("it has a schedule")
+  expect plan(depot, fine, second) is :found(stepped)
+    and stepped.has_stalled
+    and stepped.solved.iterations > 0
 }
