@@ -1,29 +1,34 @@
-// depot-charge BUSES SITE --slot-minutes N [--cabinets FILE]
+// depot-charge BUSES SITE --slot-minutes N [--cabinets FILE] [--table]
 //
-// Prints the flattest charging schedule, or a certificate that there's none, as JSON.
+// Prints the flattest charging schedule, or a certificate that there's none, as JSON. With
+// --table, a schedule is printed as CSV.
 import cli
 import io
 import system
 import ./depot { Cabinet, Depot, Minutes }
 import ./input
-import ./planner { Outcome }
+import ./planner { Outcome, Solved }
+import ./power_table
 import ./report
+import ./steps
 
 // Schedules a depot's charging for the flattest load on its feeder, and prints it as JSON.
 //
 // Exits with 0 for an optimal schedule, 1 for a certificate that there's no schedule, 2 for bad
 // input, 3 for a schedule from a solver that stalled, and 4 if the output couldn't be written.
+// With --table, it also exits with 2 if there's a schedule, but none in steps of 0.1 kW.
 data Options {
   buses: cli.File,              // CSV: bus, arrival_slot, departure_slot, energy_kwh, charger_kw
   site: cli.File,               // CSV: slot, capacity_kw, other_load_kw
   slot_minutes: Minutes,        // the length of a slot
   cabinets: cli.File?,          // CSV: cabinet, limit_kw. BUSES then needs a cabinet column
   max_iterations: Count = 500,  // stop the solver after this many iterations
+  as_table: Bool,               // print a schedule as CSV, in steps of 0.1 kW: bus, slot, power_kw
 }
 
 type Count = Int where it >= 0, "can't be negative"
 
-Options is cli.Cli { buses as "BUSES", site as "SITE" }
+Options is cli.Cli { buses as "BUSES", site as "SITE", as_table as "--table" }
 
 table Exit    | code: u8 {
   optimal     | 0
@@ -75,10 +80,21 @@ fn print(text: Str) {
   io.with_stdout(add => add(text))
 }
 
+fn answer_with_table(job: Depot, fine: Solved, max_iterations: Int) -> u8 {
+  match steps.plan(job, fine, max_iterations) {
+    :too_coarse(found) => finish(:bad_input, report.no_table_summary(job, found))
+    :found(stepped) => {
+      print(power_table.write(job, stepped.solved.schedule))
+      exit = if stepped.has_stalled { Exit.stalled } else { Exit.optimal }
+      finish(exit, report.table_summary(job, stepped))
+    }
+  }
+}
+
 // Returns the exit code. It only fails if the output is lost.
-fn answer(job: Depot, max_iterations: Int) -> u8 {
+fn answer(job: Depot, max_iterations: Int, as_table: Bool) -> u8 {
   // All that's printed is one true report, and the exit code is its status.
-  claim if succeeds {
+  claim if succeeds and not as_table {
     io.printed() is some(text) and match result {
       0 => report.is_true_of(text, job, :optimal)
       1 => report.is_true_of(text, job, :infeasible)
@@ -88,6 +104,10 @@ fn answer(job: Depot, max_iterations: Int) -> u8 {
   }
 
   outcome = planner.plan(job, max_iterations)
+  if as_table and outcome is :optimal(fine) | :stalled(fine) {
+    return answer_with_table(job, fine, max_iterations)
+  }
+
   written = report.write(job, outcome)
   print(written.json)
   finish(exit_for(outcome), written.summary)
@@ -97,7 +117,7 @@ fn main() -> u8 {
   // The job that was read gets one answer, and nothing else is printed but help.
   claim after read_depot(_) returned _ { answer called }
   claim answer.calls.size <= 1
-  claim before answer(job, _) { last read_depot returned job_read and job_read == job }
+  claim before answer(job, _, _) { last read_depot returned job_read and job_read == job }
   claim never uses Stdout except [answer, cli.read, cli.report]
   claim every answer returned code { result == code }
   claim result == 4 or answer never failed
@@ -110,7 +130,7 @@ fn main() -> u8 {
 
   options = cli.read<Options>("depot-charge") catch e { return cli.report(e) }
   job = read_depot(options) catch e { return finish(:bad_input, e.message) }
-  answer(job, options.max_iterations) catch e {
+  answer(job, options.max_iterations, options.as_table) catch e {
     finish(:output_lost, "the output is incomplete: {e.text()}")
   }
 }

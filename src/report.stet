@@ -8,6 +8,7 @@ import ./depot { Depot, Kilo }
 import ./flow { Bottleneck }
 import ./planner { Outcome, Solved }
 import ./schedule { Schedule, cost_of, is_exact, is_valid }
+import ./steps { Stepped }
 
 type Report = optimal(ScheduleReport) | stalled(ScheduleReport) | infeasible(CertificateReport)
 
@@ -55,6 +56,8 @@ data FullCabinet { cabinet: Text, slot: Int, limit_kw: Kilo }
 
 pub data Written { json: Text, summary: Text }
 
+const stall_warning = "the schedule meets every limit, but may not be the flattest"
+
 pub fn write(depot: Depot, outcome: Outcome) -> Written {
   proved require outcome.is_right_for(depot)
   claim match outcome {
@@ -70,8 +73,7 @@ pub fn write(depot: Depot, outcome: Outcome) -> Written {
     }
     :stalled(solved) => {
       printed = schedule_report(depot, solved)
-      warning = "the schedule meets every limit, but may not be the flattest"
-      ("stalled: {warning}: {quality(printed)}", Report.stalled(printed))
+      ("stalled: {stall_warning}: {quality(printed)}", Report.stalled(printed))
     }
     :infeasible(found) => {
       ("infeasible: {obstacle(depot, found)}", Report.infeasible(certificate_report(depot, found)))
@@ -218,6 +220,28 @@ fn full_cabinets(depot: Depot, group: Bottleneck) -> List<FullCabinet> {
   }
 
   rows
+}
+
+// The peak and the gap are those of the table's own powers.
+pub fn table_summary(depot: Depot, stepped: Stepped) -> Text {
+  figures = quality(schedule_report(depot, stepped.solved))
+  if stepped.has_stalled { return "stalled: {stall_warning}: {figures}" }
+  if stepped.solved.is_optimal() { return "optimal: {figures}" }
+  "rounded: the optimal schedule isn't in steps of 0.1 kW, so the table differs: {figures}"
+}
+
+// `found` is a certificate for the job in steps.
+pub fn no_table_summary(depot: Depot, found: Certificate) -> Text {
+  has_bus = found.bottleneck.has_bus
+  first = has_bus.find(true) else panic("the other load fits, so it's buses that are short")
+  others = has_bus.count(is_listed => is_listed) - 1
+  var who = copy depot.buses[first].name
+  if others > 0 {
+    who.add(" and {others.with_noun("other bus", "other buses")}")
+  }
+
+  "no table: steps of 0.1 kW can't fully charge {who} within the limits. "
+    + "Leave out --table for a schedule in whole watts"
 }
 
 fn quality(solved: ScheduleReport) -> Text {
