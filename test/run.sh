@@ -36,6 +36,8 @@ expect_text err stalled
 if [ -w /dev/full ]; then
   expect_exit 4 sh -c '"$PROGRAM" buses site --slot-minutes 60 > /dev/full'
   expect_text err 'the output is incomplete'
+  expect_exit 4 sh -c '"$PROGRAM" buses site --slot-minutes 60 --table > /dev/full'
+  expect_text err 'the output is incomplete'
 fi
 
 expect_exit 0 "$PROGRAM" --help
