@@ -4,7 +4,7 @@
 // bill. `duality` has a floor for the first part, and each slot's part has a minimum of its own.
 import ./depot { Bus, Depot, Slot }
 import ./duality
-import ./schedule { Schedule, charging, cost_of, is_exact, is_valid }
+import ./schedule { Schedule, charging, cost_of, is_exact, is_exact_to, is_valid }
 
 // In square watts for each watt-slot. Any prices give a true bound, and good ones give a tight one.
 // `surcharges` is a cabinet table of what a cabinet's buses pay on top of each slot's price.
@@ -66,13 +66,52 @@ pub fn lower_bound(depot: Depot, prices: Prices) -> i128 {
 // The bound for schedules that may give each bus up to its need rounded up to a multiple of `step`.
 // That surplus only lowers it where a bus's price is negative, as when the site exports.
 pub fn lower_bound_with_surplus(depot: Depot, prices: Prices, step: Int) -> i128 {
+  proved require prices.are_for(depot) and step >= 1
+  claim every plan: Schedule {
+    if is_valid(depot, plan) and is_exact_to(depot, plan, step) { result <= cost_of(depot, plan) }
+  }
+
   var savings: i128 = 0
   for b, bus in depot.buses {
+    invariant savings >= 0 and savings == most_savings(depot, prices.buses, step, b)
+
     need = bus.need(depot.slot_minutes)
-    savings += max(-i128(prices.buses[b]), 0) * (need.round_up(step) - need)
+    savings += max(-i128(prices.buses[b]), 0) * (need.ceil_div(step) * step - need)
+  }
+
+  prove every plan: Schedule {
+    if is_valid(depot, plan) and is_exact_to(depot, plan, step) {
+      max(bound_at(depot, prices) - savings, 0) <= cost_of(depot, plan)
+    }
+  } by {
+    if is_valid(depot, plan) and is_exact_to(depot, plan, step) {
+      duality.fleet_pays_enough(depot, plan, prices.slots, prices.surcharges, prices.buses)
+      slots_cost_enough(depot, plan, prices.slots, depot.slots.size)
+      surplus_saves_little(depot, plan, prices.buses, step, depot.buses.size)
+    }
   }
 
   max(lower_bound(depot, prices) - savings, 0)
+}
+
+// The most that a surplus could take off the bills of the first `count` buses.
+spec fn most_savings(depot: Depot, values: [Int], step: Int, count: Int) -> Int {
+  range_list(0, count).sum(b => {
+    if step >= 1 and depot.buses.get(b) is some(bus) {
+      need = bus.need(depot.slot_minutes)
+      max(-duality.at(values, b), 0) * (need.ceil_div(step) * step - need)
+    } else {
+      0
+    }
+  })
+}
+
+proof fn surplus_saves_little(depot: Depot, plan: Schedule, values: [Int], step: Int, count: Int) {
+  require is_exact_to(depot, plan, step), count <= depot.buses.size
+  decreases count
+  claim duality.unmet_value(depot, plan, values, count) <= most_savings(depot, values, step, count)
+
+  if count > 0 { surplus_saves_little(depot, plan, values, step, count - 1) }
 }
 
 fn discounts(bus: Bus, prices: Prices, value: Int) -> i128 {

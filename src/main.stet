@@ -10,6 +10,7 @@ import ./input
 import ./planner { Outcome, Solved }
 import ./power_table
 import ./report
+import ./schedule
 import ./steps
 
 // Schedules a depot's charging for the flattest load on its feeder, and prints it as JSON.
@@ -80,7 +81,23 @@ fn print(text: Str) {
   io.with_stdout(add => add(text))
 }
 
+// A table comes with 0 or 3. Only a job that has no schedule in steps gets none.
+spec fn is_table_answer(text: [u8], code: u8, job: Depot) -> Bool {
+  match code {
+    0 | 3 => power_table.is_true_of(text, job)
+    2 => text.size == 0 and schedule.is_feasible(job) and not steps.is_feasible_in_steps(job)
+    else => false
+  }
+}
+
 fn answer_with_table(job: Depot, fine: Solved, max_iterations: Int) -> u8 {
+  proved require fine.is_right_for(job)
+  claim if succeeds {
+    io.printed() is some(text) and is_table_answer(text, result, job)
+  }
+
+  claim if succeeds and result == 0 { fine.is_optimal() }
+
   match steps.plan(job, fine, max_iterations) {
     :too_coarse(found) => finish(:bad_input, report.no_table_summary(job, found))
     :found(stepped) => {
@@ -93,7 +110,7 @@ fn answer_with_table(job: Depot, fine: Solved, max_iterations: Int) -> u8 {
 
 // Returns the exit code. It only fails if the output is lost.
 fn answer(job: Depot, max_iterations: Int, as_table: Bool) -> u8 {
-  // All that's printed is one true report, and the exit code is its status.
+  // Without --table, all that's printed is one true report, and the exit code is its status.
   claim if succeeds and not as_table {
     io.printed() is some(text) and match result {
       0 => report.is_true_of(text, job, :optimal)
@@ -101,6 +118,16 @@ fn answer(job: Depot, max_iterations: Int, as_table: Bool) -> u8 {
       3 => report.is_true_of(text, job, :stalled)
       else => false
     }
+  }
+
+  // With --table, a job that has no schedule still gets its certificate.
+  claim if succeeds and as_table {
+    io.printed() is some(text)
+      and if result == 1 {
+        report.is_true_of(text, job, :infeasible)
+      } else {
+        is_table_answer(text, result, job)
+      }
   }
 
   outcome = planner.plan(job, max_iterations)
@@ -118,6 +145,10 @@ fn main() -> u8 {
   claim after read_depot(_) returned _ { answer called }
   claim answer.calls.size <= 1
   claim before answer(job, _, _) { last read_depot returned job_read and job_read == job }
+  claim before answer(_, _, as_table) {
+    last cli.read<Options> returned given and given.as_table == as_table
+  }
+
   claim never uses Stdout except [answer, cli.read, cli.report]
   claim every answer returned code { result == code }
   claim result == 4 or answer never failed

@@ -28,7 +28,7 @@ pub fn Solved.is_optimal(self) -> Bool { @gap() <= @cost / tolerance_parts }
 
 // The schedule serves every bus within every limit. Its cost is as reported, and no other
 // schedule's is below the bound, which is the one that the prices give.
-spec fn Solved.is_right_for(self, depot: Depot) -> Bool {
+pub spec fn Solved.is_right_for(self, depot: Depot) -> Bool {
   is_valid(depot, @schedule)
     and is_exact(depot, @schedule)
     and @cost == cost_of(depot, @schedule)

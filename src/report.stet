@@ -224,6 +224,8 @@ fn full_cabinets(depot: Depot, group: Bottleneck) -> List<FullCabinet> {
 
 // The peak and the gap are those of the table's own powers.
 pub fn table_summary(depot: Depot, stepped: Stepped) -> Text {
+  proved require stepped.is_right_for(depot)
+
   figures = quality(schedule_report(depot, stepped.solved))
   if stepped.has_stalled { return "stalled: {stall_warning}: {figures}" }
   if stepped.solved.is_optimal() { return "optimal: {figures}" }

@@ -98,6 +98,14 @@ pub spec fn is_exact(depot: Depot, schedule: Schedule) -> Bool {
     and every b, bus in depot.buses { schedule.power[b].sum() == bus.need(depot.slot_minutes) }
 }
 
+// Each bus gets at least its need, and at most that rounded up to a multiple of `step`.
+pub spec fn is_exact_to(depot: Depot, schedule: Schedule, step: Int) -> Bool {
+  step >= 1 and schedule.power.size == depot.buses.size and every b, bus in depot.buses {
+    need = bus.need(depot.slot_minutes)
+    need <= schedule.power[b].sum() <= need.ceil_div(step) * step
+  }
+}
+
 pub spec fn is_within_chargers(depot: Depot, schedule: Schedule) -> Bool {
   has_shape(depot, schedule) and every b, row in schedule.power {
     every power in row { 0 <= power <= depot.buses[b].limit }
