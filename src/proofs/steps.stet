@@ -62,16 +62,6 @@ proof fn loads_scale(
   if end > 0 { loads_scale(depot, restated, watts, counts, c, t, end - 1) }
 }
 
-proof fn serves_alike(depot: Depot, restated: Depot, watts: [Int], counts: [Int], b: Int) {
-  require is_restated(depot, restated), is_scaled_row(watts, counts), 0 <= b < depot.buses.size
-  claim schedule.serves(watts, depot.buses[b], depot.slot_minutes)
-    == schedule.serves(counts, restated.buses[b], 60)
-
-  sum_scales(watts, counts)
-  prove (watts.sum() * depot.slot_minutes >= depot.buses[b].energy * 60)
-    == (watts.sum() >= depot.buses[b].need(depot.slot_minutes))
-}
-
 proof fn same_schedules(depot: Depot, restated: Depot, watts: Schedule, counts: Schedule) {
   require is_restated(depot, restated), is_scaled(watts, counts)
   require watts.power.size == depot.buses.size
@@ -80,15 +70,11 @@ proof fn same_schedules(depot: Depot, restated: Depot, watts: Schedule, counts: 
   claim if is_valid(restated, counts) { is_valid(depot, watts) }
   claim if is_exact(restated, counts) { is_exact_to(depot, watts, 100) }
 
-  prove every b in 0..depot.buses.size { watts.power[b].sum() == 100 * counts.power[b].sum() } by {
-    sum_scales(watts.power[b], counts.power[b])
-  }
+  prove every b in 0..depot.buses.size { watts.power[b].sum() == 100 * counts.power[b].sum() }
 
   prove every b in 0..depot.buses.size {
     schedule.serves(watts.power[b], depot.buses[b], depot.slot_minutes)
       == schedule.serves(counts.power[b], restated.buses[b], 60)
-  } by {
-    serves_alike(depot, restated, watts.power[b], counts.power[b], b)
   }
 
   prove every t in 0..depot.slots.size {
