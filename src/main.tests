@@ -9,6 +9,8 @@ const shared_site: Str = embed "../example/cabinets/site.csv"
 const shared_buses: Str = embed "../example/cabinets/buses.csv"
 const cabinets: Str = embed "../example/cabinets/cabinets.csv"
 const small_cabinets: Str = embed "../example/cabinets/cabinets-small.csv"
+const table_site: Str = embed "../example/table/site.csv"
+const table_buses: Str = embed "../example/table/buses.csv"
 
 fn with_tool(scene: fn()) {
   files = [("site", site), ("buses", buses), ("late", late_buses)]
@@ -323,6 +325,15 @@ test "a table that isn't the JSON's schedule has its own peak and gap" with scen
     run = run_job("E1,0,2,10,7.36,", two_slots, "", table_options)
     expect_table(run, "E1,0,7.3;E1,1,2.7;", "rounded: ")
     expect run.stderr.contains("peak 102.700 kW, relative gap 0.001079")
+  })
+}
+
+test "the example of a table is as README.md says" with scenarios {
+  with_tool(() => {
+    write_file("site", table_site)
+    write_file("buses", table_buses)
+    run = run_command("buses site {table_options}")
+    expect_table(run, "E101,0,100.0;E101,1,50.0;V7,1,7.3;", "rounded: ")
   })
 }
 
