@@ -307,7 +307,8 @@ test "a certificate or a refusal is the same with --table" with scenarios {
       """
         "slot_minutes": 60, "needed_kw_slots": 250.000, "from_chargers_kw_slots": 200.000,
         "from_feeder_kw_slots": 0.000, "shortfall_kw_slots": 50.000,
-        "buses": [\{"bus": "E1", "needed_kw_slots": 250.000, "charger_kw": 100.000, "other_slots": 2}],
+        "buses": [
+          \{"bus": "E1", "needed_kw_slots": 250.000, "charger_kw": 100.000, "other_slots": 2}],
         "full_slots": []
         """,
     )
