@@ -368,3 +368,44 @@ test "--table is in the help, and takes no value" with scenarios {
     expect run.exit_code == 2 and run.stdout == ""
   })
 }
+
+const noted_header = "bus,arrival_slot,departure_slot,energy_kwh,charger_kw,note"
+const joined = "a stray quote may have joined two rows"
+
+// Takes the whole file of buses, with a semicolon after each line.
+fn run_noted(lines: Str) -> CommandResult {
+  write_file("buses", lines.replace(";", "\n"))
+  run_command("buses site {table_options}")
+}
+
+test "two ditto marks don't drop a bus" with scenarios {
+  with_tool(() => {
+    rows = `E1,0,1,10,100,washed;E2,0,1,20,100,";E3,0,1,30,100,";E4,0,1,40,100,ok;`
+    expect run_noted("{noted_header};{rows}") == refusal("buses: line 3: {joined}")
+  })
+}
+
+test "nor do they drop a slot or a cabinet" with scenarios {
+  with_tool(() => {
+    write_file("buses", bus_header + "E1,0,2,50,100,\n")
+    write_file("cabinets", "cabinet,limit_kw,note\nC1,70,\"\nC2,70,\"\n")
+    expect run_command("buses site --slot-minutes 60 --cabinets cabinets")
+      == refusal("cabinets: line 2: {joined}")
+
+    write_file(
+      "site",
+      "slot,note,capacity_kw,other_load_kw\n0,cold,300,0\n1,\",100,90\n2,\",300,0\n",
+    )
+    expect run_command("buses site --slot-minutes 60") == refusal("site: line 3: {joined}")
+  })
+}
+
+test "a note may run over several lines, unless its row has too many commas" with scenarios {
+  with_tool(() => {
+    first = `E1,0,1,10,100,"wash, dry, sweep,;fill, check"`
+    run = run_noted("{noted_header};{first};E2,1,2,20,100,\"a,b,c,d,e,f,g\";")
+    expect_table(run, "E1,0,10.0;E2,1,20.0;", "optimal: ")
+    expect run_noted("{noted_header},driver;{first},\"Lee, A, B\";")
+      == refusal("buses: line 2: {joined}")
+  })
+}
