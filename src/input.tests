@@ -161,3 +161,32 @@ test "without a file of cabinets, only a bus that names one is refused" {
     message: "the bus's cabinet needs the option --cabinets",
   }
 }
+
+// A file as it might be typed by hand, with a header and `row_count` rows of a line each. Some of
+// its cells have a stray quote.
+fn with_stray_quotes(edit rng: random.Rng, row_count: Size) -> Text {
+  var columns: List<Str> = ["cabinet", "limit_kw"]
+  columns.grow_by(rng.between(1, 2), "note")
+  rng.shuffle(edit columns)
+  var lines = List.filled_by(1 + row_count, r => {
+    columns.map(column => if r == 0 { "{column}" } else { "{r}" })
+  })
+
+  for _ in 0..rng.between(1, 4) {
+    edit typed = lines[rng.below(lines.size)][rng.below(columns.size)]
+    typed = [`"`, ` " `, `"` + typed, typed + `"`][rng.below(4)]
+  }
+
+  ending = ["\n", "\r\n", "\n\n", "\r"][rng.below(4)]
+  lines.map(cells => cells.join(",")).join(ending) + if rng.chance(0.5) { ending } else { "" }
+}
+
+test "wherever stray quotes are, a file is refused or all of its rows are read" (seed: u32) {
+  var rng = random.new(seed)
+  for _ in 0..200 {
+    row_count = rng.between(1, 4)
+    text = with_stray_quotes(edit rng, row_count)
+    cabinets = read_cabinets(text) catch _ { continue }
+    expect (text, cabinets.size) == (text, row_count)
+  }
+}
