@@ -20,10 +20,12 @@
 8. The controller can always load a table: it has the header, just one row for each bus in each slot
    of its stay, and one decimal place in every power. A table is a schedule, so the rules above hold
    of its own numbers.
+9. A stray quote never makes a whole row of my files vanish unnoticed.
 
 ## Other rules
 - Columns are found by name, in any order and any case. Other columns, blank lines and spaces around
   a cell are ignored. A line of only spaces or tabs is blank, but one with a comma is a row.
+- A row runs over more than one line if a cell has a line feed or a carriage return in it.
 - A file is refused if it repeats a column that's needed.
 - Cabinets' names match exactly, case included, apart from surrounding spaces. A cabinet with an
   empty or repeated name is refused, and so is a bus whose cabinet isn't listed.

@@ -36,10 +36,19 @@ fn each_row(text: Str, columns: [Str], handle: fn(Row) fails InputError) {
 // Moves to the next row that isn't a blank line. Returns false if there's none.
 fn next_row(edit reader: csv.Reader) -> Bool {
   while reader.next() {
+    if may_be_two_rows(reader.row) { fail InputError { line: reader.line, message: joined_rows } }
     if not (reader.row is [only] and only.is_blank()) { return true }
   }
 
   false
+}
+
+const joined_rows = "a stray quote may have joined two rows"
+
+// All that's between two quotes is one cell, so a row that they swallow leaves its commas there.
+fn may_be_two_rows(cells: [Text]) -> Bool {
+  cells.any(text => text.has('\n') or text.has('\r'))
+    and cells.sum(text => text.count(",")) >= cells.size - 1
 }
 
 fn invalid(row: Row, message: Str) -> InputError { InputError { line: row.line, message } }

@@ -190,3 +190,21 @@ test "wherever stray quotes are, a file is refused or all of its rows are read" 
     expect (text, cabinets.size) == (text, row_count)
   }
 }
+
+test "a row of several lines is refused if half of its commas are inside its cells" {
+  (commas, line_break) = (each(0..7), each("\n", "\r\n", "\r"))
+  in_first = each(0..=commas)
+  (first, second) = (",".repeat(in_first), ",".repeat(commas - in_first))
+  notes = "\"a{line_break}b{first}\",\"c{second}\""
+  header = "slot,capacity_kw,other_load_kw,"
+  expect site_error("{header}a,b\n\n0,1,1,{notes}\n")
+    == if commas >= 4 { "3: {joined_rows}" } else { "accepted" }
+  expect site_error("\n{header}{notes}\n0,1,1,a,b\n")
+    == if commas >= 4 { "2: {joined_rows}" } else { "accepted" }
+  expect site_error("{header}a,b\n0,1,1,{notes.replace(line_break, " ")}\n") == "accepted"
+}
+
+test "a joined row is named as one, whatever else is wrong with it" {
+  expect site_error("slot,\"capacity_kw,other_load_kw\n0,1,1\"\n") == "1: {joined_rows}"
+  expect site_error(site_header + each("0,\"1,1\n1,1,1\"", "\"\n\"")) == "2: {joined_rows}"
+}
