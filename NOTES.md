@@ -1,12 +1,11 @@
 # Notes
 
 ## Open questions about the spec
-- What should `--table` give for a job that has a schedule, but none in steps of 0.1 kW? One is a
-  bus that needs 7.36 kWh in an hour from a 7.36 kW charger. The ticket asks for a table, but any
-  table would break one of rules 1 to 4, and a certificate would break rule 5. For now it prints
-  nothing, says why, and exits with 2.
-- Should a bus be allowed a little more than its need, so that it can have a table? Rule 1 leaves no
-  other way, so for now it is, by less than 0.1 kW for one slot.
+- Should a header be refused if it may have swallowed a row, though few commas are inside its cells?
+  The lines `cabinet,limit_kw,"note` and `C1",70,ok` make one header of five cells, and no row. The
+  rule about commas would read that, but rule 9 forbids it. For now a header of several lines is
+  also refused if the file's lines that have commas all have the same number: enough for the needed
+  columns and one more, but fewer than there are between the header's cells.
 
 ## Rules that must always hold
 1. Every bus leaves with its full energy, by the numbers that are printed.

@@ -14,6 +14,7 @@ fn each_row(text: Str, columns: [Str], handle: fn(Row) fails InputError) {
     var reader = csv.reader(strict, ','), names = List<Text>()
     if next_row(edit reader) { names = reader.row.map(name => name.trim().lower_ascii()) }
     header = Row { line: reader.line, names, cells: [] }
+    if may_hide_a_row(reader.row, text, columns.size) { fail invalid(header, joined_rows) }
     for column in columns {
       count = names.count(name => name == column)
       if count == 0 { fail invalid(header, "there's no column named {column}") }
@@ -45,10 +46,22 @@ fn next_row(edit reader: csv.Reader) -> Bool {
 
 const joined_rows = "a stray quote may have joined two rows"
 
+const line_breaks = ascii_set("\r\n")
+
+fn spans_lines(cells: [Text]) -> Bool { cells.any(text => text.find_in(line_breaks) is not none) }
+
 // All that's between two quotes is one cell, so a row that they swallow leaves its commas there.
 fn may_be_two_rows(cells: [Text]) -> Bool {
-  cells.any(text => text.has('\n') or text.has('\r'))
-    and cells.sum(text => text.count(",")) >= cells.size - 1
+  spans_lines(cells) and cells.sum(text => text.count(",")) >= cells.size - 1
+}
+
+// A header can also swallow a row by taking its cells for more columns. Any whole line after that
+// would be too short, so this only matters if the lines are all alike: each has the commas for the
+// needed columns and a stray quote's, and none has as many as the header.
+fn may_hide_a_row(header: [Text], text: Str, needed: Size) -> Bool {
+  if not spans_lines(header) { return false }
+  commas = text.split_in(line_breaks).map(line => line.count(",")).filter(count => count > 0)
+  commas.all(count => count == commas[0] and needed <= count < header.size - 1)
 }
 
 fn invalid(row: Row, message: Str) -> InputError { InputError { line: row.line, message } }

@@ -208,3 +208,10 @@ test "a joined row is named as one, whatever else is wrong with it" {
   expect site_error("slot,\"capacity_kw,other_load_kw\n0,1,1\"\n") == "1: {joined_rows}"
   expect site_error(site_header + each("0,\"1,1\n1,1,1\"", "\"\n\"")) == "2: {joined_rows}"
 }
+
+test "a header can't take a row's cells for more columns" {
+  header = "cabinet,limit_kw,\"note\nC1\",70,ok\n"
+  expect cabinet_error(header + each("", "C2,70,\"\nC3\",70,ok\n")) == "1: {joined_rows}"
+  expect cabinet_error(header + "C2,70,a,b,c\n") == "accepted"
+  expect cabinet_error(each("cabinet,limit_kw,\"a\nb\"", "cabinet,\"a\nb\",limit_kw")) == "accepted"
+}
