@@ -159,7 +159,7 @@ fn main() -> u8 {
   claim result == 2 or read_depot never failed
   claim if result == 1 or result == 3 { answer returned _ }
 
-  options = cli.read<Options>("depot-charge") catch e { return cli.report(e) }
+  options = cli.read<Options>("depot-charge", reject_repeats: true) catch e { return cli.report(e) }
   job = read_depot(options) catch e { return finish(:bad_input, e.message) }
   answer(job, options.max_iterations, options.as_table) catch e {
     finish(:output_lost, "the output is incomplete: {e.text()}")
