@@ -1,6 +1,7 @@
 // A charging job: the buses, their power cabinets, and the feeder in each time slot. Everything is
 // a whole number, so that schedules and certificates can be checked exactly. Energy is counted in
 // watt-slots: one watt for the length of one slot.
+import ./places { Places }
 
 // A gigawatt, or a gigawatt-hour. That's far beyond any depot, and it leaves the solver's floats
 // precise to well under a watt.
@@ -36,10 +37,13 @@ pub data Depot {
   slots: List<Slot>,
   cabinets: List<Cabinet> = [],
   has_cabinet_file: Bool = false,  // The result then reports on cabinets, even if there are none.
+  places: Places,
 }
   where has_cabinet_file or cabinets.is_empty(),
     every bus in buses { bus.departure <= slots.size },
-    every bus in buses { bus.cabinet is not some(c) or c < cabinets.size }
+    every bus in buses { bus.cabinet is not some(c) or c < cabinets.size },
+    every place in places.all { place.cabinet < cabinets.size and place.slot < slots.size },
+    places.are_for(buses)
 
 // The number of slots that the bus spends at the depot.
 pub fn Bus.stay(self) -> Size {

@@ -7,6 +7,7 @@ import io
 import system
 import ./depot { Cabinet, Depot, Minutes }
 import ./input
+import ./places { Places }
 import ./planner { Outcome, Solved }
 import ./power_table
 import ./report
@@ -56,6 +57,7 @@ fn read_depot(options: Options) -> Depot {
   has_cabinet_file = cabinets is not none
   Depot {
     slot_minutes: options.slot_minutes,
+    places: Places.new(buses),
     buses,
     slots,
     cabinets: cabinets else [],

@@ -1,6 +1,7 @@
 // Depots for the tests.
 import random
 import ./depot { Bus, Cabinet, Depot, Slot, max_amount }
+import ./places { Places }
 
 // With slots of an hour, a watt-hour is a watt-slot.
 pub fn hourly(buses: [Bus], slots: [(Int, Int)], cabinets: [Int] = []) -> Depot {
@@ -10,6 +11,7 @@ pub fn hourly(buses: [Bus], slots: [(Int, Int)], cabinets: [Int] = []) -> Depot 
     slots: slots.map(((capacity, other_load)) => Slot { capacity, other_load }),
     cabinets: List.filled_by(cabinets.size, c => Cabinet { name: "C{c}", limit: cabinets[c] }),
     has_cabinet_file: not cabinets.is_empty(),
+    places: Places.new(buses),
   }
 }
 

@@ -109,6 +109,7 @@ fn in_steps(depot: Depot) -> Depot {
     slots: depot.slots.map(slot => slot_in_steps(slot)),
     cabinets: depot.cabinets.map(cabinet => Cabinet { ..cabinet, limit: cabinet.limit / step }),
     has_cabinet_file: depot.has_cabinet_file,
+    places: depot.places,
   }
 }
 
