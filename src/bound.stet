@@ -2,43 +2,44 @@
 //
 // A schedule's cost is its bill at those prices, plus each slot's squared load less that slot's
 // bill. `duality` has a floor for the first part, and each slot's part has a minimum of its own.
-import ./depot { Bus, Depot, Slot }
+import ./depot { Depot, Slot }
 import ./duality
 import ./schedule { Schedule, charging, cost_of, is_exact, is_exact_to, is_valid }
 
 // In square watts for each watt-slot. Any prices give a true bound, and good ones give a tight one.
-// `surcharges` is a cabinet table of what a cabinet's buses pay on top of each slot's price.
-pub data Prices { slots: List<Int>, buses: List<Int>, surcharges: List<List<Int>> }
-  where surcharges.all(row => row.all(amount => amount >= 0))
+// `surcharges` has what the cabinet's buses pay on top of the slot's price, in each place.
+pub data Prices { slots: List<Int>, buses: List<Int>, surcharges: List<Int> }
+  where surcharges.all(amount => amount >= 0)
 
 pub spec fn Prices.are_for(self, depot: Depot) -> Bool {
   @slots.size == depot.slots.size
     and @buses.size == depot.buses.size
-    and depot.is_cabinet_table(@surcharges)
+    and @surcharges.size == depot.places.all.size
 }
 
 // The bound as README.md tells a user to work it out.
 pub spec fn bound_at(depot: Depot, prices: Prices) -> Int {
-  bills = duality.least_fleet_bill(depot, prices.slots, prices.surcharges, prices.buses)
+  surcharges = depot.as_table(prices.surcharges)
+  bills = duality.least_fleet_bill(depot, prices.slots, surcharges, prices.buses)
   max(bills + least_remainders(depot, prices.slots, depot.slots.size), 0)
 }
 
 pub fn lower_bound(depot: Depot, prices: Prices) -> i128 {
   require prices.slots.size == depot.slots.size, prices.buses.size == depot.buses.size
-  require prices.surcharges.size == depot.cabinets.size
-  require every row in prices.surcharges { row.size == depot.slots.size }
+  require prices.surcharges.size == depot.places.all.size
   claim result == bound_at(depot, prices)
   claim every plan: Schedule {
     if is_valid(depot, plan) and is_exact(depot, plan) { result <= cost_of(depot, plan) }
   }
 
+  spec surcharges = depot.as_table(prices.surcharges)
   var bills: i128 = 0, remainders: i128 = 0
   for b, bus in depot.buses {
     invariant bills == range_list(0, b)
-      .sum(done => duality.least_bill(depot, done, prices.slots, prices.surcharges, prices.buses))
+      .sum(done => duality.least_bill(depot, done, prices.slots, surcharges, prices.buses))
 
-    value = prices.buses[b]
-    bills += i128(value) * bus.need(depot.slot_minutes) - bus.limit * discounts(bus, prices, value)
+    worth = i128(prices.buses[b]) * bus.need(depot.slot_minutes)
+    bills += worth - bus.limit * discounts(depot, b, prices)
   }
 
   bills -= most_surcharges(depot, prices.surcharges)
@@ -55,7 +56,7 @@ pub fn lower_bound(depot: Depot, prices: Prices) -> i128 {
     }
   } by {
     if is_valid(depot, plan) and is_exact(depot, plan) {
-      duality.fleet_pays_enough(depot, plan, prices.slots, prices.surcharges, prices.buses)
+      duality.fleet_pays_enough(depot, plan, prices.slots, surcharges, prices.buses)
       slots_cost_enough(depot, plan, prices.slots, depot.slots.size)
     }
   }
@@ -85,7 +86,8 @@ pub fn lower_bound_with_surplus(depot: Depot, prices: Prices, step: Int) -> i128
     }
   } by {
     if is_valid(depot, plan) and is_exact_to(depot, plan, step) {
-      duality.fleet_pays_enough(depot, plan, prices.slots, prices.surcharges, prices.buses)
+      surcharges = depot.as_table(prices.surcharges)
+      duality.fleet_pays_enough(depot, plan, prices.slots, surcharges, prices.buses)
       slots_cost_enough(depot, plan, prices.slots, depot.slots.size)
       surplus_saves_little(depot, plan, prices.buses, step, depot.buses.size)
     }
@@ -114,25 +116,29 @@ proof fn surplus_saves_little(depot: Depot, plan: Schedule, values: [Int], step:
   if count > 0 { surplus_saves_little(depot, plan, values, step, count - 1) }
 }
 
-fn discounts(bus: Bus, prices: Prices, value: Int) -> i128 {
-  spec own_prices = duality.prices_for(bus, prices.slots, prices.surcharges)
-  claim result == duality.discounts(own_prices, bus.arrival, bus.departure, value)
+fn discounts(depot: Depot, b: Size, prices: Prices) -> i128 {
+  proved require b < depot.buses.size and prices.are_for(depot)
 
+  spec own = depot.buses[b]
+  spec own_prices = duality.prices_for(own, prices.slots, depot.as_table(prices.surcharges))
+  claim result == duality.discounts(own_prices, own.arrival, own.departure, prices.buses[b])
+
+  bus = depot.buses[b]
   var sum: i128 = 0
   for t in bus.arrival..bus.departure {
-    surcharge = if bus.cabinet is some(c) { prices.surcharges[c][t] } else { 0 }
-    sum += max(i128(value) - prices.slots[t] - surcharge, 0)
+    surcharge = if bus.cabinet is none { 0 } else { prices.surcharges[depot.place(b, t)] }
+    sum += max(i128(prices.buses[b]) - prices.slots[t] - surcharge, 0)
   }
 
   sum
 }
 
-fn most_surcharges(depot: Depot, surcharges: [List<Int>]) -> i128 {
-  claim result == duality.most_surcharges(depot, surcharges, depot.cabinets.size)
+fn most_surcharges(depot: Depot, surcharges: [Int]) -> i128 {
+  claim result == duality.most_surcharges(depot, depot.as_table(surcharges), depot.cabinets.size)
 
   var sum: i128 = 0
-  for c, cabinet in depot.cabinets {
-    for t in 0..depot.slots.size { sum += i128(surcharges[c][t]) * cabinet.limit }
+  for p, place in depot.places.all {
+    sum += i128(surcharges[p]) * depot.cabinets[place.cabinet].limit
   }
 
   sum

@@ -84,6 +84,20 @@ pub fn Depot.cabinet_table<T: Copy>(self, value: T) -> List<List<T>> {
   @cabinets.map(_ => List.filled(@slots.size, value))
 }
 
+// The place of bus b's cabinet in slot t. The bus has to be on a cabinet, and there in that slot.
+pub fn Depot.place(self, b: Size, t: Size) -> Size { @places.starts[b] + t - @buses[b].arrival }
+
+// What a list by place has for cabinet c in slot t. It's 0 where the cabinet has no bus.
+pub spec fn Depot.value_at(self, values: [Int], c: Int, t: Int) -> Int {
+  p = @places.find(c, t) else return 0
+  values.get(p) else 0
+}
+
+pub spec fn Depot.as_table(self, values: [Int]) -> [List<Int>] {
+  range_list(0, @cabinets.size)
+    .map(c => range_list(0, @slots.size).map(t => @value_at(values, c, t)))
+}
+
 // An outlet is the feeder or a cabinet, in one slot. The feeder's are numbered first, so that each
 // has its slot's number, and then come each cabinet's.
 pub fn Depot.outlet(self, cabinet: Size?, slot: Size) -> Size {

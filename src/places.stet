@@ -45,3 +45,10 @@ pub fn Places.are_for(self, buses: [Bus]) -> Bool {
     }
   }
 }
+
+// The place of cabinet c in slot t, if it has one.
+pub spec fn Places.find(self, c: Int, t: Int) -> Int? {
+  claim every p, place in @all { (place.cabinet == c and place.slot == t) == (result == p) }
+
+  @all.find_where(place => place.cabinet == c and place.slot == t)
+}

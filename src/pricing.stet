@@ -25,8 +25,9 @@ fn from_solver(depot: Depot, relaxed: Relaxed) -> Prices {
   Prices {
     slots,
     buses: relaxed.bus_levels.map(level => price_at(level, lowest, highest)),
-    surcharges: relaxed.cabinet_levels.map(levels => {
-      List.filled_by(slots.size, t => price_at(levels[t], lowest, highest) - slots[t])
+    surcharges: depot.places.all.map(place => {
+      level = relaxed.cabinet_levels[place.cabinet][place.slot]
+      price_at(level, lowest, highest) - slots[place.slot]
     }),
   }
 }
@@ -83,11 +84,8 @@ fn from_schedule(depot: Depot, plan: Schedule) -> Prices {
     }
   }
 
-  surcharges = List.filled_by(depot.cabinets.size, c => {
-    List.filled_by(loads.size, t => {
-      outlet = depot.outlet(c, t)
-      if visitors[outlet].is_empty() { 0 } else { outlets[outlet] - outlets[t] }
-    })
+  surcharges = depot.places.all.map(place => {
+    outlets[depot.outlet(place.cabinet, place.slot)] - outlets[place.slot]
   })
 
   Prices { slots: outlets[..loads.size], buses, surcharges }

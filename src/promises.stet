@@ -45,7 +45,7 @@ spec fn ScheduleReport.is_true_of(self, depot: Depot) -> Bool {
   }
 
   can_be_checked = any prices: Prices {
-    @has_prices(prices) and @lower_bound_w2 == bound.bound_at(depot, prices)
+    @has_prices(depot, prices) and @lower_bound_w2 == bound.bound_at(depot, prices)
   }
 
   // No cabinet is shown over its limit.
@@ -106,10 +106,10 @@ spec fn CabinetLoad.shows(self, depot: Depot, plan: Schedule, c: Int) -> Bool {
     and if @charging_kw.is_empty() { @peak_kw == 0 } else { @charging_kw.has(@peak_kw) }
 }
 
-spec fn ScheduleReport.has_prices(self, prices: Prices) -> Bool {
+spec fn ScheduleReport.has_prices(self, depot: Depot, prices: Prices) -> Bool {
   prices.buses == @buses.map(row => row.price)
     and prices.slots == @slots.map(row => row.price)
-    and prices.surcharges == (@cabinets else []).map(row => row.surcharge)
+    and depot.as_table(prices.surcharges) == (@cabinets else []).map(row => row.surcharge)
 }
 
 spec fn CertificateReport.is_true_of(self, depot: Depot) -> Bool {

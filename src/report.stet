@@ -88,7 +88,7 @@ pub fn write(depot: Depot, outcome: Outcome) -> Written {
 
 fn schedule_report(depot: Depot, solved: Solved) -> ScheduleReport {
   proved require solved.prices.are_for(depot)
-  claim result.shows(depot, solved.schedule) and result.has_prices(solved.prices)
+  claim result.shows(depot, solved.schedule) and result.has_prices(depot, solved.prices)
   claim result.sum_of_squares_w2 == solved.cost and result.lower_bound_w2 == solved.lower_bound
 
   var buses = List<BusPower>(), slots = List<SlotLoad>()
@@ -126,8 +126,9 @@ fn schedule_report(depot: Depot, solved: Solved) -> ScheduleReport {
 fn cabinet_loads(depot: Depot, solved: Solved) -> List<CabinetLoad> {
   proved require solved.prices.are_for(depot)
   claim are_cabinet_loads(result, depot, solved.schedule)
-  claim result.map(row => row.surcharge) == solved.prices.surcharges
+  claim result.map(row => row.surcharge) == depot.as_table(solved.prices.surcharges)
 
+  surcharges = in_every_slot(depot, solved.prices.surcharges)
   var rows = List<CabinetLoad>()
   for c, charging in schedule.charging_by_cabinet(depot, solved.schedule) {
     charging_kw = charging.map(watts => Kilo.units(watts))
@@ -136,10 +137,20 @@ fn cabinet_loads(depot: Depot, solved: Solved) -> List<CabinetLoad> {
       limit_kw: Kilo.units(depot.cabinets[c].limit),
       peak_kw: charging_kw.max() else 0,
       charging_kw,
-      surcharge: solved.prices.surcharges[c],
+      surcharge: surcharges[c],
     })
   }
 
+  rows
+}
+
+// The JSON gives every cabinet in every slot, and not only in its places.
+fn in_every_slot(depot: Depot, values: [Int]) -> List<List<Int>> {
+  proved require values.size == depot.places.all.size
+  claim result == depot.as_table(values)
+
+  var rows = depot.cabinet_table(0)
+  for p, place in depot.places.all { rows[place.cabinet][place.slot] = values[p] }
   rows
 }
 
