@@ -68,12 +68,11 @@ pub fn write(depot: Depot, outcome: Outcome) -> Written {
 
   (summary, report) = match outcome {
     :optimal(solved) => {
-      printed = schedule_report(depot, solved)
-      ("optimal: {quality(printed)}", Report.optimal(printed))
+      ("optimal: {quality(depot, solved)}", Report.optimal(schedule_report(depot, solved)))
     }
     :stalled(solved) => {
       printed = schedule_report(depot, solved)
-      ("stalled: {stall_warning}: {quality(printed)}", Report.stalled(printed))
+      ("stalled: {stall_warning}: {quality(depot, solved)}", Report.stalled(printed))
     }
     :infeasible(found) => {
       ("infeasible: {obstacle(depot, found)}", Report.infeasible(certificate_report(depot, found)))
@@ -116,11 +115,15 @@ fn schedule_report(depot: Depot, solved: Solved) -> ScheduleReport {
     peak_kw: slots.map(slot => slot.load_kw).max() else 0,
     sum_of_squares_w2: solved.cost,
     lower_bound_w2: solved.lower_bound,
-    relative_gap: if solved.cost == 0 { 0.0 } else { F64(solved.gap()) / F64(solved.cost) },
+    relative_gap: relative_gap(solved),
     buses,
     slots,
     cabinets: if depot.has_cabinet_file { cabinet_loads(depot, solved) } else { none },
   }
+}
+
+fn relative_gap(solved: Solved) -> F64 {
+  if solved.cost == 0 { 0.0 } else { F64(solved.gap()) / F64(solved.cost) }
 }
 
 fn cabinet_loads(depot: Depot, solved: Solved) -> List<CabinetLoad> {
@@ -235,9 +238,7 @@ fn full_cabinets(depot: Depot, group: Bottleneck) -> List<FullCabinet> {
 
 // The peak and the gap are those of the table's own powers.
 pub fn table_summary(depot: Depot, stepped: Stepped) -> Text {
-  proved require stepped.is_right_for(depot)
-
-  figures = quality(schedule_report(depot, stepped.solved))
+  figures = quality(depot, stepped.solved)
   if stepped.has_stalled { return "stalled: {stall_warning}: {figures}" }
   if stepped.solved.is_optimal() { return "optimal: {figures}" }
   "rounded: the optimal schedule isn't in steps of 0.1 kW, so the table differs: {figures}"
@@ -257,9 +258,11 @@ pub fn no_table_summary(depot: Depot, found: Certificate) -> Text {
     + "Leave out --table for a schedule in whole watts"
 }
 
-fn quality(solved: ScheduleReport) -> Text {
+fn quality(depot: Depot, solved: Solved) -> Text {
+  charging = schedule.charging_by_slot(depot, solved.schedule)
+  peak = List.filled_by(charging.size, t => depot.slots[t].other_load + charging[t]).max() else 0
   iterations = solved.iterations.with_noun("iteration", "iterations")
-  "peak {solved.peak_kw} kW, relative gap {solved.relative_gap}, after {iterations}"
+  "peak {Kilo.units(peak)} kW, relative gap {relative_gap(solved)}, after {iterations}"
 }
 
 fn obstacle(depot: Depot, found: Certificate) -> Text {
