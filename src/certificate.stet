@@ -26,21 +26,22 @@ pub fn Certificate.shortfall(self) -> Int { @needed - @available() }
 
 pub spec fn is_in(group: [Bool], index: Int) -> Bool { group.get(index) == true }
 
-pub spec fn is_full_cabinet(group: Bottleneck, c: Int, t: Int) -> Bool {
-  group.has_cabinet.get(c) is some(row) and is_in(row, t)
+pub spec fn is_full_cabinet(depot: Depot, group: Bottleneck, c: Int, t: Int) -> Bool {
+  depot.places.find(c, t) is some(p) and is_in(group.has_cabinet, p)
 }
 
 // Neither the slot nor the bus's own cabinet is full.
-pub spec fn is_other_slot(bus: Bus, group: Bottleneck, t: Int) -> Bool {
-  not is_in(group.has_slot, t) and not (bus.cabinet is some(c) and is_full_cabinet(group, c, t))
+pub spec fn is_other_slot(depot: Depot, bus: Bus, group: Bottleneck, t: Int) -> Bool {
+  not is_in(group.has_slot, t)
+    and not (bus.cabinet is some(c) and is_full_cabinet(depot, group, c, t))
 }
 
 // The slots of a bus's stay in which only its charger holds it back.
-pub spec fn other_slots(bus: Bus, group: Bottleneck) -> Int {
-  range_list(bus.arrival, bus.departure).count(t => is_other_slot(bus, group, t))
+pub spec fn other_slots(depot: Depot, bus: Bus, group: Bottleneck) -> Int {
+  range_list(bus.arrival, bus.departure).count(t => is_other_slot(depot, bus, group, t))
 }
 
-// These are a certificate's four totals, over the first `count` buses, cabinets or slots.
+// These are a certificate's four totals, over the first `count` buses, places or slots.
 pub spec fn needs_in(depot: Depot, group: Bottleneck, count: Int) -> Int {
   range_list(0, count).sum(b => {
     if is_in(group.has_bus, b) and depot.buses.get(b) is some(bus) {
@@ -54,7 +55,7 @@ pub spec fn needs_in(depot: Depot, group: Bottleneck, count: Int) -> Int {
 pub spec fn chargers_in(depot: Depot, group: Bottleneck, count: Int) -> Int {
   range_list(0, count).sum(b => {
     if is_in(group.has_bus, b) and depot.buses.get(b) is some(bus) {
-      bus.limit * other_slots(bus, group)
+      bus.limit * other_slots(depot, bus, group)
     } else {
       0
     }
@@ -62,14 +63,9 @@ pub spec fn chargers_in(depot: Depot, group: Bottleneck, count: Int) -> Int {
 }
 
 pub spec fn cabinets_in(depot: Depot, group: Bottleneck, count: Int) -> Int {
-  range_list(0, count).sum(c => limits_in(depot, group, c, depot.slots.size))
-}
-
-// Cabinet c's part of its total, over the slots before `end`.
-pub spec fn limits_in(depot: Depot, group: Bottleneck, c: Int, end: Int) -> Int {
-  range_list(0, end).sum(t => {
-    if is_full_cabinet(group, c, t) and depot.cabinets.get(c) is some(cabinet) {
-      cabinet.limit
+  range_list(0, count).sum(p => {
+    if is_in(group.has_cabinet, p) and depot.places.all.get(p) is some(place) {
+      depot.cabinets[place.cabinet].limit
     } else {
       0
     }
@@ -89,7 +85,7 @@ pub spec fn headroom_in(depot: Depot, group: Bottleneck, count: Int) -> Int {
 pub spec fn shortfall_in(depot: Depot, group: Bottleneck) -> Int {
   needs_in(depot, group, depot.buses.size)
     - chargers_in(depot, group, depot.buses.size)
-    - cabinets_in(depot, group, depot.cabinets.size)
+    - cabinets_in(depot, group, depot.places.all.size)
     - headroom_in(depot, group, depot.slots.size)
 }
 
@@ -97,7 +93,7 @@ pub spec fn Certificate.adds_up(self, depot: Depot) -> Bool {
   @bottleneck.is_about(depot)
     and @needed == needs_in(depot, @bottleneck, depot.buses.size)
     and @from_chargers == chargers_in(depot, @bottleneck, depot.buses.size)
-    and @from_cabinets == cabinets_in(depot, @bottleneck, depot.cabinets.size)
+    and @from_cabinets == cabinets_in(depot, @bottleneck, depot.places.all.size)
     and @from_feeder == headroom_in(depot, @bottleneck, depot.slots.size)
 }
 
@@ -108,7 +104,7 @@ pub spec fn Certificate.adds_up(self, depot: Depot) -> Bool {
 pub spec fn is_the_obstacle(group: Bottleneck, depot: Depot) -> Bool {
   if depot.is_overloaded() {
     return not group.has_bus.has(true)
-      and (every row in group.has_cabinet { not row.has(true) })
+      and not group.has_cabinet.has(true)
       and every t, slot in depot.slots {
         is_in(group.has_slot, t) == (slot.other_load > slot.capacity)
       }
@@ -130,12 +126,13 @@ pub spec fn shorts_only(group: Bottleneck, depot: Depot, plan: Schedule) -> Bool
   every b in 0..depot.buses.size { unmet(depot, plan, b) <= 0 or is_in(group.has_bus, b) }
 }
 
-pub fn other_slot_count(bus: Bus, group: Bottleneck) -> Int {
-  claim result == other_slots(bus, group)
+pub fn other_slot_count(depot: Depot, b: Size, group: Bottleneck) -> Int {
+  proved require b < depot.buses.size
+  claim result == other_slots(depot, depot.buses[b], group)
 
   var count = 0
-  for t in bus.arrival..bus.departure {
-    if not group.has_slot[t] and not flow.is_marked(group.has_cabinet, bus, t) { count += 1 }
+  for t in depot.buses[b].arrival..depot.buses[b].departure {
+    if not group.has_slot[t] and not flow.is_marked(depot, group.has_cabinet, b, t) { count += 1 }
   }
 
   count
@@ -154,19 +151,14 @@ pub fn check(depot: Depot, bottleneck: Bottleneck) -> Certificate? {
 
     if bottleneck.has_bus[b] {
       needed += bus.need(depot.slot_minutes)
-      from_chargers += bus.limit * other_slot_count(bus, bottleneck)
+      from_chargers += bus.limit * other_slot_count(depot, b, bottleneck)
     }
   }
 
-  for c, cabinet in depot.cabinets {
-    invariant from_cabinets == cabinets_in(depot, bottleneck, c)
+  for p, place in depot.places.all {
+    invariant from_cabinets == cabinets_in(depot, bottleneck, p)
 
-    for t, is_full in bottleneck.has_cabinet[c] {
-      invariant from_cabinets
-        == cabinets_in(depot, bottleneck, c) + limits_in(depot, bottleneck, c, t)
-
-      if is_full { from_cabinets += cabinet.limit }
-    }
+    if bottleneck.has_cabinet[p] { from_cabinets += depot.cabinets[place.cabinet].limit }
   }
 
   for t, slot in depot.slots {
@@ -206,7 +198,7 @@ fn find_bottleneck(depot: Depot) -> Bottleneck? {
     overload = Bottleneck {
       has_bus: List.filled(depot.buses.size, false),
       has_slot: headroom.map(room => room < 0),
-      has_cabinet: depot.cabinet_table(false),
+      has_cabinet: List.filled(depot.places.all.size, false),
     }
 
     return overload

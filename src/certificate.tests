@@ -54,9 +54,21 @@ fn subsets(size: Size) -> List<List<Bool>> {
   List.filled_by(1 << size, bits => List.filled_by(size, i => (bits >> i) % 2 == 1))
 }
 
+// Unlike a Bottleneck, it can list any cabinet in any slot.
+data Group { has_bus: List<Bool>, has_slot: List<Bool>, has_cabinet: List<List<Bool>> }
+
+fn as_group(depot: Depot, found: Bottleneck) -> Group {
+  var has_cabinet = depot.cabinet_table(false)
+  for p, place in depot.places.all {
+    has_cabinet[place.cabinet][place.slot] = found.has_cabinet[p]
+  }
+
+  Group { has_bus: found.has_bus, has_slot: found.has_slot, has_cabinet }
+}
+
 // Sorts the largest shortfall first, and then the fewest buses, full slots and cabinet rows. It's
 // none if a cabinet row is in a full slot.
-fn rank(depot: Depot, group: Bottleneck) -> (Int, Int, Int, Int)? {
+fn rank(depot: Depot, group: Group) -> (Int, Int, Int, Int)? {
   var surplus = 0, rows = 0
   for t, slot in depot.slots {
     if group.has_slot[t] { surplus += slot.capacity - slot.other_load }
@@ -86,15 +98,16 @@ test "no certificate shows more, or as much with fewer buses, slots or cabinet r
   depot = tiny.depot()
   if depot.slots.any(slot => slot.other_load > slot.capacity) { return }
   found = find(depot) else return
-  own = rank(depot, found.bottleneck) else panic("a cabinet row is in a full slot")
+  listed = as_group(depot, found.bottleneck)
+  own = rank(depot, listed) else panic("a cabinet row is in a full slot")
   expect own.0 == -found.shortfall()
   for marks in subsets(12) {
-    other = Bottleneck {
+    other = Group {
       has_bus: marks[..3],
       has_slot: marks[3..6],
       has_cabinet: [marks[6..9], marks[9..]],
     }
 
-    if rank(depot, other) is some(theirs) { expect own < theirs or other == found.bottleneck }
+    if rank(depot, other) is some(theirs) { expect own < theirs or other == listed }
   }
 }

@@ -8,22 +8,26 @@
 // goes back to another of the cabinet's buses, or on to the slot if the cabinet has room.
 part proofs/flow
 
-import ./depot { Bus, Depot, max_amount }
+import ./depot { Depot, max_amount }
 import ./schedule { Schedule, charging, has_shape, overcharges_none, power_at, unmet }
 
 // The least and the most power for each bus in each slot of its stay.
-// `is_held` marks the slots in which a cabinet's total mustn't fall.
-pub data Bounds { low: Schedule, high: Schedule, is_held: List<List<Bool>> = [] }
+// `is_held` marks the places in which a cabinet's total mustn't fall.
+pub data Bounds { low: Schedule, high: Schedule, is_held: List<Bool> = [] }
 
-// Whether the bus has a cabinet that's marked in slot t. A missing row has no marks.
-pub spec fn has_mark(marks: [List<Bool>], bus: Bus, t: Int) -> Bool {
-  bus.cabinet is some(c) and 0 <= c < marks.size and 0 <= t < marks[c].size and marks[c][t]
+// Whether bus b is on a cabinet that's marked in slot t of its stay. An empty list has no marks.
+pub spec fn has_mark(depot: Depot, marks: [Bool], b: Int, t: Int) -> Bool {
+  depot.buses.get(b) is some(bus)
+    and bus.cabinet is not none
+    and bus.arrival <= t < bus.departure
+    and marks.get(depot.places.starts[b] + t - bus.arrival) == true
 }
 
-pub fn is_marked(marks: [List<Bool>], bus: Bus, t: Int) -> Bool {
-  claim result == has_mark(marks, bus, t)
+pub fn is_marked(depot: Depot, marks: [Bool], b: Size, t: Size) -> Bool {
+  proved require b < depot.buses.size and depot.buses[b].arrival <= t < depot.buses[b].departure
+  claim result == has_mark(depot, marks, b, t)
 
-  bus.cabinet is some(c) and marks.get(c) is some(row) and row.get(t) == true
+  depot.buses[b].cabinet is not none and marks.get(depot.place(b, t)) == true
 }
 
 pub spec fn are_chargers(bounds: Bounds, depot: Depot) -> Bool {
@@ -70,20 +74,14 @@ pub spec fn fits(depot: Depot, plan: Schedule, bounds: Bounds, ceilings: [Int]) 
 
 // The buses that are still short, the buses that they compete with, and the slots and cabinets that
 // they compete for. Those are all full, and anywhere else those buses are at their upper bounds.
-// `has_cabinet` is a cabinet table, which marks no cabinet in a slot that's full itself.
-pub data Bottleneck {
-  has_bus: List<Bool>,
-  has_slot: List<Bool>,
-  has_cabinet: List<List<Bool>> = [],
-}
+// `has_cabinet` is by place, and marks no cabinet in a slot that's full itself.
+pub data Bottleneck { has_bus: List<Bool>, has_slot: List<Bool>, has_cabinet: List<Bool> = [] }
 
 pub spec fn Bottleneck.is_about(self, depot: Depot) -> Bool {
   @has_bus.size == depot.buses.size
     and @has_slot.size == depot.slots.size
-    and depot.is_cabinet_table(@has_cabinet)
-    and every row in @has_cabinet {
-      every t, is_full in row { not (is_full and @has_slot[t]) }
-    }
+    and @has_cabinet.size == depot.places.all.size
+    and every p, place in depot.places.all { not (@has_cabinet[p] and @has_slot[place.slot]) }
 }
 
 // The bottleneck has every bus that's short, and there's no way to get more energy to its buses.
@@ -99,10 +97,8 @@ pub spec fn blocks(
     and ceilings.size == has_slot.size
     and (every b, is_in in has_bus { is_in or unmet(depot, plan, b) == 0 })
     and (every t, is_full in has_slot { not is_full or charging(depot, plan, t) == ceilings[t] })
-    and (every c, row in bottleneck.has_cabinet {
-      every t, is_full in row {
-        not is_full or schedule.cabinet_charging(depot, plan, c, t) == depot.cabinets[c].limit
-      }
+    and (every p, is_full in bottleneck.has_cabinet {
+      not is_full or schedule.room_at(depot, plan, p) == 0
     })
     and every b in 0..has_bus.size {
       every t in 0..has_slot.size { is_stuck(bottleneck, depot, plan, bounds, b, t) }
@@ -119,13 +115,14 @@ pub spec fn is_stuck(
   b: Int,
   t: Int,
 ) -> Bool {
-  bus = depot.buses.get(b) else return false
-  is_full = bottleneck.has_slot.get(t) == true or has_mark(bottleneck.has_cabinet, bus, t)
+  is_full = bottleneck.has_slot.get(t) == true or has_mark(depot, bottleneck.has_cabinet, b, t)
   power = power_at(depot, plan, b, t)
   if bottleneck.has_bus.get(b) == true {
     is_full or power == power_at(depot, bounds.high, b, t)
   } else {
-    not is_full or has_mark(bounds.is_held, bus, t) or power == power_at(depot, bounds.low, b, t)
+    not is_full
+      or has_mark(depot, bounds.is_held, b, t)
+      or power == power_at(depot, bounds.low, b, t)
   }
 }
 
@@ -194,30 +191,11 @@ fn Network.bottleneck(self, depths: [Int]) -> Bottleneck? {
 }
 
 // Marks each cabinet that was reached in a slot that wasn't.
-fn Network.full_cabinets(self, depths: [Int]) -> List<List<Bool>> {
-  proved require @is_balanced() and @are_depths(depths)
-  claim @depot.is_cabinet_table(result)
-  claim every c, row in result {
-    every t, is_full in row {
-      slot = @depot.buses.size + t
-      is_full == (depths[slot + first_outlet(@depot, c)] != unreached and depths[slot] == unreached)
-    }
-  }
-
-  claim every c, row in result {
-    every t, is_full in row { not is_full or cabinet_room(@depot, @plan, c, t) == 0 }
-  } by {
-    slot = @depot.buses.size + t
-    prove not is_full or not @is_open(slot + first_outlet(@depot, c), slot)
-  }
-
-  claim never panics
-
+fn Network.full_cabinets(self, depths: [Int]) -> List<Bool> {
   count = @depot.buses.size
-  List.filled_by(@depot.cabinets.size, c => {
-    List.filled_by(@depot.slots.size, t => {
-      depths[count + @depot.outlet(c, t)] != unreached and depths[count + t] == unreached
-    })
+  @depot.places.all.map(place => {
+    depths[count + @depot.outlet(place.cabinet, place.slot)] != unreached
+      and depths[count + place.slot] == unreached
   })
 }
 
@@ -323,7 +301,7 @@ fn Network.room(self, from: Size, to: Size) -> Int {
   if @is_bus(from) {
     @bounds.high.power[b][k] - @plan.power[b][k]
   } else if not @is_cabinet(from)
-      and is_marked(@bounds.is_held, @depot.buses[b], from - @depot.buses.size) {
+      and is_marked(@depot, @bounds.is_held, b, from - @depot.buses.size) {
     0
   } else {
     @plan.power[b][k] - @bounds.low.power[b][k]

@@ -56,7 +56,7 @@ test "the bottleneck has a cabinet only in the slots where it holds the buses ba
   expect top_up(depot, edit plan, charger_bounds(depot), [99, 4, 99]) == Bottleneck {
     has_bus: [true, true, false],
     has_slot: [false, true, false],
-    has_cabinet: [[false, false, false], [true, false, false]],
+    has_cabinet: [false, true, false, false],  // C0 in slot 0, and then C1 in each slot
   }
 }
 
@@ -64,7 +64,7 @@ test "a cabinet that's held doesn't give way to a bus outside it" (is_held: Bool
   buses = [bus(0, 2, energy: 5, limit: 5, cabinet: 0), bus(0, 1, energy: 4, limit: 5)]
   depot = hourly(buses, [(5, 0), (5, 0)], cabinets: [5])
   var plan = Schedule { power: [[5, 0], [0]] }
-  _ = top_up(depot, edit plan, Bounds { ..charger_bounds(depot), is_held: [[is_held, false]] }, [
+  _ = top_up(depot, edit plan, Bounds { ..charger_bounds(depot), is_held: [is_held, false] }, [
     5, 5,
   ])
   expect plan.power[1][0] == if is_held { 0 } else { 4 }

@@ -146,7 +146,7 @@ spec fn CertificateReport.lists(self, depot: Depot, group: Bottleneck) -> Bool {
     and (@from_cabinets_kw_slots is not none) == depot.has_cabinet_file
     and are_cabinet_rows(
       @full_cabinets else [],
-      cabinet_members(depot, group, depot.cabinets.size),
+      members(group.has_cabinet, depot.places.all.size),
       depot,
     )
 }
@@ -161,7 +161,7 @@ spec fn are_bus_rows(rows: [BusNeed], buses: [Int], depot: Depot, group: Bottlen
       and row.bus == bus.name
       and row.needed_kw_slots.units == bus.need(depot.slot_minutes)
       and row.charger_kw.units == bus.limit
-      and row.other_slots == certificate.other_slots(bus, group)
+      and row.other_slots == certificate.other_slots(depot, bus, group)
   }
 }
 
@@ -173,23 +173,12 @@ spec fn are_slot_rows(rows: [FullSlot], slots: [Int], depot: Depot) -> Bool {
   }
 }
 
-// The first `count` cabinets, each paired with every slot in which it's full.
-spec fn cabinet_members(depot: Depot, group: Bottleneck, count: Int) -> [(Int, Int)] {
-  decreases count
-
-  if count <= 0 { return [] }
-  cabinet_members(depot, group, count - 1) + slots_of_cabinet(group, count - 1, depot.slots.size)
-}
-
-spec fn slots_of_cabinet(group: Bottleneck, c: Int, end: Int) -> [(Int, Int)] {
-  range_list(0, end).filter(t => certificate.is_full_cabinet(group, c, t)).map(t => (c, t))
-}
-
-spec fn are_cabinet_rows(rows: [FullCabinet], places: [(Int, Int)], depot: Depot) -> Bool {
+// A depot's places go by cabinet and then by slot, and none is repeated, as Places claims.
+spec fn are_cabinet_rows(rows: [FullCabinet], places: [Int], depot: Depot) -> Bool {
   rows.size == places.size and every i, row in rows {
-    depot.cabinets.get(places[i].0) is some(cabinet)
-      and row.cabinet == cabinet.name
-      and row.slot == places[i].1
-      and row.limit_kw.units == cabinet.limit
+    depot.places.all.get(places[i]) is some(place)
+      and row.cabinet == depot.cabinets[place.cabinet].name
+      and row.slot == place.slot
+      and row.limit_kw.units == depot.cabinets[place.cabinet].limit
   }
 }

@@ -175,7 +175,7 @@ fn certificate_report(depot: Depot, found: Certificate) -> CertificateReport {
       bus: bus.name,
       needed_kw_slots: Kilo.units(bus.need(depot.slot_minutes)),
       charger_kw: Kilo.units(bus.limit),
-      other_slots: certificate.other_slot_count(bus, found.bottleneck),
+      other_slots: certificate.other_slot_count(depot, b, found.bottleneck),
     })
   }
 
@@ -211,26 +211,19 @@ fn certificate_report(depot: Depot, found: Certificate) -> CertificateReport {
 
 fn full_cabinets(depot: Depot, group: Bottleneck) -> List<FullCabinet> {
   proved require group.is_about(depot)
-  claim are_cabinet_rows(result, cabinet_members(depot, group, depot.cabinets.size), depot)
+  claim are_cabinet_rows(result, members(group.has_cabinet, depot.places.all.size), depot)
   claim result.sum(row => row.limit_kw.units)
-    == certificate.cabinets_in(depot, group, depot.cabinets.size)
+    == certificate.cabinets_in(depot, group, depot.places.all.size)
 
   var rows = List<FullCabinet>()
-  for c, cabinet in depot.cabinets {
-    invariant rows.sum(row => row.limit_kw.units) == certificate.cabinets_in(depot, group, c)
+  for p, place in depot.places.all {
+    invariant are_cabinet_rows(rows, members(group.has_cabinet, p), depot)
+    invariant rows.sum(row => row.limit_kw.units) == certificate.cabinets_in(depot, group, p)
 
-    for t, is_full in group.has_cabinet[c] {
-      invariant are_cabinet_rows(
-        rows,
-        cabinet_members(depot, group, c) + slots_of_cabinet(group, c, t),
-        depot,
-      )
-      invariant rows.sum(row => row.limit_kw.units)
-        == certificate.cabinets_in(depot, group, c) + certificate.limits_in(depot, group, c, t)
-
-      if not is_full { continue }
-      rows.push(FullCabinet { cabinet: cabinet.name, slot: t, limit_kw: Kilo.units(cabinet.limit) })
-    }
+    if not group.has_cabinet[p] { continue }
+    cabinet = depot.cabinets[place.cabinet]
+    limit_kw = Kilo.units(cabinet.limit)
+    rows.push(FullCabinet { cabinet: cabinet.name, slot: place.slot, limit_kw })
   }
 
   rows

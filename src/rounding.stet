@@ -59,7 +59,7 @@ pub fn round(depot: Depot, relaxed: Relaxed) -> Schedule {
   // and then held, or their buses' odd watts could end up in dearer slots.
   is_held = dear_cabinets(depot, relaxed)
   nearby = Bounds { low: plan, high: rounded_up(depot, power, plan), is_held }
-  if is_held.any(row => row.has(true)) {
+  if is_held.has(true) {
     _ = fill(depot, edit plan, only_held(depot, nearby), slot_totals(depot, power))
   }
 
@@ -112,9 +112,9 @@ fn tier_totals(depot: Depot, relaxed: Relaxed, offset: F64) -> List<F64> {
 }
 
 // Marks each cabinet in the slots whose tier is below its own.
-fn dear_cabinets(depot: Depot, relaxed: Relaxed) -> List<List<Bool>> {
-  relaxed.cabinet_levels.map(levels => {
-    List.filled_by(depot.slots.size, t => tier(levels[t]) > tier(relaxed.slot_levels[t]))
+fn dear_cabinets(depot: Depot, relaxed: Relaxed) -> List<Bool> {
+  depot.places.all.map(place => {
+    tier(relaxed.cabinet_levels[place.cabinet][place.slot]) > tier(relaxed.slot_levels[place.slot])
   })
 }
 
@@ -236,7 +236,7 @@ fn only_held(depot: Depot, bounds: Bounds) -> Bounds {
   var high = copy bounds.low
   for b, bus in depot.buses {
     for k, most in bounds.high.power[b] {
-      if flow.is_marked(bounds.is_held, bus, bus.arrival + k) { high.power[b][k] = most }
+      if flow.is_marked(depot, bounds.is_held, b, bus.arrival + k) { high.power[b][k] = most }
     }
   }
 

@@ -58,6 +58,12 @@ pub spec fn is_within_cabinets(depot: Depot, schedule: Schedule) -> Bool {
   }
 }
 
+// What the cabinet at place p could still give in that slot.
+pub spec fn room_at(depot: Depot, schedule: Schedule, p: Int) -> Int {
+  place = depot.places.all.get(p) else return 0
+  depot.cabinets[place.cabinet].limit - cabinet_charging(depot, schedule, place.cabinet, place.slot)
+}
+
 // There's a power for each bus in each slot of its stay.
 pub spec fn has_shape(depot: Depot, schedule: Schedule) -> Bool {
   schedule.power.size == depot.buses.size

@@ -8,15 +8,15 @@ spec fn as_prices(group: [Bool]) -> [Int] {
   group.map(is_member => if is_member { 1 } else { 0 })
 }
 
-spec fn as_surcharges(group: Bottleneck) -> [List<Int>] {
+spec fn as_surcharges(depot: Depot, group: Bottleneck) -> [List<Int>] {
   claim duality.are_surcharges(result)
-  claim every c, row in group.has_cabinet {
-    every t in 0..row.size {
-      duality.surcharge(result, c, t) == Int(is_full_cabinet(group, c, t))
+  claim every c in 0..depot.cabinets.size {
+    every t in 0..depot.slots.size {
+      duality.surcharge(result, c, t) == Int(is_full_cabinet(depot, group, c, t))
     }
   }
 
-  group.has_cabinet.map(row => row.map(is_member => if is_member { 1 } else { 0 }))
+  depot.as_table(as_prices(group.has_cabinet))
 }
 
 proof fn discounts_count_slots(depot: Depot, b: Int, group: Bottleneck, end: Int) {
@@ -24,9 +24,9 @@ proof fn discounts_count_slots(depot: Depot, b: Int, group: Bottleneck, end: Int
   decreases end
 
   spec bus = depot.buses[b]
-  spec prices = duality.prices_for(bus, as_prices(group.has_slot), as_surcharges(group))
+  spec prices = duality.prices_for(bus, as_prices(group.has_slot), as_surcharges(depot, group))
   claim duality.discounts(prices, bus.arrival, end, 1)
-    == range_list(bus.arrival, end).count(t => is_other_slot(bus, group, t))
+    == range_list(bus.arrival, end).count(t => is_other_slot(depot, bus, group, t))
   claim duality.discounts(prices, bus.arrival, end, 0) == 0
 
   if end > bus.arrival { discounts_count_slots(depot, b, group, end - 1) }
@@ -39,7 +39,7 @@ proof fn least_bills_are_totals(depot: Depot, group: Bottleneck, count: Int) {
   spec prices = as_prices(group.has_slot)
   spec values = as_prices(group.has_bus)
   claim range_list(0, count)
-      .sum(b => duality.least_bill(depot, b, prices, as_surcharges(group), values))
+      .sum(b => duality.least_bill(depot, b, prices, as_surcharges(depot, group), values))
     == needs_in(depot, group, count) - chargers_in(depot, group, count)
 
   if count > 0 {
@@ -48,25 +48,10 @@ proof fn least_bills_are_totals(depot: Depot, group: Bottleneck, count: Int) {
   }
 }
 
-proof fn surcharges_are_limits(depot: Depot, group: Bottleneck, count: Int) {
-  require group.is_about(depot), count <= depot.cabinets.size
-  decreases count
-  claim duality.most_surcharges(depot, as_surcharges(group), count)
-    == cabinets_in(depot, group, count)
-
-  if count > 0 {
-    surcharges_are_limits(depot, group, count - 1)
-    one_cabinet_pays_its_limits(depot, group, count - 1, depot.slots.size)
-  }
-}
-
-proof fn one_cabinet_pays_its_limits(depot: Depot, group: Bottleneck, c: Int, end: Int) {
-  require group.is_about(depot), 0 <= c < depot.cabinets.size, end <= depot.slots.size
-  decreases end
-  claim duality.surcharges_on_limit(depot, as_surcharges(group), c, end)
-    == limits_in(depot, group, c, end)
-
-  if end > 0 { one_cabinet_pays_its_limits(depot, group, c, end - 1) }
+proof fn surcharges_are_limits(depot: Depot, group: Bottleneck) {
+  require group.is_about(depot)
+  claim duality.most_surcharges(depot, as_surcharges(depot, group), depot.cabinets.size)
+    == cabinets_in(depot, group, depot.places.all.size)
 }
 
 spec fn fills(depot: Depot, plan: Schedule, group: Bottleneck) -> Bool {
@@ -115,10 +100,10 @@ proof fn shortfall_is_a_floor(depot: Depot, plan: Schedule, group: Bottleneck) {
     depot,
     plan,
     as_prices(group.has_slot),
-    as_surcharges(group),
+    as_surcharges(depot, group),
     as_prices(group.has_bus),
   )
-  surcharges_are_limits(depot, group, depot.cabinets.size)
+  surcharges_are_limits(depot, group)
   least_bills_are_totals(depot, group, depot.buses.size)
   feeder_limits_bill(depot, plan, group, depot.slots.size)
   group_is_part_of_fleet(depot, plan, group, depot.buses.size)
@@ -156,11 +141,11 @@ pub proof fn cut_is_the_obstacle(
   claim shortfall_in(depot, cut) > 0 and is_the_obstacle(cut, depot) and not is_feasible(depot)
 
   (prices, values) = (as_prices(cut.has_slot), as_prices(cut.has_bus))
-  surcharges = as_surcharges(cut)
+  surcharges = as_surcharges(depot, cut)
   prove duality.are_all_thrifty(depot, plan, prices, surcharges, values)
   prove shortage(depot, plan) == shortfall_in(depot, cut) by {
     duality.fleet_pays_enough(depot, plan, prices, surcharges, values)
-    surcharges_are_limits(depot, cut, depot.cabinets.size)
+    surcharges_are_limits(depot, cut)
     least_bills_are_totals(depot, cut, depot.buses.size)
     feeder_limits_bill(depot, plan, cut, depot.slots.size)
     group_is_part_of_fleet(depot, plan, cut, depot.buses.size)

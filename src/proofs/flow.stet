@@ -58,7 +58,7 @@ proof fn outlets_follow_on(depot: Depot, c: Int) {
 }
 
 // What's added to a slot to get the bus's own outlet there.
-spec fn offset(depot: Depot, bus: Bus) -> Int {
+spec fn offset(depot: Depot, bus: depot.Bus) -> Int {
   if bus.cabinet is some(c) { first_outlet(depot, c) } else { 0 }
 }
 
@@ -136,12 +136,8 @@ spec fn room_in(depot: Depot, plan: Schedule, bounds: Bounds, from: Int, to: Int
   }
 
   t = slot_at(depot, from - count)
-  if from - count < depot.slots.size and is_held(depot, bounds, to, t) { return 0 }
+  if from - count < depot.slots.size and has_mark(depot, bounds.is_held, to, t) { return 0 }
   power_at(depot, plan, to, t) - power_at(depot, bounds.low, to, t)
-}
-
-spec fn is_held(depot: Depot, bounds: Bounds, b: Int, t: Int) -> Bool {
-  depot.buses.get(b) is some(bus) and has_mark(bounds.is_held, bus, t)
 }
 
 spec fn Network.room_on(self, from: Int, to: Int) -> Int {
@@ -246,7 +242,7 @@ proof fn cut_has_no_room(network: Network, depths: [Int], b: Int, t: Int) {
 
   claim if depths[b] == unreached
       and (depths[own] != unreached or depths[slot] != unreached)
-      and not is_held(depot, network.bounds, b, t) {
+      and not has_mark(depot, network.bounds.is_held, b, t) {
     power == power_at(depot, network.bounds.low, b, t)
   }
 
