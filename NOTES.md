@@ -20,6 +20,8 @@
    of its stay, and one decimal place in every power. A table is a schedule, so the rules above hold
    of its own numbers.
 9. A stray quote never makes a whole row of my files vanish unnoticed.
+10. A table's time and memory don't grow with the number of cabinets times the slots in which they
+    have no bus.
 
 ## Other rules
 - Columns are found by name, in any order and any case. Other columns, blank lines and spaces around

@@ -75,7 +75,7 @@ pub spec fn Depot.is_overloaded(self) -> Bool {
   any slot in @slots { slot.other_load > slot.capacity }
 }
 
-// A cabinet table has a row for each cabinet, with a value for each slot.
+// A cabinet table has a row for each cabinet, with a value for each slot. Only the JSON needs one.
 pub spec fn Depot.is_cabinet_table<T: Exact>(self, rows: [List<T>]) -> Bool {
   rows.size == @cabinets.size and every row in rows { row.size == @slots.size }
 }
@@ -98,14 +98,15 @@ pub spec fn Depot.as_table(self, values: [Int]) -> [List<Int>] {
     .map(c => range_list(0, @slots.size).map(t => @value_at(values, c, t)))
 }
 
-// An outlet is the feeder or a cabinet, in one slot. The feeder's are numbered first, so that each
-// has its slot's number, and then come each cabinet's.
-pub fn Depot.outlet(self, cabinet: Size?, slot: Size) -> Size {
-  if cabinet is some(c) { (c + 1) * @slots.size + slot } else { slot }
+// An outlet is the feeder in one slot, or a cabinet's place. The feeder's are numbered first, so
+// that each has its slot's number, and then come the places.
+pub fn Depot.outlet_count(self) -> Size { @slots.size + @places.all.size }
+
+// Where bus b draws its power in slot t of its stay.
+pub fn Depot.outlet(self, b: Size, t: Size) -> Size {
+  if @buses[b].cabinet is none { t } else { @slots.size + @place(b, t) }
 }
 
-pub fn Depot.outlet_count(self) -> Size { (@cabinets.size + 1) * @slots.size }
-
 pub fn Depot.slot_of(self, outlet: Size) -> Size {
-  if outlet < @slots.size { outlet } else { outlet % @slots.size }
+  if outlet < @slots.size { outlet } else { @places.all[outlet - @slots.size].slot }
 }

@@ -193,9 +193,9 @@ fn Network.bottleneck(self, depths: [Int]) -> Bottleneck? {
 // Marks each cabinet that was reached in a slot that wasn't.
 fn Network.full_cabinets(self, depths: [Int]) -> List<Bool> {
   count = @depot.buses.size
-  @depot.places.all.map(place => {
-    depths[count + @depot.outlet(place.cabinet, place.slot)] != unreached
-      and depths[count + place.slot] == unreached
+  List.filled_by(@depot.places.all.size, p => {
+    depths[count + @depot.slots.size + p] != unreached
+      and depths[count + @depot.places.all[p].slot] == unreached
   })
 }
 
@@ -212,22 +212,7 @@ fn Network.new(depot: Depot, plan: Schedule, bounds: Bounds, ceilings: [Int]) ->
   }
 
   for t, total in schedule.charging_by_slot(depot, plan) { spare.push(ceilings[t] - total) }
-  proof outlets_follow_on(depot, 0)
-  for c, row in schedule.charging_by_cabinet(depot, plan) {
-    invariant spare.size == depot.buses.size + first_outlet(depot, c)
-    invariant are_first_spares(spare, depot, plan, ceilings)
-    invariant every each_spare in spare { 0 <= each_spare <= max_size }
-
-    proof outlets_follow_on(depot, c)
-    for t, total in row {
-      invariant spare.size == depot.buses.size + first_outlet(depot, c) + t
-      invariant are_first_spares(spare, depot, plan, ceilings)
-      invariant every each_spare in spare { 0 <= each_spare <= max_size }
-
-      spare.push(depot.cabinets[c].limit - total)
-    }
-  }
-
+  spare.append(schedule.room_by_place(depot, plan))
   Network { depot, bounds, ceilings, plan, buses_by_outlet: buses_by_outlet(depot), spare }
 }
 
@@ -236,22 +221,16 @@ pub fn buses_by_outlet(depot: Depot) -> List<List<Size>> {
   claim are_visitors(result, depot)
   claim never panics
 
-  var lists = List.filled(depot.slots.size, List<Size>())
-  for c in 0..depot.cabinets.size {
-    invariant lists.size == first_outlet(depot, c) and every list in lists { list.is_empty() }
-
-    lists.grow_by(depot.slots.size, [])
-  }
-
+  var lists = List.filled(depot.outlet_count(), List<Size>())
   for b, bus in depot.buses {
     for t in bus.arrival..bus.departure {
       invariant every outlet, list in lists {
-        is_done = bus.arrival <= outlet < t or bus.arrival <= outlet - offset(depot, bus) < t
+        is_done = bus.arrival <= outlet < t or bus.arrival <= outlet - offset(depot, b) < t
         list == visitors(depot, if is_done { b + 1 } else { b }, outlet)
       }
 
       lists[t].push(b)
-      if bus.cabinet is not none { lists[depot.outlet(bus.cabinet, t)].push(b) }
+      if bus.cabinet is not none { lists[depot.outlet(b, t)].push(b) }
     }
   }
 
@@ -277,7 +256,7 @@ fn Network.neighbor(self, node: Size, index: Size) -> Size? {
   if @is_bus(node) {
     bus = @depot.buses[node]
     if index >= bus.stay() { return none }
-    return count + @depot.outlet(bus.cabinet, bus.arrival + index)
+    return count + @depot.outlet(node, bus.arrival + index)
   }
 
   buses = @buses_by_outlet[node - count]
@@ -531,9 +510,7 @@ fn Network.step(edit self, from: Size, to: Size, amount: Int) {
   @spare[b] -= change
   (count, bus) = (@depot.buses.size, @depot.buses[b])
   @spare[count + bus.arrival + k] -= change
-  if bus.cabinet is not none {
-    @spare[count + @depot.outlet(bus.cabinet, bus.arrival + k)] -= change
-  }
+  if bus.cabinet is not none { @spare[count + @depot.outlet(b, bus.arrival + k)] -= change }
 
   proof schedule.one_power_differs(@depot, before, @plan, b, k)
   proof schedule.partial_sums_are_less(@depot, @plan)

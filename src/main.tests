@@ -442,6 +442,16 @@ test "--table has no value to replace, and may be given twice" with scenarios {
   })
 }
 
+test "a table for two buses, from thousands of cabinets and slots" with scenarios {
+  with_tool(() => {
+    slots = List.filled_by(3000, t => "{t},300,{t % 2 * 100}").join(";")
+    limits = List.filled_by(3000, c => "C{c},{if c == 2999 { 30 } else { 70 }}").join(";")
+    rows = "E1,0,2,100,100,C1;E2,2998,3000,50.05,100,C2999"
+    run = run_job(rows, slots, limits, "{table_options} --cabinets cabinets")
+    expect_table(run, "E1,0,70.0;E1,1,30.0;E2,2998,30.0;E2,2999,20.1;", "rounded: ")
+  })
+}
+
 // A small job that recurs 20 times, with 100 empty slots after each. It takes turns among
 // `set_count` sets of its cabinets, which makes no difference to the answer.
 fn recurring(small: Depot, set_count: Size) -> Depot {

@@ -25,9 +25,8 @@ fn from_solver(depot: Depot, relaxed: Relaxed) -> Prices {
   Prices {
     slots,
     buses: relaxed.bus_levels.map(level => price_at(level, lowest, highest)),
-    surcharges: depot.places.all.map(place => {
-      level = relaxed.cabinet_levels[place.cabinet][place.slot]
-      price_at(level, lowest, highest) - slots[place.slot]
+    surcharges: List.filled_by(depot.places.all.size, p => {
+      price_at(relaxed.cabinet_levels[p], lowest, highest) - slots[depot.places.all[p].slot]
     }),
   }
 }
@@ -46,7 +45,7 @@ fn from_schedule(depot: Depot, plan: Schedule) -> Prices {
   charging = schedule.charging_by_slot(depot, plan)
   loads = List.filled_by(charging.size, t => depot.slots[t].other_load + charging[t])
   with_room = List.filled_by(loads.size, t => t).filter(t => loads[t] < depot.slots[t].capacity)
-  drawn = schedule.charging_by_cabinet(depot, plan)
+  cabinet_room = schedule.room_by_place(depot, plan)
   visitors = flow.buses_by_outlet(depot)
 
   dearest = next_watt(highest_load(depot))
@@ -67,8 +66,8 @@ fn from_schedule(depot: Depot, plan: Schedule) -> Prices {
         bus = depot.buses[b]
 
         // A bus that's on a cabinet can only draw more from the slot if the cabinet has room.
-        if outlet == t and bus.cabinet is some(c) {
-          if drawn[c][t] < depot.cabinets[c].limit { reached.push(depot.outlet(c, t)) }
+        if outlet == t and bus.cabinet is not none {
+          if cabinet_room[depot.place(b, t)] > 0 { reached.push(depot.outlet(b, t)) }
           continue
         }
 
@@ -78,14 +77,14 @@ fn from_schedule(depot: Depot, plan: Schedule) -> Prices {
         for k, power in plan.power[b] {
           if power == 0 { continue }
           reached.push(bus.arrival + k)
-          if bus.cabinet is some(c) { reached.push(depot.outlet(c, bus.arrival + k)) }
+          if bus.cabinet is not none { reached.push(depot.outlet(b, bus.arrival + k)) }
         }
       }
     }
   }
 
-  surcharges = depot.places.all.map(place => {
-    outlets[depot.outlet(place.cabinet, place.slot)] - outlets[place.slot]
+  surcharges = List.filled_by(depot.places.all.size, p => {
+    outlets[loads.size + p] - outlets[depot.places.all[p].slot]
   })
 
   Prices { slots: outlets[..loads.size], buses, surcharges }

@@ -6,11 +6,12 @@ import ./interior { Arc, Problem }
 // `power` has a schedule's shape. A slot's level is the feeder's load there, unless a limit binds.
 // A bus charges flat out in the slots whose level is below its own, and not at all in those above.
 // A bus that's on a cabinet goes by the cabinet's levels, which are the slots' unless it's full.
+// Those are by place.
 pub data Relaxed {
   power: List<List<F64>>,
   slot_levels: List<F64>,
   bus_levels: List<F64>,
-  cabinet_levels: List<List<F64>> = [],
+  cabinet_levels: List<F64> = [],
   iterations: Int,
 }
 
@@ -33,17 +34,14 @@ pub fn solve(depot: Depot, max_iterations: Int) -> Relaxed {
     power,
     slot_levels: outlet_levels[..depot.slots.size],
     bus_levels: levels[..depot.buses.size],
-    cabinet_levels: List.filled_by(depot.cabinets.size, c => {
-      List.filled_by(
-        depot.slots.size,
-        t => max(outlet_levels[depot.outlet(c, t)], outlet_levels[t]),
-      )
+    cabinet_levels: List.filled_by(depot.places.all.size, p => {
+      max(outlet_levels[depot.slots.size + p], outlet_levels[depot.places.all[p].slot])
     }),
     iterations: solution.iterations,
   }
 }
 
-// The nodes are the buses and then the outlets. Also returns the place in a schedule that each of
+// The nodes are the buses and then the outlets. Also returns the cell of a schedule that each of
 // the first arcs stands for. An arc that could only carry 0 is left out.
 //
 // A limit that's far beyond what could be used is cut to twice that. It still never binds, and the
@@ -61,21 +59,19 @@ fn formulate(depot: Depot) -> (Problem, List<(Size, Size)>) {
     limit = min(bus.limit, 2 * most)
     for t in bus.arrival..bus.departure {
       if limit == 0 or depot.slots[t].headroom() <= 0 { continue }
-      outlet = depot.outlet(bus.cabinet, t)
+      outlet = depot.outlet(b, t)
       arcs.push(Arc { from: b, to: :node(count + outlet), capacity: F64(limit) })
       cells.push((b, t - bus.arrival))
       usable[outlet] += limit
     }
   }
 
-  for c, cabinet in depot.cabinets {
-    for t in 0..depot.slots.size {
-      outlet = depot.outlet(c, t)
-      if usable[outlet] == 0 { continue }
-      limit = min(cabinet.limit, 2 * usable[outlet])
-      arcs.push(Arc { from: count + outlet, to: :node(count + t), capacity: F64(limit) })
-      usable[t] += min(limit, usable[outlet])
-    }
+  for p, place in depot.places.all {
+    outlet = depot.slots.size + p
+    if usable[outlet] == 0 { continue }
+    limit = min(depot.cabinets[place.cabinet].limit, 2 * usable[outlet])
+    arcs.push(Arc { from: count + outlet, to: :node(count + place.slot), capacity: F64(limit) })
+    usable[place.slot] += min(limit, usable[outlet])
   }
 
   for t, slot in depot.slots {
@@ -106,13 +102,14 @@ type Spell { slots: Size = 0, buses: Size = 0 }
 
 // Returns the spell that each of the cabinets' outlets is in. Any other outlet's is empty.
 fn spells_by_outlet(depot: Depot) -> List<Spell> {
-  stays = depot.buses
-    .filter_map(bus => {
-      if bus.cabinet is none or bus.stay() == 0 { return none }
-      (depot.outlet(bus.cabinet, bus.arrival), depot.outlet(bus.cabinet, bus.departure))
-    })
-    .sorted()
+  var stays = List<(Size, Size)>()
+  for b, bus in depot.buses {
+    if bus.cabinet is none or bus.stay() == 0 { continue }
+    first = depot.outlet(b, bus.arrival)
+    stays.push((first, first + bus.stay()))
+  }
 
+  stays.sort()
   var spells = List.filled(depot.outlet_count(), Spell {}), next = 0
   while stays.get(next) is some((start, _)) {
     var end = start + 1, buses = 0
@@ -137,21 +134,21 @@ fn spells_by_outlet(depot: Depot) -> List<Spell> {
 type Stage = cabinets | short_stays | crowded_cabinets | slots
 
 fn elimination_order(depot: Depot, spells: [Spell], longest_short_stay: Size) -> List<Size> {
-  places = List.filled_by(depot.buses.size + spells.size, node => {
-    (stage, cabinet, time) = place(depot, spells, longest_short_stay, node)
+  keys = List.filled_by(depot.buses.size + spells.size, node => {
+    (stage, cabinet, time) = turn(depot, spells, longest_short_stay, node)
     (Int(stage), cabinet, time)
   })
 
-  List.filled_by(places.size, node => Size(node)).sorted_by(node => places[node])
+  List.filled_by(keys.size, node => Size(node)).sorted_by(node => keys[node])
 }
 
 // Returns a node's stage, and the cabinet and the time that order it within that stage.
-fn place(depot: Depot, spells: [Spell], longest_short_stay: Size, node: Size) -> (Stage, Int, Int) {
+fn turn(depot: Depot, spells: [Spell], longest_short_stay: Size, node: Size) -> (Stage, Int, Int) {
   if depot.buses.get(node) is some(bus) {
     length = if bus.stay() == 0 {
       0
     } else {
-      max(bus.stay(), spells[depot.outlet(bus.cabinet, bus.arrival)].slots)
+      max(bus.stay(), spells[depot.outlet(node, bus.arrival)].slots)
     }
 
     if length > longest_short_stay { return (:slots, 0, bus.departure) }

@@ -44,8 +44,9 @@ test "a full cabinet pushes load into a dearer slot, and has that slot's level" 
   buses = List.filled(2, bus(0, 2, energy: 80, limit: 100, cabinet: 1))
   depot = hourly(buses, [(300, 0), (300, 100)], cabinets: [7, 100])
   expect power(depot) == "50.00 30.00, 50.00 30.00"
-  expect solve(depot, 100).cabinet_levels.map(row => row.map(level => level.to_fixed(2)).join(" "))
-    == ["100.00 160.00", "160.00 160.00"]
+  relaxed = solve(depot, 100)
+  expect relaxed.slot_levels.map(level => level.to_fixed(2)) == ["100.00", "160.00"]
+  expect relaxed.cabinet_levels.map(level => level.to_fixed(2)) == ["160.00", "160.00"]
 }
 
 test "one bus that's parked throughout doesn't make the linear system dense" {

@@ -33,11 +33,11 @@ pub spec fn has_rows(power: [List<F64>], depot: Depot) -> Bool {
   power.size == depot.buses.size and every b, bus in depot.buses { power[b].size == bus.stay() }
 }
 
-// There's a level for each bus, each slot and each cabinet in each slot.
+// There's a level for each bus, each slot and each place.
 pub spec fn has_levels(relaxed: Relaxed, depot: Depot) -> Bool {
   relaxed.slot_levels.size == depot.slots.size
     and relaxed.bus_levels.size == depot.buses.size
-    and depot.is_cabinet_table(relaxed.cabinet_levels)
+    and relaxed.cabinet_levels.size == depot.places.all.size
 }
 
 // Returns a schedule that's close to the solver's. If the depot is feasible, it meets the rules
@@ -113,8 +113,8 @@ fn tier_totals(depot: Depot, relaxed: Relaxed, offset: F64) -> List<F64> {
 
 // Marks each cabinet in the slots whose tier is below its own.
 fn dear_cabinets(depot: Depot, relaxed: Relaxed) -> List<Bool> {
-  depot.places.all.map(place => {
-    tier(relaxed.cabinet_levels[place.cabinet][place.slot]) > tier(relaxed.slot_levels[place.slot])
+  List.filled_by(depot.places.all.size, p => {
+    tier(relaxed.cabinet_levels[p]) > tier(relaxed.slot_levels[depot.places.all[p].slot])
   })
 }
 
@@ -128,16 +128,14 @@ fn settled(depot: Depot, relaxed: Relaxed) -> List<List<F64>> {
 
   var power = copy relaxed.power
   for b, bus in depot.buses {
-    levels = if bus.cabinet is some(c) {
-      relaxed.cabinet_levels[c][..]
+    levels = if bus.cabinet is none {
+      relaxed.slot_levels[bus.arrival..]
     } else {
-      relaxed.slot_levels[..]
+      relaxed.cabinet_levels[depot.places.starts[b]..]
     }
 
     for k, watts in relaxed.power[b] {
-      if tier(levels[bus.arrival + k]) != tier(relaxed.bus_levels[b]) {
-        power[b][k] = watts.round()
-      }
+      if tier(levels[k]) != tier(relaxed.bus_levels[b]) { power[b][k] = watts.round() }
     }
   }
 
@@ -164,7 +162,7 @@ fn rounded_down(depot: Depot, power: [List<F64>]) -> Schedule {
   claim never panics
 
   var plan = schedule.idle(depot), room = depot.slots.map(slot => slot.headroom())
-  var cabinet_room = depot.cabinets.map(cabinet => List.filled(room.size, Int(cabinet.limit)))
+  var cabinet_room = depot.places.all.map(place => Int(depot.cabinets[place.cabinet].limit))
   for b, bus in depot.buses {
     invariant is_within_chargers(depot, plan) and overcharges_none(depot, plan)
     invariant is_room_left(room, depot, plan) and is_cabinet_room_left(cabinet_room, depot, plan)
@@ -182,14 +180,14 @@ fn rounded_down(depot: Depot, power: [List<F64>]) -> Schedule {
 
       t = bus.arrival + k
       var most = min(bus.limit, min(missing, room[t]))
-      if bus.cabinet is some(c) { most = min(most, cabinet_room[c][t]) }
+      if bus.cabinet is not none { most = min(most, cabinet_room[depot.place(b, t)]) }
       whole = round_down(watts, 0, most)
       spec before = plan
       plan.power[b][k] = whole
       proof schedule.one_power_differs(depot, before, plan, b, k)
       missing -= whole
       room[t] -= whole
-      if bus.cabinet is some(c) { cabinet_room[c][t] -= whole }
+      if bus.cabinet is not none { cabinet_room[depot.place(b, t)] -= whole }
     }
   }
 
@@ -202,12 +200,9 @@ spec fn is_room_left(room: [Int], depot: Depot, plan: Schedule) -> Bool {
   }
 }
 
-spec fn is_cabinet_room_left(room: [List<Int>], depot: Depot, plan: Schedule) -> Bool {
-  depot.is_cabinet_table(room) and every c, row in room {
-    every t, left in row {
-      left >= 0 and left == depot.cabinets[c].limit - schedule.cabinet_charging(depot, plan, c, t)
-    }
-  }
+spec fn is_cabinet_room_left(room: [Int], depot: Depot, plan: Schedule) -> Bool {
+  room.size == depot.places.all.size
+    and every p, left in room { left >= 0 and left == schedule.room_at(depot, plan, p) }
 }
 
 // Rounds each power up, to no less than it is in `low`.

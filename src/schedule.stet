@@ -273,6 +273,22 @@ pub fn charging_by_cabinet(depot: Depot, schedule: Schedule) -> List<List<Int>> 
   totals
 }
 
+// Returns what each cabinet could still give in each of its places.
+pub fn room_by_place(depot: Depot, schedule: Schedule) -> List<Int> {
+  require schedule.power.size == depot.buses.size
+  require every b, bus in depot.buses { schedule.power[b].size == bus.stay() }
+  claim result.size == depot.places.all.size
+  claim every p, room in result { room == room_at(depot, schedule, p) }
+
+  var rooms = depot.places.all.map(place => Int(depot.cabinets[place.cabinet].limit))
+  for b, bus in depot.buses {
+    if bus.cabinet is none { continue }
+    for k, power in schedule.power[b] { rooms[depot.places.starts[b] + k] -= power }
+  }
+
+  rooms
+}
+
 fn add_row(edit totals: [Int], bus: Bus, row: [Int]) {
   claim every t in 0..totals.size { totals[t] == (old totals)[t] + draw(bus, row, t) }
 
@@ -301,11 +317,7 @@ pub fn meets_rules(depot: Depot, schedule: Schedule) -> Bool {
     if totals[t] > slot.headroom() { return false }
   }
 
-  for c, row in charging_by_cabinet(depot, schedule) {
-    if row.any(total => total > depot.cabinets[c].limit) { return false }
-  }
-
-  true
+  room_by_place(depot, schedule).all(room => room >= 0)
 }
 
 pub spec fn squared_load(depot: Depot, schedule: Schedule, t: Int) -> Int {

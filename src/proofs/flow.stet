@@ -4,14 +4,7 @@ part of flow
 // No list is longer than this and no need is larger, so sums of a few such numbers can't overflow.
 const max_size = 1 << 56
 
-// These four have all of the multiplying and dividing in the outlets' numbers.
-spec fn outlet_count(depot: Depot) -> Int {
-  opaque
-
-  claim result >= depot.slots.size
-
-  (depot.cabinets.size + 1) * depot.slots.size
-}
+spec fn outlet_count(depot: Depot) -> Int { depot.slots.size + depot.places.all.size }
 
 spec fn slot_at(depot: Depot, outlet: Int) -> Int {
   opaque
@@ -19,51 +12,17 @@ spec fn slot_at(depot: Depot, outlet: Int) -> Int {
   claim if outlet < depot.slots.size { result == outlet }
   claim if 0 <= outlet < outlet_count(depot) { 0 <= result < depot.slots.size }
 
-  if outlet < depot.slots.size or depot.slots.is_empty() {
-    outlet
-  } else {
-    outlet % depot.slots.size
-  }
+  if depot.places.all.get(outlet - depot.slots.size) is some(place) { place.slot } else { outlet }
 }
 
-spec fn cabinet_at(depot: Depot, outlet: Int) -> Int {
-  opaque
-
-  claim if depot.slots.size <= outlet < outlet_count(depot) {
-    0 <= result < depot.cabinets.size
-      and outlet == (result + 1) * depot.slots.size + slot_at(depot, outlet)
-  }
-
-  if depot.slots.is_empty() { 0 } else { outlet / depot.slots.size - 1 }
-}
-
-spec fn first_outlet(depot: Depot, c: Int) -> Int {
-  opaque
-
-  claim if 0 <= c < depot.cabinets.size {
-    depot.slots.size <= result <= outlet_count(depot) - depot.slots.size
-      and every outlet in result..result + depot.slots.size {
-        slot_at(depot, outlet) == outlet - result and cabinet_at(depot, outlet) == c
-      }
-  }
-
-  (c + 1) * depot.slots.size
-}
-
-// Each cabinet's outlets start where those before them end.
-proof fn outlets_follow_on(depot: Depot, c: Int) {
-  claim first_outlet(depot, 0) == depot.slots.size
-  claim first_outlet(depot, c + 1) == first_outlet(depot, c) + depot.slots.size
-  claim first_outlet(depot, depot.cabinets.size) == outlet_count(depot)
-}
-
-// What's added to a slot to get the bus's own outlet there.
-spec fn offset(depot: Depot, bus: depot.Bus) -> Int {
-  if bus.cabinet is some(c) { first_outlet(depot, c) } else { 0 }
+// What's added to a slot of bus b's stay to get its own outlet there.
+spec fn offset(depot: Depot, b: Int) -> Int {
+  bus = depot.buses.get(b) else return 0
+  if bus.cabinet is none { 0 } else { depot.slots.size + depot.places.starts[b] - bus.arrival }
 }
 
 spec fn is_own_outlet(depot: Depot, b: Int, outlet: Int) -> Bool {
-  depot.buses.get(b) is some(bus) and bus.arrival <= outlet - offset(depot, bus) < bus.departure
+  depot.buses.get(b) is some(bus) and bus.arrival <= outlet - offset(depot, b) < bus.departure
 }
 
 // The outlet is the bus's own, or the slot's, at some time in its stay.
@@ -115,7 +74,7 @@ spec fn neighbors(depot: Depot, node: Int) -> [Int] {
 
   count = depot.buses.size
   if depot.buses.get(node) is some(bus) {
-    first = count + offset(depot, bus)
+    first = count + offset(depot, node)
     return range_list(first + bus.arrival, first + bus.departure)
   }
 
@@ -151,25 +110,13 @@ spec fn Network.is_open(self, from: Int, to: Int) -> Bool {
 
 spec fn are_spares(spare: [Int], depot: Depot, plan: Schedule, ceilings: [Int]) -> Bool {
   count = depot.buses.size
-  spare.size == count + outlet_count(depot) and are_first_spares(spare, depot, plan, ceilings)
-}
-
-// The list has all of the buses and slots, and perhaps only some of the cabinets' outlets.
-spec fn are_first_spares(spare: [Int], depot: Depot, plan: Schedule, ceilings: [Int]) -> Bool {
-  count = depot.buses.size
   ceilings.size == depot.slots.size
-    and spare.size >= count + ceilings.size
+    and spare.size == count + outlet_count(depot)
     and (every b in 0..count { spare[b] == unmet(depot, plan, b) })
     and (every t, ceiling in ceilings { spare[count + t] == ceiling - charging(depot, plan, t) })
     and every node in count + ceilings.size..spare.size {
-      spare[node]
-        == cabinet_room(depot, plan, cabinet_at(depot, node - count), slot_at(depot, node - count))
+      spare[node] == schedule.room_at(depot, plan, node - count - ceilings.size)
     }
-}
-
-spec fn cabinet_room(depot: Depot, plan: Schedule, c: Int, t: Int) -> Int {
-  cabinet = depot.cabinets.get(c) else return 0
-  cabinet.limit - schedule.cabinet_charging(depot, plan, c, t)
 }
 
 // No bus is overcharged, and no outlet is overloaded. That's only untrue partway along a path.
@@ -182,13 +129,6 @@ proof fn no_cabinet_is_overloaded(network: Network) {
 
   spec depot = network.depot
   claim schedule.is_within_cabinets(depot, network.plan)
-
-  prove every c in 0..depot.cabinets.size {
-    every t in 0..depot.slots.size { cabinet_room(depot, network.plan, c, t) >= 0 }
-  } by {
-    prove network.spare[depot.buses.size + first_outlet(depot, c) + t]
-      == cabinet_room(depot, network.plan, c, t)
-  }
 }
 
 // Each step has room, and goes one deeper.
@@ -220,7 +160,7 @@ proof fn lists_every_link(depot: Depot, node: Int) {
     if are_linked(depot, node, next) { neighbors(depot, node).has(next) }
   } by {
     if depot.buses.get(node) is some(bus) {
-      prove neighbors(depot, node)[next - depot.buses.size - offset(depot, bus) - bus.arrival]
+      prove neighbors(depot, node)[next - depot.buses.size - offset(depot, node) - bus.arrival]
         == next
     }
   }
@@ -234,7 +174,7 @@ proof fn cut_has_no_room(network: Network, depths: [Int], b: Int, t: Int) {
 
   spec depot = network.depot
   spec slot = depot.buses.size + t
-  spec own = slot + offset(depot, depot.buses[b])
+  spec own = slot + offset(depot, b)
   spec power = power_at(depot, network.plan, b, t)
   claim if depths[b] != unreached and depths[own] == unreached {
     power == power_at(depot, network.bounds.high, b, t)
