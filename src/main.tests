@@ -498,3 +498,13 @@ test "with --table, a cabinet costs no memory for the slots in which it has no b
     expect (table_bytes(job) - with_one_set) / job.cabinets.size < job.slots.size / 2
   }
 }
+
+test "a spare that's parked on a cabinet shares its limit" with scenarios {
+  with_tool(() => {
+    rows = "spare,0,4,90,100,C1;E1,0,1,40,100,C1;E2,2,3,30,100,C1"
+    slots = "0,300,0;1,300,80;2,300,60;3,300,90"
+    run = run_job(rows, slots, "C1,60", "{table_options} --cabinets cabinets")
+    spare = "spare,0,20.0;spare,1,30.0;spare,2,20.0;spare,3,20.0;"
+    expect_table(run, "{spare}E1,0,40.0;E2,2,30.0;", "optimal: ")
+  })
+}

@@ -1,8 +1,11 @@
 #!/usr/bin/env python3
 """Checks the time and the memory that $PROGRAM takes on large jobs with cabinets."""
+import itertools
+import json
 import os
 import subprocess
 from collections import namedtuple
+from decimal import Decimal
 
 import audit
 import audit_table
@@ -60,5 +63,27 @@ def check_empty_cabinets():
             audit_table.audit_table(done.output, *audit.read_job(minutes, True))
 
 
+def top_ups(fleet, spare_cabinet):
+    """A month in slots of 10 minutes. Each bus tops up 8 times a day, and a spare never leaves."""
+    yield "spare", 0, 30 * 144, 100, 150, spare_cabinet
+    for day, b, visit in itertools.product(range(30), range(fleet), range(8)):
+        t = 144 * day + 36 + 12 * visit + b % 12
+        yield f"E{b}-{day}-{visit}", t, t + 2 + b % 2, 20 + b % 17, 150, "C0"
+
+
+def check_parked_spare():
+    for fleet, limit, options in [(300, 4160, []), (600, 30_000, ["--table"])]:
+        off = run(10, top_ups(fleet, ""), 30 * 144, [limit], *options)
+        on = run(10, top_ups(fleet, "C0"), 30 * 144, [limit], *options)
+        assert (off.code, on.code) == (0, 0), fleet
+        assert on.seconds < 3 * off.seconds, (fleet, on.seconds, off.seconds)
+        job = audit.read_job(10, True)
+        if options:
+            audit_table.audit_table(on.output, *job)
+        else:
+            audit.audit_schedule(json.loads(on.output, parse_float=Decimal), *job)
+
+
 if __name__ == "__main__":
     check_empty_cabinets()
+    check_parked_spare()
