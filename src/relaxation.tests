@@ -76,6 +76,46 @@ test "nor does a cabinet that has a thousand buses at once" {
   expect least_work(hourly(buses, List.filled(10, (9999, 0)), cabinets: [999])) < 1e6
 }
 
+// The work of the order that the solver would choose. A bad order is given up early.
+fn chosen_work(depot: Depot) -> F64 {
+  (problem, _) = formulate(depot)
+  edges = problem.arcs.filter_map(arc => if arc.to is :node(to) { (arc.from, to) } else { none })
+  var least = F64.infinity()
+  for _, order in reverse problem.orders {
+    if laplacian.Layout.within(least, edges, order) is some(layout) { least = layout.work() }
+  }
+
+  least
+}
+
+test "parked buses are about as little work on cabinets as off them" (seed: u32) {
+  set_time_limit(120s)
+
+  // Visits of a few slots, for all or part of each day, on cabinets that may be large or small.
+  var rng = random.new(seed), visits = List<depot.Bus>()
+  (days, day, cabinets) = (rng.between(4, 12), rng.between(20, 60), [1, 1, 2, 10][rng.below(4)])
+  (longest, open) = (rng.between(1, 8), if rng.chance(0.3) { day } else { rng.between(10, day) })
+  slots = List.filled(days * day + longest, (9999, 0))
+  for _ in 0..days * open * rng.between(1, 15) {
+    arrival = rng.below(days) * day + rng.below(open)
+    visits.push(bus(arrival, arrival + rng.between(1, longest), 5, 9, rng.below(cabinets)))
+  }
+
+  // A few spares, which stay throughout, or relieve each other after a day or more.
+  var spares = List<depot.Bus>()
+  for _ in 0..rng.between(1, 3) {
+    (stay, cabinet) = (rng.between(day, 2 * slots.size), rng.below(cabinets))
+    for turn in 0..slots.size.ceil_div(stay) {
+      spares.push(bus(turn * stay, min((turn + 1) * stay + 1, slots.size), 5, 9, cabinet))
+    }
+  }
+
+  limits = List.filled(cabinets, 99)
+  unplugged = spares.map(spare => depot.Bus { ..spare, cabinet: none })
+  expect chosen_work(hourly(visits + spares, slots, limits))
+    <= 3.0 * chosen_work(hourly(visits + unplugged, slots, limits))
+}
+
 // What the solver allocates before its first iteration, for each bus, slot and power in the job.
 fn setup_bytes(depot: Depot) -> Int {
   size = depot.slots.size + depot.buses.sum(each_bus => 1 + each_bus.stay())
