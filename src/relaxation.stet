@@ -87,48 +87,68 @@ fn formulate(depot: Depot) -> (Problem, List<(Size, Size)>) {
 // Eliminating it after them links it to the other buses there, which is cheap if they're few. So
 // each order divides the stays into short and long at a different length.
 fn elimination_orders(depot: Depot) -> List<List<Size>> {
-  spells = spells_by_outlet(depot)
+  stays = cabinet_stays(depot)
   var orders = List<List<Size>>(), longest_short_stay = depot.slots.size
   loop {
+    var spells = List.filled(depot.outlet_count(), Spell {})
+    short_stays = stays.filter(stay => stay.slots <= longest_short_stay)
+    mark_spells(edit spells, short_stays, longest_short_stay)
     orders.push_unique(elimination_order(depot, spells, longest_short_stay))
     if longest_short_stay == 0 { return orders }
     longest_short_stay /= 4
   }
 }
 
-// Stays that overlap on one cabinet are linked through it. So a spell of them, from one moment
-// when it has no bus until the next, is eliminated as if it were one stay.
-type Spell { slots: Size = 0, buses: Size = 0 }
+// Short stays that overlap on one cabinet are linked through it, so a spell of them is treated as a
+// whole. A long stay is in no spell, or one parked bus would make all of its cabinet's stays long.
+type Spell { slots: Size = 0, buses: Size = 0, longest_stay: Size = 0 }
 
-// Returns the spell that each of the cabinets' outlets is in. Any other outlet's is empty.
-fn spells_by_outlet(depot: Depot) -> List<Spell> {
-  var stays = List<(Size, Size)>()
+// It's then cheaper to eliminate the buses before the cabinet's outlets than after them.
+fn Spell.is_crowded(self) -> Bool { @buses > @slots }
+
+// A stay on a cabinet, whose outlets start at `first`.
+type Stay { first: Size, slots: Size }
+
+// They're in order of their first outlets.
+fn cabinet_stays(depot: Depot) -> List<Stay> {
+  var stays = List<Stay>()
   for b, bus in depot.buses {
     if bus.cabinet is none or bus.stay() == 0 { continue }
-    first = depot.outlet(b, bus.arrival)
-    stays.push((first, first + bus.stay()))
+    stays.push(Stay { first: depot.outlet(b, bus.arrival), slots: bus.stay() })
   }
 
-  stays.sort()
-  var spells = List.filled(depot.outlet_count(), Spell {}), next = 0
-  while stays.get(next) is some((start, _)) {
-    var end = start + 1, buses = 0
-    while stays.get(next) is some((arrival, departure)) and arrival < end {
-      end = max(end, departure)
-      buses += 1
+  stays.sort_by_int(stay => stay.first)
+  stays
+}
+
+// Marks each outlet of these stays with its spell. A few buses that relieve each other can make a
+// long spell too, so one is formed again without any stays that are far longer than its usual one.
+fn mark_spells(edit spells: [Spell], stays: [Stay], longest_short_spell: Size) {
+  var next = 0
+  while stays.get(next) is some(opening) {
+    var end = opening.first + 1, members = List<Stay>()
+    while stays.get(next) is some(stay) and stay.first < end {
+      end = max(end, stay.first + stay.slots)
+      members.push(stay)
       next += 1
     }
 
-    for outlet in start..end { spells[outlet] = Spell { slots: end - start, buses } }
+    lengths = members.map(stay => stay.slots).sorted()
+    (usual, longest_stay) = (lengths[lengths.size / 2], lengths[lengths.size - 1])
+    spell = Spell { slots: end - opening.first, buses: members.size, longest_stay }
+    if spell.slots > longest_short_spell and longest_stay > 4 * usual {
+      mark_spells(edit spells, members.filter(stay => stay.slots <= 4 * usual), longest_short_spell)
+    } else {
+      for outlet in opening.first..end { spells[outlet] = spell }
+    }
   }
-
-  spells
 }
 
 // The stages of an order of elimination.
-// - A cabinet's outlets come before its buses, unless the spell has more buses than slots.
-// - The short stays come next, a cabinet at a time.
-// - Then the slots go by in order, with each long stay as it ends.
+// - A cabinet's outlets come before its buses, unless the spell is crowded.
+// - The short stays come next, a cabinet at a time, and then the outlets of the crowded spells.
+// - Then the slots go by in order, with each long stay as it ends. What's left of a long spell goes
+//   by with them: its outlets if it's crowded, and otherwise its buses.
 // An outlet with no headroom has no arcs, and comes early so that it doesn't split the others'
 // runs.
 type Stage = cabinets | short_stays | crowded_cabinets | slots
@@ -145,13 +165,14 @@ fn elimination_order(depot: Depot, spells: [Spell], longest_short_stay: Size) ->
 // Returns a node's stage, and the cabinet and the time that order it within that stage.
 fn turn(depot: Depot, spells: [Spell], longest_short_stay: Size, node: Size) -> (Stage, Int, Int) {
   if depot.buses.get(node) is some(bus) {
-    length = if bus.stay() == 0 {
-      0
+    is_short = if bus.cabinet is none or bus.stay() == 0 {
+      bus.stay() <= longest_short_stay
     } else {
-      max(bus.stay(), spells[depot.outlet(node, bus.arrival)].slots)
+      spell = spells[depot.outlet(node, bus.arrival)]
+      bus.stay() <= spell.longest_stay and (spell.is_crowded() or spell.slots <= longest_short_stay)
     }
 
-    if length > longest_short_stay { return (:slots, 0, bus.departure) }
+    if not is_short { return (:slots, 0, bus.departure) }
     return (:short_stays, bus.cabinet else 0, bus.departure)
   }
 
@@ -162,6 +183,7 @@ fn turn(depot: Depot, spells: [Spell], longest_short_stay: Size, node: Size) -> 
     return (if has_headroom { :slots } else { :short_stays }, 0, t)
   }
 
-  is_crowded = has_headroom and spells[outlet].buses > spells[outlet].slots
-  (if is_crowded { :crowded_cabinets } else { :cabinets }, 0, 0)
+  spell = spells[outlet]
+  if not has_headroom or not spell.is_crowded() { return (:cabinets, 0, 0) }
+  if spell.slots > longest_short_stay { (:slots, 0, t) } else { (:crowded_cabinets, 0, 0) }
 }

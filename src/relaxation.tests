@@ -76,7 +76,8 @@ test "nor does a cabinet that has a thousand buses at once" {
   expect least_work(hourly(buses, List.filled(10, (9999, 0)), cabinets: [999])) < 1e6
 }
 
-// The work of the order that the solver would choose. A bad order is given up early.
+// The work of an iteration, in the order that the solver would choose. Apart from the linear
+// system, each arc takes longer than 100 of those units.
 fn chosen_work(depot: Depot) -> F64 {
   (problem, _) = formulate(depot)
   edges = problem.arcs.filter_map(arc => if arc.to is :node(to) { (arc.from, to) } else { none })
@@ -85,12 +86,11 @@ fn chosen_work(depot: Depot) -> F64 {
     if laplacian.Layout.within(least, edges, order) is some(layout) { least = layout.work() }
   }
 
-  least
+  least + 100.0 * F64(problem.arcs.size)
 }
 
-test "parked buses are about as little work on cabinets as off them" (seed: u32) {
-  set_time_limit(120s)
-
+// Returns how many times the work it is to have a depot's spares on its cabinets.
+fn cost_of_parking(seed: Int) -> F64 {
   // Visits of a few slots, for all or part of each day, on cabinets that may be large or small.
   var rng = random.new(seed), visits = List<depot.Bus>()
   (days, day, cabinets) = (rng.between(4, 12), rng.between(20, 60), [1, 1, 2, 10][rng.below(4)])
@@ -112,8 +112,17 @@ test "parked buses are about as little work on cabinets as off them" (seed: u32)
 
   limits = List.filled(cabinets, 99)
   unplugged = spares.map(spare => depot.Bus { ..spare, cabinet: none })
-  expect chosen_work(hourly(visits + spares, slots, limits))
-    <= 3.0 * chosen_work(hourly(visits + unplugged, slots, limits))
+  chosen_work(hourly(visits + spares, slots, limits))
+    / chosen_work(hourly(visits + unplugged, slots, limits))
+}
+
+test "parked buses are about as little work on cabinets as off them" (seed: u32) {
+  set_time_limit(120s)
+  expect cost_of_parking(seed) <= 3.0
+}
+
+test "so are spares that relieve each other, after little more than a day's visits" {
+  expect cost_of_parking(each(4029, 4652, 5891)) <= 3.0
 }
 
 // What the solver allocates before its first iteration, for each bus, slot and power in the job.
