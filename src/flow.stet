@@ -27,7 +27,9 @@ pub fn is_marked(depot: Depot, marks: [Bool], b: Size, t: Size) -> Bool {
   proved require b < depot.buses.size and depot.buses[b].arrival <= t < depot.buses[b].departure
   claim result == has_mark(depot, marks, b, t)
 
-  depot.buses[b].cabinet is not none and marks.get(depot.place(b, t)) == true
+  not marks.is_empty()
+    and depot.buses[b].cabinet is not none
+    and marks.get(depot.place(b, t)) == true
 }
 
 pub spec fn are_chargers(bounds: Bounds, depot: Depot) -> Bool {

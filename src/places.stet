@@ -17,8 +17,10 @@ pub type Places { pub readonly all: List<Place>, pub readonly starts: List<Size>
   }
 
 pub fn Places.new(buses: [Bus]) -> Places {
-  var order = List.filled_by(buses.size, b => Size(b))
-  order.sort_by(b => (buses[b].cabinet else 0, buses[b].arrival))
+  // These sorts are stable, and together much faster than one by a pair.
+  var order = List.filled_by(buses.size, b => Size(b)).filter(b => buses[b].cabinet is not none)
+  order.sort_by_int(b => buses[b].arrival)
+  order.sort_by_int(b => buses[b].cabinet else 0)
 
   var all = List<Place>(), starts = List.filled(buses.size, Size(0))
   for b in order {

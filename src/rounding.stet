@@ -128,14 +128,14 @@ fn settled(depot: Depot, relaxed: Relaxed) -> List<List<F64>> {
 
   var power = copy relaxed.power
   for b, bus in depot.buses {
-    levels = if bus.cabinet is none {
-      relaxed.slot_levels[bus.arrival..]
-    } else {
-      relaxed.cabinet_levels[depot.places.starts[b]..]
-    }
-
     for k, watts in relaxed.power[b] {
-      if tier(levels[k]) != tier(relaxed.bus_levels[b]) { power[b][k] = watts.round() }
+      level = if bus.cabinet is none {
+        relaxed.slot_levels[bus.arrival + k]
+      } else {
+        relaxed.cabinet_levels[depot.place(b, bus.arrival + k)]
+      }
+
+      if tier(level) != tier(relaxed.bus_levels[b]) { power[b][k] = watts.round() }
     }
   }
 
