@@ -126,7 +126,10 @@ fn discounts(depot: Depot, b: Size, prices: Prices) -> i128 {
   bus = depot.buses[b]
   var sum: i128 = 0
   for t in bus.arrival..bus.departure {
+    invariant sum == duality.discounts(own_prices, bus.arrival, t, prices.buses[b])
+
     surcharge = if bus.cabinet is none { 0 } else { prices.surcharges[depot.place(b, t)] }
+    prove duality.at(own_prices, t) == prices.slots[t] + surcharge
     sum += max(i128(prices.buses[b]) - prices.slots[t] - surcharge, 0)
   }
 
@@ -137,7 +140,10 @@ fn most_surcharges(depot: Depot, surcharges: [Int]) -> i128 {
   claim result == duality.most_surcharges(depot, depot.as_table(surcharges), depot.cabinets.size)
 
   var sum: i128 = 0
+  proof duality.places_have_every_surcharge(depot, surcharges)
   for p, place in depot.places.all {
+    invariant sum == duality.surcharges_in_places(depot, surcharges, p)
+
     sum += i128(surcharges[p]) * depot.cabinets[place.cabinet].limit
   }
 

@@ -132,6 +132,10 @@ pub fn other_slot_count(depot: Depot, b: Size, group: Bottleneck) -> Int {
 
   var count = 0
   for t in depot.buses[b].arrival..depot.buses[b].departure {
+    invariant count == range_list(depot.buses[b].arrival, t)
+      .count(u => is_other_slot(depot, depot.buses[b], group, u))
+
+    proof marks_are_full_cabinets(depot, group, b, t)
     if not group.has_slot[t] and not flow.is_marked(depot, group.has_cabinet, b, t) { count += 1 }
   }
 

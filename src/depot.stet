@@ -43,6 +43,7 @@ pub data Depot {
     every bus in buses { bus.departure <= slots.size },
     every bus in buses { bus.cabinet is not some(c) or c < cabinets.size },
     every place in places.all { place.cabinet < cabinets.size and place.slot < slots.size },
+    places.starts.size == buses.size,
     places.are_for(buses)
 
 // The number of slots that the bus spends at the depot.
@@ -84,8 +85,66 @@ pub fn Depot.cabinet_table<T: Copy>(self, value: T) -> List<List<T>> {
   @cabinets.map(_ => List.filled(@slots.size, value))
 }
 
-// The place of bus b's cabinet in slot t. The bus has to be on a cabinet, and there in that slot.
-pub fn Depot.place(self, b: Size, t: Size) -> Size { @places.starts[b] + t - @buses[b].arrival }
+// The place of bus b's cabinet in slot t.
+pub fn Depot.place(self, b: Size, t: Size) -> Size {
+  require b < @buses.size and @buses[b].cabinet is not none
+  require @buses[b].arrival <= t < @buses[b].departure
+  claim result < @places.all.size and result == @places.starts[b] + t - @buses[b].arrival
+  claim @buses[b].cabinet is some(c) and @places.find(c, t) == result
+  claim never panics
+
+  proof own_places(self, b)
+  prove @places.all[@places.starts[b] + t - @buses[b].arrival].slot == t
+  @places.starts[b] + t - @buses[b].arrival
+}
+
+pub fn Depot.limit_by_place(self) -> List<Int> {
+  claim result.size == @places.all.size
+  claim every p, place in @places.all { result[p] == @cabinets[place.cabinet].limit }
+  claim never panics
+
+  var limits = List<Int>()
+  for place in @places.all { limits.push(@cabinets[place.cabinet].limit) }
+  limits
+}
+
+// Place p is bus b's own, in some slot of its stay.
+pub spec fn Depot.is_own_place(self, b: Int, p: Int) -> Bool {
+  @buses.get(b) is some(bus) and bus.cabinet is not none and 0 <= p - @places.starts[b] < bus.stay()
+}
+
+// A bus's own places are just those of its cabinet during its stay.
+pub proof fn own_places(depot: Depot, b: Int) {
+  require 0 <= b < depot.buses.size
+
+  spec bus = depot.buses[b]
+  spec start = depot.places.starts[b]
+  claim if bus.cabinet is not none and bus.stay() > 0 {
+    start + bus.stay() <= depot.places.all.size
+  } by {
+    prove depot.places.all.get(start + (bus.stay() - 1)) is not none
+  }
+
+  claim every p, place in depot.places.all {
+    if depot.is_own_place(b, p) {
+      bus.is_on(place.cabinet) and place.slot == bus.arrival + p - start
+    } else {
+      not (bus.is_on(place.cabinet) and bus.arrival <= place.slot < bus.departure)
+    }
+  } by {
+    prove if depot.is_own_place(b, p) {
+      depot.places.all.get(start + (p - start)) is some(own)
+        and bus.is_on(own.cabinet)
+        and own.slot == bus.arrival + (p - start)
+    }
+
+    prove if bus.is_on(place.cabinet) and bus.arrival <= place.slot < bus.departure {
+      depot.places.all.get(start + (place.slot - bus.arrival)) is some(own)
+        and own.cabinet == place.cabinet
+        and own.slot == place.slot
+    }
+  }
+}
 
 // What a list by place has for cabinet c in slot t. It's 0 where the cabinet has no bus.
 pub spec fn Depot.value_at(self, values: [Int], c: Int, t: Int) -> Int {
@@ -94,6 +153,13 @@ pub spec fn Depot.value_at(self, values: [Int], c: Int, t: Int) -> Int {
 }
 
 pub spec fn Depot.as_table(self, values: [Int]) -> [List<Int>] {
+  opaque
+
+  claim @is_cabinet_table(result)
+  claim every c, row in result {
+    every t, value in row { value == @value_at(values, c, t) }
+  }
+
   range_list(0, @cabinets.size)
     .map(c => range_list(0, @slots.size).map(t => @value_at(values, c, t)))
 }

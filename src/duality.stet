@@ -43,6 +43,58 @@ pub spec fn surcharges_on_limit(depot: Depot, surcharges: [List<Int>], c: Int, e
   range_list(0, end).sum(t => surcharge(surcharges, c, t) * cabinet.limit)
 }
 
+// The surcharges on the whole limits in the first `count` places, from a list by place.
+pub spec fn surcharges_in_places(depot: Depot, surcharges: [Int], count: Int) -> Int {
+  range_list(0, count).sum(p => {
+    if depot.places.all.get(p) is some(place)
+        and depot.cabinets.get(place.cabinet) is some(cabinet) {
+      at(surcharges, p) * cabinet.limit
+    } else {
+      0
+    }
+  })
+}
+
+// Surcharges add up the same by place as over the whole table.
+pub proof fn places_have_every_surcharge(depot: Depot, surcharges: [Int]) {
+  claim most_surcharges(depot, depot.as_table(surcharges), depot.cabinets.size)
+    == surcharges_in_places(depot, surcharges, depot.places.all.size)
+
+  surcharges_before(depot, surcharges, depot.cabinets.size, 0, depot.places.all.size)
+}
+
+// The first `count` places are those that come before cabinet c in slot t.
+proof fn surcharges_before(depot: Depot, surcharges: [Int], c: Int, t: Int, count: Int) {
+  require 0 <= c <= depot.cabinets.size,
+    0 <= t <= depot.slots.size,
+    t == 0 or c < depot.cabinets.size
+  require 0 <= count <= depot.places.all.size
+  require every p, place in depot.places.all {
+    (p < count) == (place.cabinet < c or (place.cabinet == c and place.slot < t))
+  }
+
+  decreases (c, t)
+
+  spec rows = depot.as_table(surcharges)
+  claim most_surcharges(depot, rows, c) + surcharges_on_limit(depot, rows, c, t)
+    == surcharges_in_places(depot, surcharges, count)
+
+  if t > 0 {
+    prove surcharge(rows, c, t - 1) == depot.value_at(surcharges, c, t - 1)
+    if depot.places.find(c, t - 1) is some(p) {
+      prove depot.places.all[count - 1].cabinet <= c
+      prove p == count - 1
+      surcharges_before(depot, surcharges, c, t - 1, count - 1)
+    } else {
+      surcharges_before(depot, surcharges, c, t - 1, count)
+    }
+  } else if c > 0 {
+    surcharges_before(depot, surcharges, c - 1, depot.slots.size, count)
+  } else {
+    prove count == 0 or depot.places.all[0].cabinet < 0
+  }
+}
+
 // The least that bus b could pay for its energy.
 pub spec fn least_bill(
   depot: Depot,

@@ -186,7 +186,9 @@ fn Network.bottleneck(self, depths: [Int]) -> Bottleneck? {
   prove every b in 0..count {
     every t in 0..@depot.slots.size { is_stuck(found, @depot, @plan, @bounds, b, t) }
   } by {
-    cut_has_no_room(self, depths, b, t)
+    if @depot.buses[b].arrival <= t < @depot.buses[b].departure {
+      cut_has_no_room(self, depths, b, t)
+    }
   }
 
   found
@@ -194,6 +196,23 @@ fn Network.bottleneck(self, depths: [Int]) -> Bottleneck? {
 
 // Marks each cabinet that was reached in a slot that wasn't.
 fn Network.full_cabinets(self, depths: [Int]) -> List<Bool> {
+  proved require @is_balanced() and @are_depths(depths)
+  claim result.size == @depot.places.all.size
+
+  spec first_cabinet = @depot.buses.size + @depot.slots.size
+  claim every p, place in @depot.places.all {
+    result[p]
+      == (depths[first_cabinet + p] != unreached
+        and depths[@depot.buses.size + place.slot] == unreached)
+  }
+
+  claim every p, is_full in result { not is_full or schedule.room_at(@depot, @plan, p) == 0 } by {
+    prove not is_full
+      or not @is_open(first_cabinet + p, @depot.buses.size + @depot.places.all[p].slot)
+  }
+
+  claim never panics
+
   count = @depot.buses.size
   List.filled_by(@depot.places.all.size, p => {
     depths[count + @depot.slots.size + p] != unreached

@@ -23,7 +23,15 @@ pub fn Places.new(buses: [Bus]) -> Places {
   order.sort_by_int(b => buses[b].cabinet else 0)
 
   var all = List<Place>(), starts = List.filled(buses.size, Size(0))
-  for b in order {
+  for i, b in order {
+    invariant every j, later in all {
+      every earlier in 0..j { all[earlier].is_before(later) }
+    }
+
+    invariant every place in all {
+      every j in i..order.size { place.cabinet <= (buses[order[j]].cabinet else 0) }
+    }
+
     bus = buses[b]
     cabinet = bus.cabinet else continue
 
@@ -31,7 +39,15 @@ pub fn Places.new(buses: [Bus]) -> Places {
     var end: Int = bus.arrival
     if all.last() is some(last) and last.cabinet == cabinet { end = max(end, last.slot + 1) }
     starts[b] = all.size - (end - bus.arrival)
-    for slot in end..bus.departure { all.push(Place { cabinet, slot }) }
+    for slot in end..bus.departure {
+      invariant every j, later in all {
+        every earlier in 0..j { all[earlier].is_before(later) }
+      }
+
+      invariant every place in all { place.is_before(Place { cabinet, slot }) }
+
+      all.push(Place { cabinet, slot })
+    }
   }
 
   Places { all, starts }

@@ -113,6 +113,9 @@ fn tier_totals(depot: Depot, relaxed: Relaxed, offset: F64) -> List<F64> {
 
 // Marks each cabinet in the slots whose tier is below its own.
 fn dear_cabinets(depot: Depot, relaxed: Relaxed) -> List<Bool> {
+  proved require has_levels(relaxed, depot)
+  claim never panics
+
   List.filled_by(depot.places.all.size, p => {
     tier(relaxed.cabinet_levels[p]) > tier(relaxed.slot_levels[depot.places.all[p].slot])
   })
@@ -162,7 +165,7 @@ fn rounded_down(depot: Depot, power: [List<F64>]) -> Schedule {
   claim never panics
 
   var plan = schedule.idle(depot), room = depot.slots.map(slot => slot.headroom())
-  var cabinet_room = depot.places.all.map(place => Int(depot.cabinets[place.cabinet].limit))
+  var cabinet_room = depot.limit_by_place()
   for b, bus in depot.buses {
     invariant is_within_chargers(depot, plan) and overcharges_none(depot, plan)
     invariant is_room_left(room, depot, plan) and is_cabinet_room_left(cabinet_room, depot, plan)
@@ -191,6 +194,7 @@ fn rounded_down(depot: Depot, power: [List<F64>]) -> Schedule {
     }
   }
 
+  proof schedule.only_places_matter(depot, plan)
   plan
 }
 

@@ -1,5 +1,5 @@
 // What a schedule is, which rules it has to meet, and what it costs.
-import ./depot { Bus, Depot }
+import ./depot { Bus, Depot, own_places }
 
 // `power[b][k]` is the watts that bus b draws in the kth slot of its stay. So a schedule has no way
 // to charge a bus that's away.
@@ -58,10 +58,16 @@ pub spec fn is_within_cabinets(depot: Depot, schedule: Schedule) -> Bool {
   }
 }
 
-// What the cabinet at place p could still give in that slot.
-pub spec fn room_at(depot: Depot, schedule: Schedule, p: Int) -> Int {
+// What the cabinet at place p could still give in that slot, once the first `count` buses have
+// drawn.
+pub spec fn room_after(depot: Depot, schedule: Schedule, count: Int, p: Int) -> Int {
   place = depot.places.all.get(p) else return 0
-  depot.cabinets[place.cabinet].limit - cabinet_charging(depot, schedule, place.cabinet, place.slot)
+  cabinet = depot.cabinets.get(place.cabinet) else return 0
+  cabinet.limit - drawn_from(depot, schedule, place.cabinet, count, place.slot)
+}
+
+pub spec fn room_at(depot: Depot, schedule: Schedule, p: Int) -> Int {
+  room_after(depot, schedule, depot.buses.size, p)
 }
 
 // There's a power for each bus in each slot of its stay.
@@ -223,6 +229,53 @@ pub proof fn partial_sums_are_less(depot: Depot, schedule: Schedule) {
   }
 }
 
+// A bus only takes from the room in its own places.
+proof fn one_more_at_places(depot: Depot, schedule: Schedule, b: Int) {
+  require has_shape(depot, schedule), 0 <= b < depot.buses.size
+  claim every p in 0..depot.places.all.size {
+    room_after(depot, schedule, b, p) - room_after(depot, schedule, b + 1, p)
+      == if depot.is_own_place(b, p) { schedule.power[b][p - depot.places.starts[b]] } else { 0 }
+  }
+
+  own_places(depot, b)
+}
+
+// Nothing is drawn from a cabinet where it has no place, so only its places can be overloaded.
+pub proof fn only_places_matter(depot: Depot, schedule: Schedule) {
+  require has_shape(depot, schedule)
+  claim is_within_cabinets(depot, schedule)
+    == every p in 0..depot.places.all.size { room_at(depot, schedule, p) >= 0 }
+
+  prove every c, cabinet in depot.cabinets {
+    every t in 0..depot.slots.size {
+      cabinet_charging(depot, schedule, c, t)
+        == if depot.places.find(c, t) is some(p) {
+          cabinet.limit - room_at(depot, schedule, p)
+        } else {
+          0
+        }
+    }
+  } by {
+    if depot.places.find(c, t) is none { nothing_is_drawn(depot, schedule, c, t, depot.buses.size) }
+  }
+}
+
+proof fn nothing_is_drawn(depot: Depot, schedule: Schedule, c: Int, t: Int, count: Int) {
+  require has_shape(depot, schedule), depot.places.find(c, t) is none, count <= depot.buses.size
+  decreases count
+  claim drawn_from(depot, schedule, c, count, t) == 0
+
+  if count > 0 {
+    nothing_is_drawn(depot, schedule, c, t, count - 1)
+    bus = depot.buses[count - 1]
+    prove if bus.is_on(c) and bus.arrival <= t < bus.departure {
+      depot.places.all.get(depot.places.starts[count - 1] + (t - bus.arrival)) is some(own)
+        and own.cabinet == c
+        and own.slot == t
+    }
+  }
+}
+
 // Returns what all of the buses draw in each slot.
 pub fn charging_by_slot(depot: Depot, schedule: Schedule) -> List<Int> {
   require schedule.power.size == depot.buses.size
@@ -280,10 +333,22 @@ pub fn room_by_place(depot: Depot, schedule: Schedule) -> List<Int> {
   claim result.size == depot.places.all.size
   claim every p, room in result { room == room_at(depot, schedule, p) }
 
-  var rooms = depot.places.all.map(place => Int(depot.cabinets[place.cabinet].limit))
+  var rooms = depot.limit_by_place()
   for b, bus in depot.buses {
+    invariant rooms.size == depot.places.all.size
+    invariant every p, room in rooms { room == room_after(depot, schedule, b, p) }
+
+    proof one_more_at_places(depot, schedule, b)
     if bus.cabinet is none { continue }
-    for k, power in schedule.power[b] { rooms[depot.places.starts[b] + k] -= power }
+    start = depot.places.starts[b]
+    for k, power in schedule.power[b] {
+      invariant rooms.size == depot.places.all.size
+      invariant every p, room in rooms {
+        room == room_after(depot, schedule, if start <= p < start + k { b + 1 } else { b }, p)
+      }
+
+      rooms[start + k] -= power
+    }
   }
 
   rooms
@@ -317,6 +382,7 @@ pub fn meets_rules(depot: Depot, schedule: Schedule) -> Bool {
     if totals[t] > slot.headroom() { return false }
   }
 
+  proof only_places_matter(depot, schedule)
   room_by_place(depot, schedule).all(room => room >= 0)
 }
 

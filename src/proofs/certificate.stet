@@ -19,6 +19,20 @@ spec fn as_surcharges(depot: Depot, group: Bottleneck) -> [List<Int>] {
   depot.as_table(as_prices(group.has_cabinet))
 }
 
+proof fn marks_are_full_cabinets(depot: Depot, group: Bottleneck, b: Int, t: Int) {
+  require 0 <= b < depot.buses.size, depot.buses[b].arrival <= t < depot.buses[b].departure
+
+  spec bus = depot.buses[b]
+  claim flow.has_mark(depot, group.has_cabinet, b, t)
+    == (bus.cabinet is some(c) and is_full_cabinet(depot, group, c, t))
+
+  prove if bus.cabinet is some(c) {
+    depot.places.all.get(depot.places.starts[b] + (t - bus.arrival)) is some(own)
+      and own.cabinet == c
+      and own.slot == t
+  }
+}
+
 proof fn discounts_count_slots(depot: Depot, b: Int, group: Bottleneck, end: Int) {
   require group.is_about(depot), 0 <= b < depot.buses.size, end <= depot.buses[b].departure
   decreases end
@@ -52,6 +66,8 @@ proof fn surcharges_are_limits(depot: Depot, group: Bottleneck) {
   require group.is_about(depot)
   claim duality.most_surcharges(depot, as_surcharges(depot, group), depot.cabinets.size)
     == cabinets_in(depot, group, depot.places.all.size)
+
+  duality.places_have_every_surcharge(depot, as_prices(group.has_cabinet))
 }
 
 spec fn fills(depot: Depot, plan: Schedule, group: Bottleneck) -> Bool {

@@ -129,6 +129,12 @@ proof fn no_cabinet_is_overloaded(network: Network) {
 
   spec depot = network.depot
   claim schedule.is_within_cabinets(depot, network.plan)
+
+  schedule.only_places_matter(depot, network.plan)
+  prove every p in 0..depot.places.all.size { schedule.room_at(depot, network.plan, p) >= 0 } by {
+    prove network.spare[depot.buses.size + depot.slots.size + p]
+      == schedule.room_at(depot, network.plan, p)
+  }
 }
 
 // Each step has room, and goes one deeper.
@@ -170,7 +176,7 @@ proof fn lists_every_link(depot: Depot, node: Int) {
 proof fn cut_has_no_room(network: Network, depths: [Int], b: Int, t: Int) {
   require network.are_depths(depths),
     0 <= b < network.depot.buses.size,
-    0 <= t < network.depot.slots.size
+    network.depot.buses[b].arrival <= t < network.depot.buses[b].departure
 
   spec depot = network.depot
   spec slot = depot.buses.size + t
