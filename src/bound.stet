@@ -129,7 +129,6 @@ fn discounts(depot: Depot, b: Size, prices: Prices) -> i128 {
     invariant sum == duality.discounts(own_prices, bus.arrival, t, prices.buses[b])
 
     surcharge = if bus.cabinet is none { 0 } else { prices.surcharges[depot.place(b, t)] }
-    prove duality.at(own_prices, t) == prices.slots[t] + surcharge
     sum += max(i128(prices.buses[b]) - prices.slots[t] - surcharge, 0)
   }
 

@@ -132,9 +132,6 @@ pub fn other_slot_count(depot: Depot, b: Size, group: Bottleneck) -> Int {
 
   var count = 0
   for t in depot.buses[b].arrival..depot.buses[b].departure {
-    invariant count == range_list(depot.buses[b].arrival, t)
-      .count(u => is_other_slot(depot, depot.buses[b], group, u))
-
     proof marks_are_full_cabinets(depot, group, b, t)
     if not group.has_slot[t] and not flow.is_marked(depot, group.has_cabinet, b, t) { count += 1 }
   }
@@ -160,8 +157,6 @@ pub fn check(depot: Depot, bottleneck: Bottleneck) -> Certificate? {
   }
 
   for p, place in depot.places.all {
-    invariant from_cabinets == cabinets_in(depot, bottleneck, p)
-
     if bottleneck.has_cabinet[p] { from_cabinets += depot.cabinets[place.cabinet].limit }
   }
 

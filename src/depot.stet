@@ -93,7 +93,6 @@ pub fn Depot.place(self, b: Size, t: Size) -> Size {
   claim @buses[b].cabinet is some(c) and @places.find(c, t) == result
   claim never panics
 
-  proof own_places(self, b)
   prove @places.all[@places.starts[b] + t - @buses[b].arrival].slot == t
   @places.starts[b] + t - @buses[b].arrival
 }
@@ -121,8 +120,6 @@ pub proof fn own_places(depot: Depot, b: Int) {
   spec start = depot.places.starts[b]
   claim if bus.cabinet is not none and bus.stay() > 0 {
     start + bus.stay() <= depot.places.all.size
-  } by {
-    prove depot.places.all.get(start + (bus.stay() - 1)) is not none
   }
 
   claim every p, place in depot.places.all {
@@ -130,18 +127,6 @@ pub proof fn own_places(depot: Depot, b: Int) {
       bus.is_on(place.cabinet) and place.slot == bus.arrival + p - start
     } else {
       not (bus.is_on(place.cabinet) and bus.arrival <= place.slot < bus.departure)
-    }
-  } by {
-    prove if depot.is_own_place(b, p) {
-      depot.places.all.get(start + (p - start)) is some(own)
-        and bus.is_on(own.cabinet)
-        and own.slot == bus.arrival + (p - start)
-    }
-
-    prove if bus.is_on(place.cabinet) and bus.arrival <= place.slot < bus.departure {
-      depot.places.all.get(start + (place.slot - bus.arrival)) is some(own)
-        and own.cabinet == place.cabinet
-        and own.slot == place.slot
     }
   }
 }

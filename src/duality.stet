@@ -82,16 +82,12 @@ proof fn surcharges_before(depot: Depot, surcharges: [Int], c: Int, t: Int, coun
   if t > 0 {
     prove surcharge(rows, c, t - 1) == depot.value_at(surcharges, c, t - 1)
     if depot.places.find(c, t - 1) is some(p) {
-      prove depot.places.all[count - 1].cabinet <= c
-      prove p == count - 1
       surcharges_before(depot, surcharges, c, t - 1, count - 1)
     } else {
       surcharges_before(depot, surcharges, c, t - 1, count)
     }
   } else if c > 0 {
     surcharges_before(depot, surcharges, c - 1, depot.slots.size, count)
-  } else {
-    prove count == 0 or depot.places.all[0].cabinet < 0
   }
 }
 

@@ -24,10 +24,6 @@ pub fn Places.new(buses: [Bus]) -> Places {
 
   var all = List<Place>(), starts = List.filled(buses.size, Size(0))
   for i, b in order {
-    invariant every j, later in all {
-      every earlier in 0..j { all[earlier].is_before(later) }
-    }
-
     invariant every place in all {
       every j in i..order.size { place.cabinet <= (buses[order[j]].cabinet else 0) }
     }
@@ -39,15 +35,7 @@ pub fn Places.new(buses: [Bus]) -> Places {
     var end: Int = bus.arrival
     if all.last() is some(last) and last.cabinet == cabinet { end = max(end, last.slot + 1) }
     starts[b] = all.size - (end - bus.arrival)
-    for slot in end..bus.departure {
-      invariant every j, later in all {
-        every earlier in 0..j { all[earlier].is_before(later) }
-      }
-
-      invariant every place in all { place.is_before(Place { cabinet, slot }) }
-
-      all.push(Place { cabinet, slot })
-    }
+    for slot in end..bus.departure { all.push(Place { cabinet, slot }) }
   }
 
   Places { all, starts }

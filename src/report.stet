@@ -217,7 +217,6 @@ fn full_cabinets(depot: Depot, group: Bottleneck) -> List<FullCabinet> {
 
   var rows = List<FullCabinet>()
   for p, place in depot.places.all {
-    invariant are_cabinet_rows(rows, members(group.has_cabinet, p), depot)
     invariant rows.sum(row => row.limit_kw.units) == certificate.cabinets_in(depot, group, p)
 
     if not group.has_cabinet[p] { continue }

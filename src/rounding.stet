@@ -63,8 +63,6 @@ pub fn round(depot: Depot, relaxed: Relaxed) -> Schedule {
     _ = fill(depot, edit plan, only_held(depot, nearby), slot_totals(depot, power))
   }
 
-  prove flow.is_between(depot, plan, nearby)
-
   // The loads in a tier are all within a watt of it. Raising them a watt at a time fills the
   // cheapest places first.
   if fill(depot, edit plan, nearby, tier_totals(depot, relaxed, -1.0)) { return plan }

@@ -308,16 +308,8 @@ pub fn charging_by_cabinet(depot: Depot, schedule: Schedule) -> List<List<Int>> 
 
   var totals = depot.cabinet_table(0)
   for b, bus in depot.buses {
-    invariant depot.is_cabinet_table(totals)
     invariant every c, row in totals {
       every t, total in row { total == drawn_from(depot, schedule, c, b, t) }
-    }
-
-    prove every c, row in totals {
-      every t, total in row {
-        drawn_from(depot, schedule, c, b + 1, t)
-          == total + if bus.is_on(c) { draw(bus, schedule.power[b], t) } else { 0 }
-      }
     }
 
     if bus.cabinet is some(c) { add_row(edit totals[c], bus, schedule.power[b]) }

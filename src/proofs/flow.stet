@@ -131,10 +131,6 @@ proof fn no_cabinet_is_overloaded(network: Network) {
   claim schedule.is_within_cabinets(depot, network.plan)
 
   schedule.only_places_matter(depot, network.plan)
-  prove every p in 0..depot.places.all.size { schedule.room_at(depot, network.plan, p) >= 0 } by {
-    prove network.spare[depot.buses.size + depot.slots.size + p]
-      == schedule.room_at(depot, network.plan, p)
-  }
 }
 
 // Each step has room, and goes one deeper.
