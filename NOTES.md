@@ -6,6 +6,10 @@
   rule about commas would read that, but rule 9 forbids it. For now a header of several lines is
   also refused if the file's lines that have commas all have the same number: enough for the needed
   columns and one more, but fewer than there are between the header's cells.
+- Should a table be the very flattest when the other load isn't in tenths? Slots whose loads round
+  up to the same tenth count as tied, and the solver's float noise picks among them. So a change in
+  the solver can move such a table's cost up or down, by about one part in 100 million. Breaking
+  those ties exactly would slow ordinary tables, so for now the summary's gap just includes it.
 
 ## Rules that must always hold
 1. Every bus leaves with its full energy, by the numbers that are printed.
@@ -27,6 +31,7 @@
 - Columns are found by name, in any order and any case. Other columns, blank lines and spaces around
   a cell are ignored. A line of only spaces or tabs is blank, but one with a comma is a row.
 - A row runs over more than one line if a cell has a line feed or a carriage return in it.
+- `--table` may be given twice, since it has no value.
 - A file is refused if it repeats a column that's needed.
 - Cabinets' names match exactly, case included, apart from surrounding spaces. A cabinet with an
   empty or repeated name is refused, and so is a bus whose cabinet isn't listed.
