@@ -89,6 +89,7 @@ fn schedule_report(depot: Depot, solved: Solved) -> ScheduleReport {
   proved require solved.prices.are_for(depot)
   claim result.shows(depot, solved.schedule) and result.has_prices(depot, solved.prices)
   claim result.sum_of_squares_w2 == solved.cost and result.lower_bound_w2 == solved.lower_bound
+  claim if solved.is_right_for(depot) { result.is_true_of(depot) }
 
   var buses = List<BusPower>(), slots = List<SlotLoad>()
   for b, bus in depot.buses {
