@@ -508,3 +508,83 @@ test "a spare that's parked on a cabinet shares its limit" with scenarios {
     expect_table(run, "{spare}E1,0,40.0;E2,2,30.0;", "optimal: ")
   })
 }
+
+test "one bus that needs finer powers leaves the whole depot without a table" with scenarios {
+  with_tool(() => {
+    slots = List.filled_by(8, t => "{t},300,0").join(";")
+    expect run_job("E1,0,2,50,100,;V7,0,8,58.5,7.36,", slots, "", table_options) == no_table("V7")
+  })
+}
+
+test "a table keeps the feeder's capacity when the other load isn't in tenths" with scenarios {
+  with_tool(() => {
+    run = run_job("V7,0,3,15,7.36,", "0,300,0;1,6.1,1.03;2,300,100", "", table_options)
+    expect_table(run, "V7,0,7.3;V7,1,5.0;V7,2,2.7;", "rounded: ")
+  })
+}
+
+test "a job that only fits in fractions of a watt gets a certificate" with scenarios {
+  with_tool(() => {
+    rows = "E1,0,1,100,150,;E2,0,1,100,150,;E3,0,1,100,150,"
+    run = run_job(rows, "0,400,0", "", "--slot-minutes 45")
+    summary =
+      "3 buses need 300.000 kWh, which can't be shared out in time with powers in whole watts"
+    expect_certificate(run, summary, """
+      "slot_minutes": 45, "needed_kw_slots": 400.002, "from_chargers_kw_slots": 0.000,
+      "from_feeder_kw_slots": 400.000, "shortfall_kw_slots": 0.002,
+      "buses": [
+        \{"bus": "E1", "needed_kw_slots": 133.334, "charger_kw": 150.000, "other_slots": 0},
+        \{"bus": "E2", "needed_kw_slots": 133.334, "charger_kw": 150.000, "other_slots": 0},
+        \{"bus": "E3", "needed_kw_slots": 133.334, "charger_kw": 150.000, "other_slots": 0}],
+      "full_slots": [\{"slot": 0, "headroom_kw": 400.000}]
+      """)
+  })
+}
+
+test "the feeder's capacity doesn't limit export" with scenarios {
+  with_tool(() => {
+    run = run_job("E1,0,3,60,100,", "0,10,-90;1,10,-70;2,10,5", "", table_options)
+    expect_table(run, "E1,0,40.0;E1,1,20.0;E1,2,0.0;", "optimal: ")
+  })
+}
+
+test "a spreadsheet's export gets a table, and a name like a formula is kept" with scenarios {
+  with_tool(() => {
+    header = "\u{feff}Charger_kW, BUS ,route,energy_kwh,departure_slot,arrival_slot,cabinet"
+    write_file("buses", "{header}\r\n \t\r\n1e2, =1+1 ,7,60.0000,2,0,\r\n")
+    write_file("site", "other_load_kw,Slot,capacity_kw\r\n30,0,100\r\n\r\n10,1,100\r\n")
+    run = run_command("buses site {table_options} --table")
+    expect_table(run, "=1+1,0,20.0;=1+1,1,40.0;", "optimal: ")
+  })
+}
+
+test "a stay of no slots gets a certificate if the bus needs any energy" with scenarios {
+  with_tool(() => {
+    run = run_job("E1,0,2,50,100,;E2,1,1,5,100,", "0,300,0;1,300,0", "")
+    summary = "1 bus needs 5.000 kWh, and can get at most 0.000 kWh in time"
+    expect_certificate(run, summary, """
+      "slot_minutes": 60, "needed_kw_slots": 5.000, "from_chargers_kw_slots": 0.000,
+      "from_cabinets_kw_slots": 0.000, "from_feeder_kw_slots": 0.000, "shortfall_kw_slots": 5.000,
+      "buses": [\{"bus": "E2", "needed_kw_slots": 5.000, "charger_kw": 100.000, "other_slots": 0}],
+      "full_slots": [],
+      "full_cabinets": []
+      """)
+  })
+}
+
+test "a header that may have swallowed a row is refused" with scenarios {
+  with_tool(() => {
+    write_file("buses", bus_header + "E1,0,1,50,100,\n")
+    write_file("cabinets", "cabinet,limit_kw,\"note\nC1\",70,ok\n")
+    expect run_command("buses site --slot-minutes 60 --cabinets cabinets")
+      == refusal("cabinets: line 1: {joined}")
+  })
+}
+
+test "an amount that needs a fourth decimal place is refused, and not rounded" with scenarios {
+  with_tool(() => {
+    rule = "must be a number from 0 to 1000000, with at most 3 decimal places"
+    expect run_job("E1,0,1,50.0004,100,", "0,300,0", "", "--slot-minutes 60")
+      == refusal("buses: line 2: energy_kwh {rule}")
+  })
+}
