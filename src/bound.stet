@@ -19,7 +19,7 @@ pub spec fn Prices.are_for(self, depot: Depot) -> Bool {
 
 // The bound as README.md tells a user to work it out.
 pub spec fn bound_at(depot: Depot, prices: Prices) -> Int {
-  surcharges = depot.as_table(prices.surcharges)
+  surcharges = depot.as_grid(prices.surcharges)
   bills = duality.least_fleet_bill(depot, prices.slots, surcharges, prices.buses)
   max(bills + least_remainders(depot, prices.slots, depot.slots.size), 0)
 }
@@ -32,7 +32,7 @@ pub fn lower_bound(depot: Depot, prices: Prices) -> i128 {
     if is_valid(depot, plan) and is_exact(depot, plan) { result <= cost_of(depot, plan) }
   }
 
-  spec surcharges = depot.as_table(prices.surcharges)
+  spec surcharges = depot.as_grid(prices.surcharges)
   var bills: i128 = 0, remainders: i128 = 0
   for b, bus in depot.buses {
     invariant bills == range_list(0, b)
@@ -86,7 +86,7 @@ pub fn lower_bound_with_surplus(depot: Depot, prices: Prices, step: Int) -> i128
     }
   } by {
     if is_valid(depot, plan) and is_exact_to(depot, plan, step) {
-      surcharges = depot.as_table(prices.surcharges)
+      surcharges = depot.as_grid(prices.surcharges)
       duality.fleet_pays_enough(depot, plan, prices.slots, surcharges, prices.buses)
       slots_cost_enough(depot, plan, prices.slots, depot.slots.size)
       surplus_saves_little(depot, plan, prices.buses, step, depot.buses.size)
@@ -120,7 +120,7 @@ fn discounts(depot: Depot, b: Size, prices: Prices) -> i128 {
   proved require b < depot.buses.size and prices.are_for(depot)
 
   spec own = depot.buses[b]
-  spec own_prices = duality.prices_for(own, prices.slots, depot.as_table(prices.surcharges))
+  spec own_prices = duality.prices_for(own, prices.slots, depot.as_grid(prices.surcharges))
   claim result == duality.discounts(own_prices, own.arrival, own.departure, prices.buses[b])
 
   bus = depot.buses[b]
@@ -136,7 +136,7 @@ fn discounts(depot: Depot, b: Size, prices: Prices) -> i128 {
 }
 
 fn most_surcharges(depot: Depot, surcharges: [Int]) -> i128 {
-  claim result == duality.most_surcharges(depot, depot.as_table(surcharges), depot.cabinets.size)
+  claim result == duality.most_surcharges(depot, depot.as_grid(surcharges), depot.cabinets.size)
 
   var sum: i128 = 0
   proof duality.places_have_every_surcharge(depot, surcharges)

@@ -27,7 +27,7 @@ pub fn Certificate.shortfall(self) -> Int { @needed - @available() }
 pub spec fn is_in(group: [Bool], index: Int) -> Bool { group.get(index) == true }
 
 pub spec fn is_full_cabinet(depot: Depot, group: Bottleneck, c: Int, t: Int) -> Bool {
-  depot.places.find(c, t) is some(p) and is_in(group.has_cabinet, p)
+  depot.places.find(c, t) is some(p) and is_in(group.has_place, p)
 }
 
 // Neither the slot nor the bus's own cabinet is full.
@@ -64,7 +64,7 @@ pub spec fn chargers_in(depot: Depot, group: Bottleneck, count: Int) -> Int {
 
 pub spec fn cabinets_in(depot: Depot, group: Bottleneck, count: Int) -> Int {
   range_list(0, count).sum(p => {
-    if is_in(group.has_cabinet, p) and depot.places.all.get(p) is some(place) {
+    if is_in(group.has_place, p) and depot.places.all.get(p) is some(place) {
       depot.cabinets[place.cabinet].limit
     } else {
       0
@@ -104,7 +104,7 @@ pub spec fn Certificate.adds_up(self, depot: Depot) -> Bool {
 pub spec fn is_the_obstacle(group: Bottleneck, depot: Depot) -> Bool {
   if depot.is_overloaded() {
     return not group.has_bus.has(true)
-      and not group.has_cabinet.has(true)
+      and not group.has_place.has(true)
       and every t, slot in depot.slots {
         is_in(group.has_slot, t) == (slot.other_load > slot.capacity)
       }
@@ -133,7 +133,7 @@ pub fn other_slot_count(depot: Depot, b: Size, group: Bottleneck) -> Int {
   var count = 0
   for t in depot.buses[b].arrival..depot.buses[b].departure {
     proof marks_are_full_cabinets(depot, group, b, t)
-    if not group.has_slot[t] and not flow.is_marked(depot, group.has_cabinet, b, t) { count += 1 }
+    if not group.has_slot[t] and not flow.is_marked(depot, group.has_place, b, t) { count += 1 }
   }
 
   count
@@ -157,7 +157,7 @@ pub fn check(depot: Depot, bottleneck: Bottleneck) -> Certificate? {
   }
 
   for p, place in depot.places.all {
-    if bottleneck.has_cabinet[p] { from_cabinets += depot.cabinets[place.cabinet].limit }
+    if bottleneck.has_place[p] { from_cabinets += depot.cabinets[place.cabinet].limit }
   }
 
   for t, slot in depot.slots {
@@ -197,7 +197,7 @@ fn find_bottleneck(depot: Depot) -> Bottleneck? {
     overload = Bottleneck {
       has_bus: List.filled(depot.buses.size, false),
       has_slot: headroom.map(room => room < 0),
-      has_cabinet: List.filled(depot.places.all.size, false),
+      has_place: List.filled(depot.places.all.size, false),
     }
 
     return overload

@@ -58,10 +58,8 @@ fn subsets(size: Size) -> List<List<Bool>> {
 data Group { has_bus: List<Bool>, has_slot: List<Bool>, has_cabinet: List<List<Bool>> }
 
 fn as_group(depot: Depot, found: Bottleneck) -> Group {
-  var has_cabinet = depot.cabinet_table(false)
-  for p, place in depot.places.all {
-    has_cabinet[place.cabinet][place.slot] = found.has_cabinet[p]
-  }
+  var has_cabinet = depot.cabinet_grid(false)
+  for p, place in depot.places.all { has_cabinet[place.cabinet][place.slot] = found.has_place[p] }
 
   Group { has_bus: found.has_bus, has_slot: found.has_slot, has_cabinet }
 }

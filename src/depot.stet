@@ -22,7 +22,7 @@ pub data Bus {
   departure: Size,
   energy: WattHours,
   limit: Watts,
-  cabinet: Size? = none,  // its place in the depot's list
+  cabinet: Size? = none,  // its index in the depot's list
 } where arrival <= departure
 
 // In each slot, the buses on a cabinet draw at most its limit together.
@@ -76,12 +76,12 @@ pub spec fn Depot.is_overloaded(self) -> Bool {
   any slot in @slots { slot.other_load > slot.capacity }
 }
 
-// A cabinet table has a row for each cabinet, with a value for each slot. Only the JSON needs one.
-pub spec fn Depot.is_cabinet_table<T: Exact>(self, rows: [List<T>]) -> Bool {
+// A cabinet grid has a row for each cabinet, with a value for each slot. Only the JSON needs one.
+pub spec fn Depot.is_cabinet_grid<T: Exact>(self, rows: [List<T>]) -> Bool {
   rows.size == @cabinets.size and every row in rows { row.size == @slots.size }
 }
 
-pub fn Depot.cabinet_table<T: Copy>(self, value: T) -> List<List<T>> {
+pub fn Depot.cabinet_grid<T: Copy>(self, value: T) -> List<List<T>> {
   @cabinets.map(_ => List.filled(@slots.size, value))
 }
 
@@ -137,10 +137,10 @@ pub spec fn Depot.value_at(self, values: [Int], c: Int, t: Int) -> Int {
   values.get(p) else 0
 }
 
-pub spec fn Depot.as_table(self, values: [Int]) -> [List<Int>] {
+pub spec fn Depot.as_grid(self, values: [Int]) -> [List<Int>] {
   opaque
 
-  claim @is_cabinet_table(result)
+  claim @is_cabinet_grid(result)
   claim every c, row in result {
     every t, value in row { value == @value_at(values, c, t) }
   }

@@ -57,7 +57,7 @@ pub spec fn surcharges_in_places(depot: Depot, surcharges: [Int], count: Int) ->
 
 // Surcharges add up the same by place as over the whole table.
 pub proof fn places_have_every_surcharge(depot: Depot, surcharges: [Int]) {
-  claim most_surcharges(depot, depot.as_table(surcharges), depot.cabinets.size)
+  claim most_surcharges(depot, depot.as_grid(surcharges), depot.cabinets.size)
     == surcharges_in_places(depot, surcharges, depot.places.all.size)
 
   surcharges_before(depot, surcharges, depot.cabinets.size, 0, depot.places.all.size)
@@ -75,7 +75,7 @@ proof fn surcharges_before(depot: Depot, surcharges: [Int], c: Int, t: Int, coun
 
   decreases (c, t)
 
-  spec rows = depot.as_table(surcharges)
+  spec rows = depot.as_grid(surcharges)
   claim most_surcharges(depot, rows, c) + surcharges_on_limit(depot, rows, c, t)
     == surcharges_in_places(depot, surcharges, count)
 

@@ -76,14 +76,14 @@ pub spec fn fits(depot: Depot, plan: Schedule, bounds: Bounds, ceilings: [Int]) 
 
 // The buses that are still short, the buses that they compete with, and the slots and cabinets that
 // they compete for. Those are all full, and anywhere else those buses are at their upper bounds.
-// `has_cabinet` is by place, and marks no cabinet in a slot that's full itself.
-pub data Bottleneck { has_bus: List<Bool>, has_slot: List<Bool>, has_cabinet: List<Bool> = [] }
+// `has_place` marks no cabinet in a slot that's full itself.
+pub data Bottleneck { has_bus: List<Bool>, has_slot: List<Bool>, has_place: List<Bool> = [] }
 
 pub spec fn Bottleneck.is_about(self, depot: Depot) -> Bool {
   @has_bus.size == depot.buses.size
     and @has_slot.size == depot.slots.size
-    and @has_cabinet.size == depot.places.all.size
-    and every p, place in depot.places.all { not (@has_cabinet[p] and @has_slot[place.slot]) }
+    and @has_place.size == depot.places.all.size
+    and every p, place in depot.places.all { not (@has_place[p] and @has_slot[place.slot]) }
 }
 
 // The bottleneck has every bus that's short, and there's no way to get more energy to its buses.
@@ -99,7 +99,7 @@ pub spec fn blocks(
     and ceilings.size == has_slot.size
     and (every b, is_in in has_bus { is_in or unmet(depot, plan, b) == 0 })
     and (every t, is_full in has_slot { not is_full or charging(depot, plan, t) == ceilings[t] })
-    and (every p, is_full in bottleneck.has_cabinet {
+    and (every p, is_full in bottleneck.has_place {
       not is_full or schedule.room_at(depot, plan, p) == 0
     })
     and every b in 0..has_bus.size {
@@ -117,7 +117,7 @@ pub spec fn is_stuck(
   b: Int,
   t: Int,
 ) -> Bool {
-  is_full = bottleneck.has_slot.get(t) == true or has_mark(depot, bottleneck.has_cabinet, b, t)
+  is_full = bottleneck.has_slot.get(t) == true or has_mark(depot, bottleneck.has_place, b, t)
   power = power_at(depot, plan, b, t)
   if bottleneck.has_bus.get(b) == true {
     is_full or power == power_at(depot, bounds.high, b, t)
@@ -180,7 +180,7 @@ fn Network.bottleneck(self, depths: [Int]) -> Bottleneck? {
   found = Bottleneck {
     has_bus: is_reached[..count],
     has_slot: is_reached[count..count + @depot.slots.size],
-    has_cabinet: @full_cabinets(depths),
+    has_place: @full_places(depths),
   }
 
   prove every b in 0..count {
@@ -194,8 +194,8 @@ fn Network.bottleneck(self, depths: [Int]) -> Bottleneck? {
   found
 }
 
-// Marks each cabinet that was reached in a slot that wasn't.
-fn Network.full_cabinets(self, depths: [Int]) -> List<Bool> {
+// Marks each place that was reached, in a slot that wasn't.
+fn Network.full_places(self, depths: [Int]) -> List<Bool> {
   proved require @is_balanced() and @are_depths(depths)
   claim result.size == @depot.places.all.size
 

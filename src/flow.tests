@@ -56,7 +56,7 @@ test "the bottleneck has a cabinet only in the slots where it holds the buses ba
   expect top_up(depot, edit plan, charger_bounds(depot), [99, 4, 99]) == Bottleneck {
     has_bus: [true, true, false],
     has_slot: [false, true, false],
-    has_cabinet: [false, true, false, false],  // C0 in slot 0, and then C1 in each slot
+    has_place: [false, true, false, false],  // C0 in slot 0, and then C1 in each slot
   }
 }
 

@@ -137,10 +137,10 @@ fn named_cabinet(row: Row) -> Str? {
 // `cabinets` is none if there's no file of them.
 pub fn read_buses(text: Str, slot_count: Size, cabinets: List<Cabinet>? = none) -> List<Bus> {
   var columns: List<Str> = ["bus", "arrival_slot", "departure_slot", "energy_kwh", "charger_kw"]
-  var places = Map<Text, Size>(), if_unlisted = "needs the option --cabinets"
+  var cabinets_by_name = Map<Text, Size>(), if_unlisted = "needs the option --cabinets"
   if cabinets is some(listed) {
     columns.push("cabinet")
-    for c, cabinet in listed { places[cabinet.name] = c }
+    for c, cabinet in listed { cabinets_by_name[cabinet.name] = c }
     if_unlisted = "isn't in the file of cabinets"
   }
 
@@ -153,7 +153,8 @@ pub fn read_buses(text: Str, slot_count: Size, cabinets: List<Cabinet>? = none) 
     energy = amount(row, "energy_kwh")
     var bus = Bus { name, arrival, departure, energy, limit: amount(row, "charger_kw") }
     if named_cabinet(row) is some(cabinet) {
-      bus.cabinet = places.get(cabinet) else fail invalid(row, "the bus's cabinet {if_unlisted}")
+      bus.cabinet =
+        cabinets_by_name.get(cabinet) else fail invalid(row, "the bus's cabinet {if_unlisted}")
     }
 
     buses.push(bus)

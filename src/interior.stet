@@ -7,9 +7,9 @@
 // optimal.
 import ./laplacian { Factors, Layout }
 
-pub type Outlet = node(Size) | ground(offset: F64)
+pub type Destination = node(Size) | ground(offset: F64)
 
-pub data Arc { from: Size, to: Outlet, capacity: F64 } where capacity > 0.0
+pub data Arc { from: Size, to: Destination, capacity: F64 } where capacity > 0.0
 
 // The linear solver eliminates the nodes in whichever of `orders` is the least work. It lays
 // out the last of them in full, so that one should be cheap to lay out for any problem.

@@ -16,7 +16,7 @@ fn are_near(found: [F64], expected: [F64]) -> Bool {
   found.size == expected.size and every i, value in found { (value - expected[i]).abs() < 1e-4 }
 }
 
-test "levels the two outlets" {
+test "levels the two ways to the ground" {
   solution = solve(fork(10.0, 100.0), 100)
   expect are_near(solution.flows, [7.0, 3.0, 7.0, 3.0])
   expect are_near(solution.prices, [7.0, 7.0, 7.0])

@@ -26,7 +26,7 @@ fn from_solver(depot: Depot, relaxed: Relaxed) -> Prices {
     slots,
     buses: relaxed.bus_levels.map(level => price_at(level, lowest, highest)),
     surcharges: List.filled_by(depot.places.all.size, p => {
-      price_at(relaxed.cabinet_levels[p], lowest, highest) - slots[depot.places.all[p].slot]
+      price_at(relaxed.place_levels[p], lowest, highest) - slots[depot.places.all[p].slot]
     }),
   }
 }
@@ -45,7 +45,7 @@ fn from_schedule(depot: Depot, plan: Schedule) -> Prices {
   charging = schedule.charging_by_slot(depot, plan)
   loads = List.filled_by(charging.size, t => depot.slots[t].other_load + charging[t])
   with_room = List.filled_by(loads.size, t => t).filter(t => loads[t] < depot.slots[t].capacity)
-  cabinet_room = schedule.room_by_place(depot, plan)
+  place_room = schedule.room_by_place(depot, plan)
   visitors = flow.buses_by_outlet(depot)
 
   dearest = next_watt(highest_load(depot))
@@ -67,7 +67,7 @@ fn from_schedule(depot: Depot, plan: Schedule) -> Prices {
 
         // A bus that's on a cabinet can only draw more from the slot if the cabinet has room.
         if outlet == t and bus.cabinet is not none {
-          if cabinet_room[depot.place(b, t)] > 0 { reached.push(depot.outlet(b, t)) }
+          if place_room[depot.place(b, t)] > 0 { reached.push(depot.outlet(b, t)) }
           continue
         }
 

@@ -109,7 +109,7 @@ spec fn CabinetLoad.shows(self, depot: Depot, plan: Schedule, c: Int) -> Bool {
 spec fn ScheduleReport.has_prices(self, depot: Depot, prices: Prices) -> Bool {
   prices.buses == @buses.map(row => row.price)
     and prices.slots == @slots.map(row => row.price)
-    and depot.as_table(prices.surcharges) == (@cabinets else []).map(row => row.surcharge)
+    and depot.as_grid(prices.surcharges) == (@cabinets else []).map(row => row.surcharge)
 }
 
 spec fn CertificateReport.is_true_of(self, depot: Depot) -> Bool {
@@ -146,7 +146,7 @@ spec fn CertificateReport.lists(self, depot: Depot, group: Bottleneck) -> Bool {
     and (@from_cabinets_kw_slots is not none) == depot.has_cabinet_file
     and are_cabinet_rows(
       @full_cabinets else [],
-      members(group.has_cabinet, depot.places.all.size),
+      members(group.has_place, depot.places.all.size),
       depot,
     )
 }

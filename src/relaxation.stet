@@ -5,13 +5,13 @@ import ./interior { Arc, Problem }
 
 // `power` has a schedule's shape. A slot's level is the feeder's load there, unless a limit binds.
 // A bus charges flat out in the slots whose level is below its own, and not at all in those above.
-// A bus that's on a cabinet goes by the cabinet's levels, which are the slots' unless it's full.
-// Those are by place.
+// A bus that's on a cabinet goes by its places' levels, which are the slots' unless the cabinet
+// is full.
 pub data Relaxed {
   power: List<List<F64>>,
   slot_levels: List<F64>,
   bus_levels: List<F64>,
-  cabinet_levels: List<F64> = [],
+  place_levels: List<F64> = [],
   iterations: Int,
 }
 
@@ -34,7 +34,7 @@ pub fn solve(depot: Depot, max_iterations: Int) -> Relaxed {
     power,
     slot_levels: outlet_levels[..depot.slots.size],
     bus_levels: levels[..depot.buses.size],
-    cabinet_levels: List.filled_by(depot.places.all.size, p => {
+    place_levels: List.filled_by(depot.places.all.size, p => {
       max(outlet_levels[depot.slots.size + p], outlet_levels[depot.places.all[p].slot])
     }),
     iterations: solution.iterations,

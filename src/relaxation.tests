@@ -46,7 +46,7 @@ test "a full cabinet pushes load into a dearer slot, and has that slot's level" 
   expect power(depot) == "50.00 30.00, 50.00 30.00"
   relaxed = solve(depot, 100)
   expect relaxed.slot_levels.map(level => level.to_fixed(2)) == ["100.00", "160.00"]
-  expect relaxed.cabinet_levels.map(level => level.to_fixed(2)) == ["160.00", "160.00"]
+  expect relaxed.place_levels.map(level => level.to_fixed(2)) == ["160.00", "160.00"]
 }
 
 test "one bus that's parked throughout doesn't make the linear system dense" {

@@ -130,7 +130,7 @@ fn relative_gap(solved: Solved) -> F64 {
 fn cabinet_loads(depot: Depot, solved: Solved) -> List<CabinetLoad> {
   proved require solved.prices.are_for(depot)
   claim are_cabinet_loads(result, depot, solved.schedule)
-  claim result.map(row => row.surcharge) == depot.as_table(solved.prices.surcharges)
+  claim result.map(row => row.surcharge) == depot.as_grid(solved.prices.surcharges)
 
   surcharges = in_every_slot(depot, solved.prices.surcharges)
   var rows = List<CabinetLoad>()
@@ -151,9 +151,9 @@ fn cabinet_loads(depot: Depot, solved: Solved) -> List<CabinetLoad> {
 // The JSON gives every cabinet in every slot, and not only in its places.
 fn in_every_slot(depot: Depot, values: [Int]) -> List<List<Int>> {
   proved require values.size == depot.places.all.size
-  claim result == depot.as_table(values)
+  claim result == depot.as_grid(values)
 
-  var rows = depot.cabinet_table(0)
+  var rows = depot.cabinet_grid(0)
   for p, place in depot.places.all { rows[place.cabinet][place.slot] = values[p] }
   rows
 }
@@ -212,7 +212,7 @@ fn certificate_report(depot: Depot, found: Certificate) -> CertificateReport {
 
 fn full_cabinets(depot: Depot, group: Bottleneck) -> List<FullCabinet> {
   proved require group.is_about(depot)
-  claim are_cabinet_rows(result, members(group.has_cabinet, depot.places.all.size), depot)
+  claim are_cabinet_rows(result, members(group.has_place, depot.places.all.size), depot)
   claim result.sum(row => row.limit_kw.units)
     == certificate.cabinets_in(depot, group, depot.places.all.size)
 
@@ -220,7 +220,7 @@ fn full_cabinets(depot: Depot, group: Bottleneck) -> List<FullCabinet> {
   for p, place in depot.places.all {
     invariant rows.sum(row => row.limit_kw.units) == certificate.cabinets_in(depot, group, p)
 
-    if not group.has_cabinet[p] { continue }
+    if not group.has_place[p] { continue }
     cabinet = depot.cabinets[place.cabinet]
     limit_kw = Kilo.units(cabinet.limit)
     rows.push(FullCabinet { cabinet: cabinet.name, slot: place.slot, limit_kw })

@@ -37,7 +37,7 @@ pub spec fn has_rows(power: [List<F64>], depot: Depot) -> Bool {
 pub spec fn has_levels(relaxed: Relaxed, depot: Depot) -> Bool {
   relaxed.slot_levels.size == depot.slots.size
     and relaxed.bus_levels.size == depot.buses.size
-    and relaxed.cabinet_levels.size == depot.places.all.size
+    and relaxed.place_levels.size == depot.places.all.size
 }
 
 // Returns a schedule that's close to the solver's. If the depot is feasible, it meets the rules
@@ -57,14 +57,14 @@ pub fn round(depot: Depot, relaxed: Relaxed) -> Schedule {
 
   // A cabinet that's above its slot's tier is full in the flattest schedule. Those are filled first
   // and then held, or their buses' odd watts could end up in dearer slots.
-  is_held = dear_cabinets(depot, relaxed)
+  is_held = dear_places(depot, relaxed)
   nearby = Bounds { low: plan, high: rounded_up(depot, power, plan), is_held }
   if is_held.has(true) {
     _ = fill(depot, edit plan, only_held(depot, nearby), slot_totals(depot, power))
   }
 
   // The loads in a tier are all within a watt of it. Raising them a watt at a time fills the
-  // cheapest places first.
+  // cheapest slots first.
   if fill(depot, edit plan, nearby, tier_totals(depot, relaxed, -1.0)) { return plan }
   if fill(depot, edit plan, nearby, tier_totals(depot, relaxed, 0.0)) { return plan }
   if fill(depot, edit plan, nearby, tier_totals(depot, relaxed, 1.0)) { return plan }
@@ -109,13 +109,13 @@ fn tier_totals(depot: Depot, relaxed: Relaxed, offset: F64) -> List<F64> {
   })
 }
 
-// Marks each cabinet in the slots whose tier is below its own.
-fn dear_cabinets(depot: Depot, relaxed: Relaxed) -> List<Bool> {
+// Marks each place whose tier is above its slot's.
+fn dear_places(depot: Depot, relaxed: Relaxed) -> List<Bool> {
   proved require has_levels(relaxed, depot)
   claim never panics
 
   List.filled_by(depot.places.all.size, p => {
-    tier(relaxed.cabinet_levels[p]) > tier(relaxed.slot_levels[depot.places.all[p].slot])
+    tier(relaxed.place_levels[p]) > tier(relaxed.slot_levels[depot.places.all[p].slot])
   })
 }
 
@@ -133,7 +133,7 @@ fn settled(depot: Depot, relaxed: Relaxed) -> List<List<F64>> {
       level = if bus.cabinet is none {
         relaxed.slot_levels[bus.arrival + k]
       } else {
-        relaxed.cabinet_levels[depot.place(b, bus.arrival + k)]
+        relaxed.place_levels[depot.place(b, bus.arrival + k)]
       }
 
       if tier(level) != tier(relaxed.bus_levels[b]) { power[b][k] = watts.round() }
@@ -163,10 +163,10 @@ fn rounded_down(depot: Depot, power: [List<F64>]) -> Schedule {
   claim never panics
 
   var plan = schedule.idle(depot), room = depot.slots.map(slot => slot.headroom())
-  var cabinet_room = depot.limit_by_place()
+  var place_room = depot.limit_by_place()
   for b, bus in depot.buses {
     invariant is_within_chargers(depot, plan) and overcharges_none(depot, plan)
-    invariant is_room_left(room, depot, plan) and is_cabinet_room_left(cabinet_room, depot, plan)
+    invariant is_room_left(room, depot, plan) and is_place_room_left(place_room, depot, plan)
     invariant every later in b..depot.buses.size {
       every watts in plan.power[later] { watts == 0 }
     }
@@ -176,19 +176,19 @@ fn rounded_down(depot: Depot, power: [List<F64>]) -> Schedule {
       invariant is_within_chargers(depot, plan) and overcharges_none(depot, plan)
 
       invariant every later in k..plan.power[b].size { plan.power[b][later] == 0 }
-      invariant is_room_left(room, depot, plan) and is_cabinet_room_left(cabinet_room, depot, plan)
+      invariant is_room_left(room, depot, plan) and is_place_room_left(place_room, depot, plan)
       invariant missing == unmet(depot, plan, b)
 
       t = bus.arrival + k
       var most = min(bus.limit, min(missing, room[t]))
-      if bus.cabinet is not none { most = min(most, cabinet_room[depot.place(b, t)]) }
+      if bus.cabinet is not none { most = min(most, place_room[depot.place(b, t)]) }
       whole = round_down(watts, 0, most)
       spec before = plan
       plan.power[b][k] = whole
       proof schedule.one_power_differs(depot, before, plan, b, k)
       missing -= whole
       room[t] -= whole
-      if bus.cabinet is not none { cabinet_room[depot.place(b, t)] -= whole }
+      if bus.cabinet is not none { place_room[depot.place(b, t)] -= whole }
     }
   }
 
@@ -202,7 +202,7 @@ spec fn is_room_left(room: [Int], depot: Depot, plan: Schedule) -> Bool {
   }
 }
 
-spec fn is_cabinet_room_left(room: [Int], depot: Depot, plan: Schedule) -> Bool {
+spec fn is_place_room_left(room: [Int], depot: Depot, plan: Schedule) -> Bool {
   room.size == depot.places.all.size
     and every p, left in room { left >= 0 and left == schedule.room_at(depot, plan, p) }
 }

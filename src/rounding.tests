@@ -40,7 +40,7 @@ test "even nonsense is rounded to a schedule that meets the rules" (seed: u32) {
     power: depot.buses.map(each_bus => nonsense(edit rng, each_bus.stay())),
     slot_levels: nonsense(edit rng, depot.slots.size),
     bus_levels: nonsense(edit rng, depot.buses.size),
-    cabinet_levels: nonsense(edit rng, depot.places.all.size),
+    place_levels: nonsense(edit rng, depot.places.all.size),
     iterations: 0,
   }
 

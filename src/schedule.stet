@@ -301,12 +301,12 @@ pub fn charging_by_slot(depot: Depot, schedule: Schedule) -> List<Int> {
 pub fn charging_by_cabinet(depot: Depot, schedule: Schedule) -> List<List<Int>> {
   require schedule.power.size == depot.buses.size
   require every b, bus in depot.buses { schedule.power[b].size == bus.stay() }
-  claim depot.is_cabinet_table(result)
+  claim depot.is_cabinet_grid(result)
   claim every c, row in result {
     every t, total in row { total == cabinet_charging(depot, schedule, c, t) }
   }
 
-  var totals = depot.cabinet_table(0)
+  var totals = depot.cabinet_grid(0)
   for b, bus in depot.buses {
     invariant every c, row in totals {
       every t, total in row { total == drawn_from(depot, schedule, c, b, t) }

@@ -16,14 +16,14 @@ spec fn as_surcharges(depot: Depot, group: Bottleneck) -> [List<Int>] {
     }
   }
 
-  depot.as_table(as_prices(group.has_cabinet))
+  depot.as_grid(as_prices(group.has_place))
 }
 
 proof fn marks_are_full_cabinets(depot: Depot, group: Bottleneck, b: Int, t: Int) {
   require 0 <= b < depot.buses.size, depot.buses[b].arrival <= t < depot.buses[b].departure
 
   spec bus = depot.buses[b]
-  claim flow.has_mark(depot, group.has_cabinet, b, t)
+  claim flow.has_mark(depot, group.has_place, b, t)
     == (bus.cabinet is some(c) and is_full_cabinet(depot, group, c, t))
 
   prove if bus.cabinet is some(c) {
@@ -67,7 +67,7 @@ proof fn surcharges_are_limits(depot: Depot, group: Bottleneck) {
   claim duality.most_surcharges(depot, as_surcharges(depot, group), depot.cabinets.size)
     == cabinets_in(depot, group, depot.places.all.size)
 
-  duality.places_have_every_surcharge(depot, as_prices(group.has_cabinet))
+  duality.places_have_every_surcharge(depot, as_prices(group.has_place))
 }
 
 spec fn fills(depot: Depot, plan: Schedule, group: Bottleneck) -> Bool {
