@@ -5,9 +5,8 @@
 import cli
 import io
 import system
-import ./depot { Cabinet, Depot, Minutes }
+import ./depot { Cabinet, Depot, Minutes, Places }
 import ./input
-import ./places { Places }
 import ./planner { Outcome, Solved }
 import ./power_table
 import ./report

@@ -1,6 +1,6 @@
 // Numbers the slots in which each cabinet has a bus. A cabinet can't matter in any other slot, so
 // what's known about cabinets is kept by place, and doesn't grow with the cabinets times the slots.
-import ./depot { Bus }
+part of depot
 
 // A cabinet in one slot.
 pub data Place { cabinet: Size, slot: Size }
@@ -57,4 +57,66 @@ pub spec fn Places.find(self, c: Int, t: Int) -> Int? {
   claim every p, place in @all { (place.cabinet == c and place.slot == t) == (result == p) }
 
   @all.find_where(place => place.cabinet == c and place.slot == t)
+}
+
+// The place of bus b's cabinet in slot t.
+pub fn Depot.place(self, b: Size, t: Size) -> Size {
+  require b < @buses.size and @buses[b].cabinet is not none
+  require @buses[b].arrival <= t < @buses[b].departure
+  claim result < @places.all.size and result == @places.starts[b] + t - @buses[b].arrival
+  claim @buses[b].cabinet is some(c) and @places.find(c, t) == result
+  claim never panics
+
+  prove @places.all[@places.starts[b] + t - @buses[b].arrival].slot == t
+  @places.starts[b] + t - @buses[b].arrival
+}
+
+pub fn Depot.limit_by_place(self) -> List<Int> {
+  claim result.size == @places.all.size
+  claim every p, place in @places.all { result[p] == @cabinets[place.cabinet].limit }
+  claim never panics
+
+  var limits = List<Int>()
+  for place in @places.all { limits.push(@cabinets[place.cabinet].limit) }
+  limits
+}
+
+// A cabinet grid has a row for each cabinet, with a value for each slot. Only the JSON needs one.
+pub spec fn Depot.is_cabinet_grid<T: Exact>(self, rows: [List<T>]) -> Bool {
+  rows.size == @cabinets.size and every row in rows { row.size == @slots.size }
+}
+
+pub fn Depot.cabinet_grid<T: Copy>(self, value: T) -> List<List<T>> {
+  @cabinets.map(_ => List.filled(@slots.size, value))
+}
+
+// What a list by place has for cabinet c in slot t. It's 0 where the cabinet has no bus.
+pub spec fn Depot.value_at(self, values: [Int], c: Int, t: Int) -> Int {
+  p = @places.find(c, t) else return 0
+  values.get(p) else 0
+}
+
+pub spec fn Depot.as_grid(self, values: [Int]) -> [List<Int>] {
+  opaque
+
+  claim @is_cabinet_grid(result)
+  claim every c, row in result {
+    every t, value in row { value == @value_at(values, c, t) }
+  }
+
+  range_list(0, @cabinets.size)
+    .map(c => range_list(0, @slots.size).map(t => @value_at(values, c, t)))
+}
+
+// An outlet is the feeder in one slot, or a cabinet's place. The feeder's are numbered first, so
+// that each has its slot's number, and then come the places.
+pub fn Depot.outlet_count(self) -> Size { @slots.size + @places.all.size }
+
+// Where bus b draws its power in slot t of its stay.
+pub fn Depot.outlet(self, b: Size, t: Size) -> Size {
+  if @buses[b].cabinet is none { t } else { @slots.size + @place(b, t) }
+}
+
+pub fn Depot.slot_of(self, outlet: Size) -> Size {
+  if outlet < @slots.size { outlet } else { @places.all[outlet - @slots.size].slot }
 }

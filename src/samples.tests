@@ -1,7 +1,6 @@
 // Depots for the tests.
 import random
-import ./depot { Bus, Cabinet, Depot, Slot, max_amount }
-import ./places { Places }
+import ./depot { Bus, Cabinet, Depot, Places, Slot, max_amount }
 
 // With slots of an hour, a watt-hour is a watt-slot.
 pub fn hourly(buses: [Bus], slots: [(Int, Int)], cabinets: [Int] = []) -> Depot {
