@@ -4,7 +4,7 @@
 // a slot raises that bus's power there, and a step from a slot to a bus lowers it. So no bus ever
 // loses energy, and no slot's total ever falls.
 //
-// A bus that's on a cabinet steps to the cabinet's outlet in place of the slot. From there the path
+// A bus that's on a cabinet steps to its place, and not straight to the slot. From there the path
 // goes back to another of the cabinet's buses, or on to the slot if the cabinet has room.
 part proofs/flow
 
@@ -128,7 +128,7 @@ pub spec fn is_stuck(
   }
 }
 
-// Nodes are numbered with the buses first, and then the outlets, which start with the slots.
+// Nodes are numbered with the buses first, and then the outlets.
 type Network {
   depot: read Depot,
   bounds: read Bounds,
@@ -179,7 +179,7 @@ fn Network.bottleneck(self, depths: [Int]) -> Bottleneck? {
   is_reached = depths.map(depth => depth != unreached)
   found = Bottleneck {
     has_bus: is_reached[..count],
-    has_slot: is_reached[count..count + @depot.slots.size],
+    has_slot: @depot.by_slot(is_reached[count..]),
     has_place: @full_places(depths),
   }
 
@@ -199,24 +199,24 @@ fn Network.full_places(self, depths: [Int]) -> List<Bool> {
   proved require @is_balanced() and @are_depths(depths)
   claim result.size == @depot.places.all.size
 
-  spec first_cabinet = @depot.buses.size + @depot.slots.size
+  spec first_place = @depot.buses.size + @depot.slots.size
   claim every p, place in @depot.places.all {
     result[p]
-      == (depths[first_cabinet + p] != unreached
+      == (depths[first_place + p] != unreached
         and depths[@depot.buses.size + place.slot] == unreached)
   }
 
   claim every p, is_full in result { not is_full or schedule.room_at(@depot, @plan, p) == 0 } by {
     prove not is_full
-      or not @is_open(first_cabinet + p, @depot.buses.size + @depot.places.all[p].slot)
+      or not @is_open(first_place + p, @depot.buses.size + @depot.places.all[p].slot)
   }
 
   claim never panics
 
-  count = @depot.buses.size
+  outlet_depths = depths[@depot.buses.size..]
+  (slot_depths, place_depths) = (@depot.by_slot(outlet_depths), @depot.by_place(outlet_depths))
   List.filled_by(@depot.places.all.size, p => {
-    depths[count + @depot.slots.size + p] != unreached
-      and depths[count + @depot.places.all[p].slot] == unreached
+    place_depths[p] != unreached and slot_depths[@depot.places.all[p].slot] == unreached
   })
 }
 
@@ -232,12 +232,13 @@ fn Network.new(depot: Depot, plan: Schedule, bounds: Bounds, ceilings: [Int]) ->
     spare.push(bus.need(depot.slot_minutes) - plan.power[b].sum())
   }
 
-  for t, total in schedule.charging_by_slot(depot, plan) { spare.push(ceilings[t] - total) }
-  spare.append(schedule.room_by_place(depot, plan))
+  totals = schedule.charging_by_slot(depot, plan)
+  slot_room = List.filled_by(totals.size, t => ceilings[t] - totals[t])
+  spare.append(depot.by_outlet(slot_room, schedule.room_by_place(depot, plan)))
   Network { depot, bounds, ceilings, plan, buses_by_outlet: buses_by_outlet(depot), spare }
 }
 
-// A slot lists every bus that's there, and a cabinet's outlet lists those on the cabinet.
+// The feeder's outlet lists every bus that's there in its slot, and a place those on its cabinet.
 pub fn buses_by_outlet(depot: Depot) -> List<List<Size>> {
   claim are_visitors(result, depot)
   claim never panics
@@ -250,7 +251,7 @@ pub fn buses_by_outlet(depot: Depot) -> List<List<Size>> {
         list == visitors(depot, if is_done { b + 1 } else { b }, outlet)
       }
 
-      lists[t].push(b)
+      lists[depot.feeder_outlet(t)].push(b)
       if bus.cabinet is not none { lists[depot.outlet(b, t)].push(b) }
     }
   }
@@ -260,14 +261,15 @@ pub fn buses_by_outlet(depot: Depot) -> List<List<Size>> {
 
 fn Network.is_bus(self, node: Size) -> Bool { node < @depot.buses.size }
 
-fn Network.is_cabinet(self, node: Size) -> Bool { node >= @depot.buses.size + @depot.slots.size }
+// The search asks this at every step, and one comparison is faster than `is_bus` and `is_feeder`.
+fn Network.is_place(self, node: Size) -> Bool { node >= @depot.buses.size + @depot.place_outlet(0) }
 
 // A path ends at a slot that has room.
 fn Network.is_end(self, node: Size) -> Bool {
-  not @is_bus(node) and not @is_cabinet(node) and @spare[node] > 0
+  not @is_bus(node) and not @is_place(node) and @spare[node] > 0
 }
 
-// Returns one of a bus's outlets, or one of an outlet's buses. A cabinet's slot comes before those.
+// Returns one of a bus's outlets, or one of an outlet's buses. A place's slot comes before those.
 fn Network.neighbor(self, node: Size, index: Size) -> Size? {
   proved require node < @spare.size
   claim result == neighbors(@depot, node).get(index)
@@ -281,7 +283,7 @@ fn Network.neighbor(self, node: Size, index: Size) -> Size? {
   }
 
   buses = @buses_by_outlet[node - count]
-  if not @is_cabinet(node) { return try buses.get(index) }
+  if not @is_place(node) { return try buses.get(index) }
   if index == 0 { count + @depot.slot_of(node - count) } else { try buses.get(index - 1) }
 }
 
@@ -300,7 +302,7 @@ fn Network.room(self, from: Size, to: Size) -> Int {
   (b, k) = @cell(from, to)
   if @is_bus(from) {
     @bounds.high.power[b][k] - @plan.power[b][k]
-  } else if not @is_cabinet(from)
+  } else if not @is_place(from)
       and is_marked(@depot, @bounds.is_held, b, from - @depot.buses.size) {
     0
   } else {
@@ -467,18 +469,18 @@ fn Network.send(edit self, path: [Size], depths: ProofOnly<List<Int>>) {
     amount = min(amount, @room(path[i - 1], path[i]))
   }
 
-  spec first_cabinet = @depot.buses.size + @depot.slots.size
+  spec first_place = @depot.buses.size + @depot.slots.size
   for i in 1..path.size {
     invariant every j in i..path.size {
       min(path[j - 1], path[j]) >= @depot.buses.size or amount <= @room_on(path[j - 1], path[j])
     }
 
-    invariant every node in 0..first_cabinet {
+    invariant every node in 0..first_place {
       @spare[node] == (old @spare)[node] + moved(@depot, first, path[i - 1], amount, node)
     }
 
     // Only the cabinet that the path has just come into can be overloaded.
-    invariant every node in first_cabinet..@spare.size {
+    invariant every node in first_place..@spare.size {
       @spare[node] <= max_size
         and if node == path[i - 1] {
           @spare[node] >= (old @spare)[node] - amount
@@ -504,13 +506,13 @@ fn Network.step(edit self, from: Size, to: Size, amount: Int) {
   proved require amount <= max_size and every spare in @spare { spare.abs() <= 2 * max_size }
   claim never panics
 
-  spec first_cabinet = (old @depot).buses.size + (old @depot).slots.size
+  spec first_place = (old @depot).buses.size + (old @depot).slots.size
   claim @spare.size == (old @spare).size
-  claim every node in 0..first_cabinet {
+  claim every node in 0..first_place {
     @spare[node] == (old @spare)[node] + moved(@depot, from, to, amount, node)
   }
 
-  claim every node in first_cabinet..@spare.size {
+  claim every node in first_place..@spare.size {
     @spare[node] <= max_size
       and @spare[node] - (old @spare)[node]
         >= if node == to { -amount } else if node == from { amount } else { 0 }
@@ -530,7 +532,7 @@ fn Network.step(edit self, from: Size, to: Size, amount: Int) {
   @plan.power[b][k] += change
   @spare[b] -= change
   (count, bus) = (@depot.buses.size, @depot.buses[b])
-  @spare[count + bus.arrival + k] -= change
+  @spare[count + @depot.feeder_outlet(bus.arrival + k)] -= change
   if bus.cabinet is not none { @spare[count + @depot.outlet(b, bus.arrival + k)] -= change }
 
   proof schedule.one_power_differs(@depot, before, @plan, b, k)

@@ -1,5 +1,9 @@
-// Numbers the slots in which each cabinet has a bus. A cabinet can't matter in any other slot, so
+// Numbers a depot's places and outlets, so that other code can keep lists by them.
+//
+// A place is a cabinet in a slot where it has a bus. A cabinet can't matter in any other slot, so
 // what's known about cabinets is kept by place, and doesn't grow with the cabinets times the slots.
+//
+// An outlet is where a bus draws power in one slot: a place, or the feeder itself.
 part of depot
 
 // A cabinet in one slot.
@@ -81,6 +85,36 @@ pub fn Depot.limit_by_place(self) -> List<Int> {
   limits
 }
 
+// The feeder's outlets are numbered first, by slot, and then come the places.
+pub fn Depot.outlet_count(self) -> Size { @slots.size + @places.all.size }
+
+pub fn Depot.feeder_outlet(self, t: Size) -> Size { t }
+
+pub fn Depot.place_outlet(self, p: Size) -> Size { @slots.size + p }
+
+pub fn Depot.is_feeder(self, outlet: Size) -> Bool { outlet < @slots.size }
+
+// Where bus b draws its power in slot t of its stay.
+pub fn Depot.outlet(self, b: Size, t: Size) -> Size {
+  if @buses[b].cabinet is none { @feeder_outlet(t) } else { @place_outlet(@place(b, t)) }
+}
+
+pub fn Depot.slot_of(self, outlet: Size) -> Size {
+  if @is_feeder(outlet) { outlet } else { @places.all[outlet - @slots.size].slot }
+}
+
+// The feeder's part of a list by outlet.
+pub fn Depot.by_slot<T>(self, by_outlet: [T]) -> [T] { by_outlet[..@slots.size] }
+
+// The places' part of a list by outlet.
+pub fn Depot.by_place<T>(self, by_outlet: [T]) -> [T] { by_outlet[@slots.size..] }
+
+// Makes a list by outlet from its two parts.
+pub fn Depot.by_outlet(self, take by_slot: List<Int>, take by_place: List<Int>) -> List<Int> {
+  by_slot.append(by_place)
+  by_slot
+}
+
 // A cabinet grid has a row for each cabinet, with a value for each slot. Only the JSON needs one.
 pub spec fn Depot.is_cabinet_grid<T: Exact>(self, rows: [List<T>]) -> Bool {
   rows.size == @cabinets.size and every row in rows { row.size == @slots.size }
@@ -106,17 +140,4 @@ pub spec fn Depot.as_grid(self, values: [Int]) -> [List<Int>] {
 
   range_list(0, @cabinets.size)
     .map(c => range_list(0, @slots.size).map(t => @value_at(values, c, t)))
-}
-
-// An outlet is the feeder in one slot, or a cabinet's place. The feeder's are numbered first, so
-// that each has its slot's number, and then come the places.
-pub fn Depot.outlet_count(self) -> Size { @slots.size + @places.all.size }
-
-// Where bus b draws its power in slot t of its stay.
-pub fn Depot.outlet(self, b: Size, t: Size) -> Size {
-  if @buses[b].cabinet is none { t } else { @slots.size + @place(b, t) }
-}
-
-pub fn Depot.slot_of(self, outlet: Size) -> Size {
-  if outlet < @slots.size { outlet } else { @places.all[outlet - @slots.size].slot }
 }

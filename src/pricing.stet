@@ -53,7 +53,7 @@ fn from_schedule(depot: Depot, plan: Schedule) -> Prices {
   var is_priced = List.filled(visitors.size, false)
   for lowest in with_room.sorted_by(t => loads[t]) {
     price = next_watt(loads[lowest])
-    var reached: List<Int> = [lowest]
+    var reached: List<Int> = [depot.feeder_outlet(lowest)]
     while reached.pop() is some(outlet) {
       decreases (is_priced.count_of(false), reached.size)
 
@@ -66,7 +66,7 @@ fn from_schedule(depot: Depot, plan: Schedule) -> Prices {
         bus = depot.buses[b]
 
         // A bus that's on a cabinet can only draw more from the slot if the cabinet has room.
-        if outlet == t and bus.cabinet is not none {
+        if depot.is_feeder(outlet) and bus.cabinet is not none {
           if place_room[depot.place(b, t)] > 0 { reached.push(depot.outlet(b, t)) }
           continue
         }
@@ -76,16 +76,14 @@ fn from_schedule(depot: Depot, plan: Schedule) -> Prices {
         buses[b] = price
         for k, power in plan.power[b] {
           if power == 0 { continue }
-          reached.push(bus.arrival + k)
+          reached.push(depot.feeder_outlet(bus.arrival + k))
           if bus.cabinet is not none { reached.push(depot.outlet(b, bus.arrival + k)) }
         }
       }
     }
   }
 
-  surcharges = List.filled_by(depot.places.all.size, p => {
-    outlets[loads.size + p] - outlets[depot.places.all[p].slot]
-  })
-
-  Prices { slots: outlets[..loads.size], buses, surcharges }
+  (slots, places) = (depot.by_slot(outlets), depot.by_place(outlets))
+  surcharges = List.filled_by(places.size, p => places[p] - slots[depot.places.all[p].slot])
+  Prices { slots, buses, surcharges }
 }

@@ -25,18 +25,19 @@ pub fn solve(depot: Depot, max_iterations: Int) -> Relaxed {
   // A bus or an outlet that was left out gets a level at which no charging is the best choice.
   var levels = List.filled(solution.prices.size, -F64.infinity())
   for arc in problem.arcs { levels[arc.from] = solution.prices[arc.from] }
+  edit outlet_levels = levels[depot.buses.size..]
   for t, slot in depot.slots {
-    if slot.headroom() <= 0 { levels[depot.buses.size + t] = F64.infinity() }
+    if slot.headroom() <= 0 { outlet_levels[depot.feeder_outlet(t)] = F64.infinity() }
   }
 
-  outlet_levels = levels[depot.buses.size..]
+  (slot_levels, own_levels) = (depot.by_slot(outlet_levels), depot.by_place(outlet_levels))
   Relaxed {
     power,
-    slot_levels: outlet_levels[..depot.slots.size],
-    bus_levels: levels[..depot.buses.size],
+    slot_levels,
     place_levels: List.filled_by(depot.places.all.size, p => {
-      max(outlet_levels[depot.slots.size + p], outlet_levels[depot.places.all[p].slot])
+      max(own_levels[p], slot_levels[depot.places.all[p].slot])
     }),
+    bus_levels: levels[..depot.buses.size],
     iterations: solution.iterations,
   }
 }
@@ -67,17 +68,18 @@ fn formulate(depot: Depot) -> (Problem, List<(Size, Size)>) {
   }
 
   for p, place in depot.places.all {
-    outlet = depot.slots.size + p
+    (outlet, feeder) = (depot.place_outlet(p), depot.feeder_outlet(place.slot))
     if usable[outlet] == 0 { continue }
     limit = min(depot.cabinets[place.cabinet].limit, 2 * usable[outlet])
-    arcs.push(Arc { from: count + outlet, to: :node(count + place.slot), capacity: F64(limit) })
-    usable[place.slot] += min(limit, usable[outlet])
+    arcs.push(Arc { from: count + outlet, to: :node(count + feeder), capacity: F64(limit) })
+    usable[feeder] += min(limit, usable[outlet])
   }
 
   for t, slot in depot.slots {
-    if usable[t] == 0 { continue }
-    capacity = F64(min(slot.headroom(), 2 * usable[t]))
-    arcs.push(Arc { from: count + t, to: :ground(F64(slot.other_load)), capacity })
+    feeder = depot.feeder_outlet(t)
+    if usable[feeder] == 0 { continue }
+    capacity = F64(min(slot.headroom(), 2 * usable[feeder]))
+    arcs.push(Arc { from: count + feeder, to: :ground(F64(slot.other_load)), capacity })
   }
 
   (Problem { supplies, arcs, orders: elimination_orders(depot) }, cells)
@@ -179,7 +181,7 @@ fn turn(depot: Depot, spells: [Spell], longest_short_stay: Size, node: Size) -> 
   outlet = node - depot.buses.size
   t = depot.slot_of(outlet)
   has_headroom = depot.slots[t].headroom() > 0
-  if outlet == t {
+  if depot.is_feeder(outlet) {
     return (if has_headroom { :slots } else { :short_stays }, 0, t)
   }
 

@@ -50,7 +50,7 @@ spec fn are_visitors(lists: [List<Size>], depot: Depot) -> Bool {
     and every t, list in lists { list == visitors(depot, depot.buses.size, t) }
 }
 
-// A step goes from a bus to its own outlet, from an outlet to a bus that's there, or from a cabinet
+// A step goes from a bus to its own outlet, from an outlet to a bus that's there, or from a place
 // to its slot.
 spec fn are_linked(depot: Depot, from: Int, to: Int) -> Bool {
   claim if result {
@@ -64,7 +64,7 @@ spec fn are_linked(depot: Depot, from: Int, to: Int) -> Bool {
   depot.slots.size <= from - count < outlet_count(depot) and to == site(depot, from)
 }
 
-// For a cabinet's node that's its slot's, and for any other it's the node itself.
+// For a place's node that's its slot's, and for any other it's the node itself.
 spec fn site(depot: Depot, node: Int) -> Int {
   depot.buses.size + slot_at(depot, node - depot.buses.size)
 }
