@@ -4,7 +4,7 @@
 // to less than they need, no schedule exists.
 part proofs/certificate
 
-import ./depot { Bus, Depot }
+import ./depot { Bus, Depot, place_in_stay }
 import ./duality
 import ./flow { Bottleneck, Bounds }
 import ./schedule { Schedule, is_feasible, is_valid, is_within_limits, shortage, unmet }

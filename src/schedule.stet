@@ -2,7 +2,7 @@
 // are defined in sums.stet, and the code that works them out is in totals.stet.
 part sums, totals, proofs/schedule
 
-import ./depot { Bus, Depot, own_places }
+import ./depot { Bus, Depot, own_places, place_in_stay }
 
 // `power[b][k]` is the watts that bus b draws in the kth slot of its stay. So a schedule has no way
 // to charge a bus that's away.
@@ -77,8 +77,9 @@ pub spec fn is_within_chargers(depot: Depot, schedule: Schedule) -> Bool {
   }
 }
 
-// There's a power for each bus in each slot of its stay.
-pub spec fn has_shape(depot: Depot, schedule: Schedule) -> Bool {
+// There's a power for each bus in each slot of its stay. It isn't a spec function, so that a
+// `require` can name it.
+pub fn has_shape(depot: Depot, schedule: Schedule) -> Bool {
   schedule.power.size == depot.buses.size
     and every b, bus in depot.buses { schedule.power[b].size == bus.departure - bus.arrival }
 }

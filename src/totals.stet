@@ -18,8 +18,7 @@ pub fn idle(depot: Depot) -> Schedule {
 
 // Returns what all of the buses draw in each slot.
 pub fn charging_by_slot(depot: Depot, schedule: Schedule) -> List<Int> {
-  require schedule.power.size == depot.buses.size
-  require every b, bus in depot.buses { schedule.power[b].size == bus.stay() }
+  require has_shape(depot, schedule)
   claim result.size == depot.slots.size
   claim every t in 0..result.size { result[t] == charging(depot, schedule, t) }
 
@@ -39,8 +38,7 @@ pub fn charging_by_slot(depot: Depot, schedule: Schedule) -> List<Int> {
 
 // Returns what each cabinet's buses draw in each slot.
 pub fn charging_by_cabinet(depot: Depot, schedule: Schedule) -> List<List<Int>> {
-  require schedule.power.size == depot.buses.size
-  require every b, bus in depot.buses { schedule.power[b].size == bus.stay() }
+  require has_shape(depot, schedule)
   claim depot.is_cabinet_grid(result)
   claim every c, row in result {
     every t, total in row { total == cabinet_charging(depot, schedule, c, t) }
@@ -60,8 +58,7 @@ pub fn charging_by_cabinet(depot: Depot, schedule: Schedule) -> List<List<Int>> 
 
 // Returns what each cabinet could still give in each of its places.
 pub fn room_by_place(depot: Depot, schedule: Schedule) -> List<Int> {
-  require schedule.power.size == depot.buses.size
-  require every b, bus in depot.buses { schedule.power[b].size == bus.stay() }
+  require has_shape(depot, schedule)
   claim result.size == depot.places.all.size
   claim every p, room in result { room == room_at(depot, schedule, p) }
 

@@ -26,11 +26,7 @@ proof fn marks_are_full_cabinets(depot: Depot, group: Bottleneck, b: Int, t: Int
   claim flow.has_mark(depot, group.has_place, b, t)
     == (bus.cabinet is some(c) and is_full_cabinet(depot, group, c, t))
 
-  prove if bus.cabinet is some(c) {
-    depot.places.all.get(depot.places.starts[b] + (t - bus.arrival)) is some(own)
-      and own.cabinet == c
-      and own.slot == t
-  }
+  place_in_stay(depot, b, t)
 }
 
 proof fn discounts_count_slots(depot: Depot, b: Int, group: Bottleneck, end: Int) {

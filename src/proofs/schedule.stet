@@ -119,11 +119,6 @@ proof fn nothing_is_drawn(depot: Depot, schedule: Schedule, c: Int, t: Int, coun
 
   if count > 0 {
     nothing_is_drawn(depot, schedule, c, t, count - 1)
-    bus = depot.buses[count - 1]
-    prove if bus.is_on(c) and bus.arrival <= t < bus.departure {
-      depot.places.all.get(depot.places.starts[count - 1] + (t - bus.arrival)) is some(own)
-        and own.cabinet == c
-        and own.slot == t
-    }
+    place_in_stay(depot, count - 1, t)
   }
 }
