@@ -12,6 +12,7 @@ import ./power_table
 import ./report
 import ./schedule
 import ./steps
+import ./summary
 
 // Schedules a depot's charging for the flattest load on its feeder, and prints it as JSON.
 //
@@ -33,8 +34,10 @@ Options is cli.Cli { buses as "BUSES", site as "SITE", as_table as "--table" }
 
 table Exit    | code: u8 {
   optimal     | 0
+  rounded     | 0
   infeasible  | 1
   bad_input   | 2
+  no_table    | 2
   stalled     | 3
   output_lost | 4
 }
@@ -70,6 +73,12 @@ table exit_for(outcome: Outcome) -> Exit {
   :infeasible(_) => :infeasible
 }
 
+table exit_for_table(verdict: steps.Verdict) -> Exit {
+  :optimal => :optimal
+  :rounded => :rounded
+  :stalled => :stalled
+}
+
 fn finish(exit: Exit, message: Str) -> u8 {
   claim result == exit.code
 
@@ -100,11 +109,10 @@ fn answer_with_table(job: Depot, fine: Solved, max_iterations: Int) -> u8 {
   claim if succeeds and result == 0 { fine.is_optimal() }
 
   match steps.plan(job, fine, max_iterations) {
-    :too_coarse(found) => finish(:bad_input, report.no_table_summary(job, found))
+    :too_coarse(found) => finish(:no_table, summary.of_no_table(job, found))
     :found(stepped) => {
       print(power_table.write(job, stepped.solved.schedule))
-      exit = if stepped.has_stalled { Exit.stalled } else { Exit.optimal }
-      finish(exit, report.table_summary(job, stepped))
+      finish(exit_for_table(stepped.verdict()), summary.of_table(job, stepped))
     }
   }
 }
@@ -136,9 +144,8 @@ fn answer(job: Depot, max_iterations: Int, as_table: Bool) -> u8 {
     return answer_with_table(job, fine, max_iterations)
   }
 
-  written = report.write(job, outcome)
-  print(written.json)
-  finish(exit_for(outcome), written.summary)
+  print(report.write(job, outcome))
+  finish(exit_for(outcome), summary.of_outcome(job, outcome))
 }
 
 fn main() -> u8 {

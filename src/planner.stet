@@ -24,6 +24,10 @@ const tolerance_parts = 1_000_000_000
 
 pub fn Solved.gap(self) -> i128 { @cost - @lower_bound }
 
+pub fn Solved.relative_gap(self) -> F64 {
+  if @cost == 0 { 0.0 } else { F64(@gap()) / F64(@cost) }
+}
+
 pub fn Solved.is_optimal(self) -> Bool { @gap() <= @cost / tolerance_parts }
 
 // The schedule serves every bus within every limit. Its cost is as reported, and no other

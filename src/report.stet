@@ -1,4 +1,5 @@
-// Writes an outcome as JSON, and sums it up in a line. README.md describes the fields.
+// Writes an outcome as JSON. README.md describes the fields, and promises.stet what's proved of
+// them.
 part promises
 
 import json { Json }
@@ -8,7 +9,6 @@ import ./depot { Depot, Kilo }
 import ./flow { Bottleneck }
 import ./planner { Outcome, Solved }
 import ./schedule { Schedule, cost_of, is_exact, is_valid }
-import ./steps { Stepped }
 
 type Report = optimal(ScheduleReport) | stalled(ScheduleReport) | infeasible(CertificateReport)
 
@@ -54,35 +54,24 @@ data BusNeed { bus: Text, needed_kw_slots: Kilo, charger_kw: Kilo, other_slots: 
 data FullSlot { slot: Int, headroom_kw: Kilo }
 data FullCabinet { cabinet: Text, slot: Int, limit_kw: Kilo }
 
-pub data Written { json: Text, summary: Text }
-
-const stall_warning = "the schedule meets every limit, but may not be the flattest"
-
-pub fn write(depot: Depot, outcome: Outcome) -> Written {
+pub fn write(depot: Depot, outcome: Outcome) -> Text {
   proved require outcome.is_right_for(depot)
   claim match outcome {
-    :optimal(_) => is_true_of(result.json.bytes, depot, :optimal)
-    :stalled(_) => is_true_of(result.json.bytes, depot, :stalled)
-    :infeasible(_) => is_true_of(result.json.bytes, depot, :infeasible)
+    :optimal(_) => is_true_of(result.bytes, depot, :optimal)
+    :stalled(_) => is_true_of(result.bytes, depot, :stalled)
+    :infeasible(_) => is_true_of(result.bytes, depot, :infeasible)
   }
 
-  (summary, report) = match outcome {
-    :optimal(solved) => {
-      ("optimal: {quality(depot, solved)}", Report.optimal(schedule_report(depot, solved)))
-    }
-    :stalled(solved) => {
-      printed = schedule_report(depot, solved)
-      ("stalled: {stall_warning}: {quality(depot, solved)}", Report.stalled(printed))
-    }
-    :infeasible(found) => {
-      ("infeasible: {obstacle(depot, found)}", Report.infeasible(certificate_report(depot, found)))
-    }
+  report: Report = match outcome {
+    :optimal(solved) => :optimal(schedule_report(depot, solved))
+    :stalled(solved) => :stalled(schedule_report(depot, solved))
+    :infeasible(found) => :infeasible(certificate_report(depot, found))
   }
 
   text = json.pretty(json.encode(report)) + "\n"
   prove json.means(text, report)
   prove report.is_true_of(depot)
-  Written { json: text, summary }
+  text
 }
 
 fn schedule_report(depot: Depot, solved: Solved) -> ScheduleReport {
@@ -116,15 +105,11 @@ fn schedule_report(depot: Depot, solved: Solved) -> ScheduleReport {
     peak_kw: slots.map(slot => slot.load_kw).max() else 0,
     sum_of_squares_w2: solved.cost,
     lower_bound_w2: solved.lower_bound,
-    relative_gap: relative_gap(solved),
+    relative_gap: solved.relative_gap(),
     buses,
     slots,
     cabinets: if depot.has_cabinet_file { cabinet_loads(depot, solved) } else { none },
   }
-}
-
-fn relative_gap(solved: Solved) -> F64 {
-  if solved.cost == 0 { 0.0 } else { F64(solved.gap()) / F64(solved.cost) }
 }
 
 fn cabinet_loads(depot: Depot, solved: Solved) -> List<CabinetLoad> {
@@ -227,56 +212,4 @@ fn full_cabinets(depot: Depot, group: Bottleneck) -> List<FullCabinet> {
   }
 
   rows
-}
-
-// The peak and the gap are those of the table's own powers.
-pub fn table_summary(depot: Depot, stepped: Stepped) -> Text {
-  figures = quality(depot, stepped.solved)
-  if stepped.has_stalled { return "stalled: {stall_warning}: {figures}" }
-  if stepped.solved.is_optimal() { return "optimal: {figures}" }
-  "rounded: the optimal schedule isn't in steps of 0.1 kW, so the table differs: {figures}"
-}
-
-// `found` is a certificate for the job in steps.
-pub fn no_table_summary(depot: Depot, found: Certificate) -> Text {
-  has_bus = found.bottleneck.has_bus
-  first = has_bus.find(true) else panic("the other load fits, so it's buses that are short")
-  others = has_bus.count(is_listed => is_listed) - 1
-  var who = copy depot.buses[first].name
-  if others > 0 {
-    who.add(" and {others.with_noun("other bus", "other buses")}")
-  }
-
-  "no table: steps of 0.1 kW can't fully charge {who} within the limits. "
-    + "Leave out --table for a schedule in whole watts"
-}
-
-fn quality(depot: Depot, solved: Solved) -> Text {
-  charging = schedule.charging_by_slot(depot, solved.schedule)
-  peak = List.filled_by(charging.size, t => depot.slots[t].other_load + charging[t]).max() else 0
-  iterations = solved.iterations.with_noun("iteration", "iterations")
-  "peak {Kilo.units(peak)} kW, relative gap {relative_gap(solved)}, after {iterations}"
-}
-
-fn obstacle(depot: Depot, found: Certificate) -> Text {
-  group = found.bottleneck
-  if not group.has_bus.has(true) {
-    slots = group.has_slot.count(is_full => is_full).with_noun("slot", "slots")
-    return "the other load alone is over the feeder's capacity in {slots}"
-  }
-
-  var asked_wh = 0
-  for b, bus in depot.buses {
-    if group.has_bus[b] { asked_wh += bus.energy }
-  }
-
-  // This is rounded down, so that the least shortfall still shows.
-  most_wh = i128(found.available()) * depot.slot_minutes / 60
-  who = group.has_bus.count(is_listed => is_listed).with_noun("bus needs", "buses need")
-  demand = "{who} {Kilo.units(asked_wh)} kWh"
-  if most_wh < asked_wh {
-    "{demand}, and can get at most {Kilo.units(Int(most_wh))} kWh in time"
-  } else {
-    "{demand}, which can't be shared out in time with powers in whole watts"
-  }
 }

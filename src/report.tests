@@ -1,16 +1,14 @@
 import ./samples { Shortage, Tiny, TinyShared, bus, hourly }
 
-fn written(depot: Depot, max_iterations: Int = 100) -> Written {
-  write(depot, planner.plan(depot, max_iterations))
-}
+fn written(depot: Depot) -> Text { write(depot, planner.plan(depot, 100)) }
 
 fn compact(text: Str) -> Text { text.replace("\n", "").replace(" ", "") }
 
 test "a schedule is written in kilowatts, with its bound" {
   report =
     written(hourly([bus(1, 3, energy: 7000, limit: 9000)], [(9, 1), (9000, 2000), (9000, 0)]))
-  expect compact(report.json).starts_with(`{"status":"optimal","slot_minutes":60,"iterations":`)
-  expect compact(report.json).ends_with(compact("""
+  expect compact(report).starts_with(`{"status":"optimal","slot_minutes":60,"iterations":`)
+  expect compact(report).ends_with(compact("""
     "peak_kw": 4.500, "sum_of_squares_w2": "40500001", "lower_bound_w2": "40500001",
     "relative_gap": 0,
     "buses": [\{"bus": "bus", "arrival_slot": 1, "power_kw": [2.500, 4.500], "price": 9001}],
@@ -19,13 +17,12 @@ test "a schedule is written in kilowatts, with its bound" {
       \{"slot": 1, "charging_kw": 2.500, "load_kw": 4.500, "price": 9001},
       \{"slot": 2, "charging_kw": 4.500, "load_kw": 4.500, "price": 9001}]}
     """))
-  expect report.summary.starts_with("optimal: peak 4.500 kW, relative gap 0, after ")
 }
 
 test "cabinets come after the slots, with their surcharges" {
   buses = List.filled(2, bus(0, 2, energy: 80_000, limit: 100_000, cabinet: 1))
   report = written(hourly(buses, [(300_000, 0), (300_000, 100_000)], cabinets: [0, 100_000]))
-  expect compact(report.json).ends_with(compact("""
+  expect compact(report).ends_with(compact("""
     "slots": [
       \{"slot": 0, "charging_kw": 100.000, "load_kw": 100.000, "price": 200001},
       \{"slot": 1, "charging_kw": 60.000, "load_kw": 160.000, "price": 320001}],
@@ -35,47 +32,21 @@ test "cabinets come after the slots, with their surcharges" {
       \{"cabinet": "C1", "limit_kw": 100.000, "peak_kw": 100.000, "charging_kw": [100.000, 60.000],
         "surcharge": [120000, 0]}]}
     """))
-  expect report.summary.starts_with("optimal: peak 160.000 kW, relative gap 0, after ")
 }
 
 test "a certificate lists only the buses and slots that it's about" {
   buses = [bus(0, 2, energy: 9000, limit: 5000), bus(1, 2, energy: 1, limit: 1)]
   report = written(hourly(buses, [(4000, 1000), (99_000, 0)]))
-  expect compact(report.json) == compact("""
+  expect compact(report) == compact("""
     \{"status": "infeasible", "slot_minutes": 60, "needed_kw_slots": 9.000,
     "from_chargers_kw_slots": 5.000, "from_feeder_kw_slots": 3.000, "shortfall_kw_slots": 1.000,
     "buses": [\{"bus": "bus", "needed_kw_slots": 9.000, "charger_kw": 5.000, "other_slots": 1}],
     "full_slots": [\{"slot": 0, "headroom_kw": 3.000}]}
     """)
-  expect report.summary
-    == "infeasible: 1 bus needs 9.000 kWh, and can get at most 8.000 kWh in time"
-}
-
-test "a shortfall of under a watt-hour still shows" {
-  depot = Depot { ..hourly([bus(0, 1, energy: 1, limit: 59)], [(99, 0)]), slot_minutes: 1 }
-  expect written(depot).summary
-    == "infeasible: 1 bus needs 0.001 kWh, and can get at most 0.000 kWh in time"
-}
-
-test "the summary gives the energy that was asked for" {
-  buses = List.filled(3, bus(0, 1, energy: 100_000, limit: 150_000))
-  expect written(Depot { ..hourly(buses, [(200_000, 0)]), slot_minutes: 45 }).summary
-    == "infeasible: 3 buses need 300.000 kWh, and can get at most 150.000 kWh in time"
-}
-
-test "the summary says if only whole watts make a job impossible" {
-  buses = List.filled(3, bus(0, 1, energy: 100_000, limit: 150_000))
-  expect written(Depot { ..hourly(buses, [(400_000, 0)]), slot_minutes: 45 }).summary
-    == "infeasible: 3 buses need 300.000 kWh, which can't be shared out in time with powers in whole watts"
-}
-
-test "an overloaded feeder isn't blamed on the buses" {
-  expect written(hourly([bus(0, 1, energy: 1, limit: 1)], [(9, 0), (9, 10)])).summary
-    == "infeasible: the other load alone is over the feeder's capacity in 1 slot"
 }
 
 fn printed_shortage(depot: Depot) -> Shortage {
-  printed = json.parse(written(depot).json)
+  printed = json.parse(written(depot))
   if printed.at("status").text() != "infeasible" { return Shortage { total: 0, names: [] } }
   Shortage {
     total: printed.at("shortfall_kw_slots").decimal(0, Int.max_value(), places: 3),

@@ -16,6 +16,13 @@ pub const step = 100  // in watts
 // cost and its bound are for the job as it was read, so the gap includes what the steps cost.
 pub data Stepped { solved: Solved, has_stalled: Bool }
 
+// A table is `rounded` if the solver did its job, but the steps cost more than the tolerance.
+pub type Verdict = optimal | rounded | stalled
+
+pub fn Stepped.verdict(self) -> Verdict {
+  if @has_stalled { :stalled } else if @solved.is_optimal() { :optimal } else { :rounded }
+}
+
 // The certificate is about the job in steps. It doesn't rule out a schedule in watts.
 pub type Outcome = found(Stepped) | too_coarse(Certificate)
 
