@@ -42,8 +42,7 @@ fn price_at(level: F64, lowest: Int, highest: Int) -> Int {
 // A bus's or an outlet's price is what one more watt would cost in the lowest slot that it could be
 // passed on to. So each slot that has room, lowest first, prices all that can reach it.
 fn from_schedule(depot: Depot, plan: Schedule) -> Prices {
-  charging = schedule.charging_by_slot(depot, plan)
-  loads = List.filled_by(charging.size, t => depot.slots[t].other_load + charging[t])
+  loads = schedule.load_by_slot(depot, plan)
   with_room = List.filled_by(loads.size, t => t).filter(t => loads[t] < depot.slots[t].capacity)
   place_room = schedule.room_by_place(depot, plan)
   visitors = flow.buses_by_outlet(depot)

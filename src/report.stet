@@ -1,5 +1,4 @@
-// Writes an outcome as JSON. README.md describes the fields, and promises.stet what's proved of
-// them.
+// Writes an outcome as JSON. README.md describes the fields, and promises.stet says what's proved.
 part promises
 
 import json { Json }
@@ -90,11 +89,12 @@ fn schedule_report(depot: Depot, solved: Solved) -> ScheduleReport {
     })
   }
 
-  for t, charging in schedule.charging_by_slot(depot, solved.schedule) {
+  loads = schedule.load_by_slot(depot, solved.schedule)
+  for t, load in loads {
     slots.push(SlotLoad {
       slot: t,
-      charging_kw: Kilo.units(charging),
-      load_kw: Kilo.units(depot.slots[t].other_load + charging),
+      charging_kw: Kilo.units(load - depot.slots[t].other_load),
+      load_kw: Kilo.units(load),
       price: solved.prices.slots[t],
     })
   }
@@ -102,7 +102,7 @@ fn schedule_report(depot: Depot, solved: Solved) -> ScheduleReport {
   ScheduleReport {
     slot_minutes: depot.slot_minutes,
     iterations: solved.iterations,
-    peak_kw: slots.map(slot => slot.load_kw).max() else 0,
+    peak_kw: Kilo.units(schedule.peak(loads)),
     sum_of_squares_w2: solved.cost,
     lower_bound_w2: solved.lower_bound,
     relative_gap: solved.relative_gap(),
@@ -120,12 +120,11 @@ fn cabinet_loads(depot: Depot, solved: Solved) -> List<CabinetLoad> {
   surcharges = in_every_slot(depot, solved.prices.surcharges)
   var rows = List<CabinetLoad>()
   for c, charging in schedule.charging_by_cabinet(depot, solved.schedule) {
-    charging_kw = charging.map(watts => Kilo.units(watts))
     rows.push(CabinetLoad {
       cabinet: depot.cabinets[c].name,
       limit_kw: Kilo.units(depot.cabinets[c].limit),
-      peak_kw: charging_kw.max() else 0,
-      charging_kw,
+      peak_kw: Kilo.units(schedule.peak(charging)),
+      charging_kw: charging.map(watts => Kilo.units(watts)),
       surcharge: surcharges[c],
     })
   }

@@ -1,5 +1,4 @@
-// Sums up a result in the one line that goes to standard error. Unlike the result, it's only
-// tested.
+// Sums up a result in one line, for standard error. Unlike the result, that line is only tested.
 import ./certificate { Certificate }
 import ./depot { Depot, Kilo }
 import ./planner { Outcome, Solved }
@@ -40,8 +39,7 @@ table opening(verdict: Verdict) -> Str {
 }
 
 fn of_schedule(depot: Depot, solved: Solved, verdict: Verdict) -> Text {
-  charging = schedule.charging_by_slot(depot, solved.schedule)
-  peak = List.filled_by(charging.size, t => depot.slots[t].other_load + charging[t]).max() else 0
+  peak = schedule.peak(schedule.load_by_slot(depot, solved.schedule))
   iterations = solved.iterations.with_noun("iteration", "iterations")
   figures = "peak {Kilo.units(peak)} kW, relative gap {solved.relative_gap()}"
   "{opening(verdict)}: {figures}, after {iterations}"

@@ -36,6 +36,20 @@ pub fn charging_by_slot(depot: Depot, schedule: Schedule) -> List<Int> {
   totals
 }
 
+// Returns the feeder's load in each slot, which includes the site's other load.
+pub fn load_by_slot(depot: Depot, schedule: Schedule) -> List<Int> {
+  require has_shape(depot, schedule)
+  claim result.size == depot.slots.size
+  claim every t, slot in depot.slots { result[t] == slot.other_load + charging(depot, schedule, t) }
+
+  var loads = charging_by_slot(depot, schedule)
+  for t, slot in depot.slots { loads[t] += slot.other_load }
+  loads
+}
+
+// A job with no slots has a peak of 0.
+pub fn peak(loads: [Int]) -> Int { loads.max() else 0 }
+
 // Returns what each cabinet's buses draw in each slot.
 pub fn charging_by_cabinet(depot: Depot, schedule: Schedule) -> List<List<Int>> {
   require has_shape(depot, schedule)
@@ -118,12 +132,7 @@ pub fn meets_rules(depot: Depot, schedule: Schedule) -> Bool {
 pub fn cost(depot: Depot, schedule: Schedule) -> i128 {
   claim result == cost_of(depot, schedule)
 
-  totals = charging_by_slot(depot, schedule)
   var sum: i128 = 0
-  for t, slot in depot.slots {
-    load = i128(slot.other_load + totals[t])
-    sum += load * load
-  }
-
+  for load in load_by_slot(depot, schedule) { sum += i128(load) * load }
   sum
 }
