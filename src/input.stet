@@ -1,6 +1,7 @@
 // Reads the planner's CSV files.
 import csv
 import ./depot { Bus, Cabinet, Kilo, SignedWatts, Slot }
+import ./stray_quotes
 
 pub data InputError { line: Int, message: Text }
 
@@ -10,23 +11,12 @@ type Row { line: Int, names: [Text], cells: [Text] }
 // csv.named_reader would refuse a line of spaces, and two other columns with the same name.
 fn each_row(text: Str, columns: [Str], handle: fn(Row) fails InputError) {
   {
-    strict = csv.repair(text, ',', csv.Leniency { trim_around_quotes: true })
-    var reader = csv.reader(strict, ','), names = List<Text>()
-    if next_row(edit reader) { names = reader.row.map(name => name.trim().lower_ascii()) }
-    header = Row { line: reader.line, names, cells: [] }
-    if may_hide_a_row(reader.row, text, columns.size) { fail invalid(header, joined_rows) }
-    for column in columns {
-      count = names.count(name => name == column)
-      if count == 0 { fail invalid(header, "there's no column named {column}") }
-      if count > 1 { fail invalid(header, "two columns are named {column}") }
-    }
-
+    strict = without_spaces_around_quotes(text)
+    var reader = csv.reader(strict, ',')
+    names = read_header(edit reader, text, columns)
     while next_row(edit reader) {
       row = Row { line: reader.line, names, cells: reader.row }
-      if row.cells.size != names.size {
-        fail invalid(row, "a row has a different number of cells than the header")
-      }
-
+      check_cells(row)
       handle(row)
     }
   } catch csv.ParseError(e) {
@@ -34,34 +24,53 @@ fn each_row(text: Str, columns: [Str], handle: fn(Row) fails InputError) {
   }
 }
 
+fn without_spaces_around_quotes(text: Str) -> Text {
+  csv.repair(text, ',', csv.Leniency { trim_around_quotes: true })
+}
+
 // Moves to the next row that isn't a blank line. Returns false if there's none.
 fn next_row(edit reader: csv.Reader) -> Bool {
   while reader.next() {
-    if may_be_two_rows(reader.row) { fail InputError { line: reader.line, message: joined_rows } }
-    if not (reader.row is [only] and only.is_blank()) { return true }
+    if not is_blank_line(reader.row) { return true }
   }
 
   false
 }
 
-const joined_rows = "a stray quote may have joined two rows"
-
-const line_breaks = ascii_set("\r\n")
-
-fn spans_lines(cells: [Text]) -> Bool { cells.any(text => text.find_in(line_breaks) is not none) }
-
-// All that's between two quotes is one cell, so a row that they swallow leaves its commas there.
-fn may_be_two_rows(cells: [Text]) -> Bool {
-  spans_lines(cells) and cells.sum(text => text.count(",")) >= cells.size - 1
+// A line break between two quotes is a blank cell, but not a blank line.
+fn is_blank_line(cells: [Text]) -> Bool {
+  cells is [only] and only.is_blank() and not stray_quotes.spans_lines(cells)
 }
 
-// A header can also swallow a row by taking its cells for more columns. Any whole line after that
-// would be too short, so this only matters if the lines are all alike: each has the commas for the
-// needed columns and a stray quote's, and none has as many as the header.
-fn may_hide_a_row(header: [Text], text: Str, needed: Size) -> Bool {
-  if not spans_lines(header) { return false }
-  commas = text.split_in(line_breaks).map(line => line.count(",")).filter(count => count > 0)
-  commas.all(count => count == commas[0] and needed <= count < header.size - 1)
+// Returns the names of all the file's columns. `text` is the whole file.
+fn read_header(edit reader: csv.Reader, text: Str, needed: [Str]) -> List<Text> {
+  var cells = List<Text>()
+  if next_row(edit reader) { cells = reader.row }
+  names = cells.map(name => name.trim().lower_ascii())
+  header = Row { line: reader.line, names, cells }
+  if stray_quotes.may_hold_a_row_in_cells(cells)
+      or stray_quotes.may_hold_a_row_as_columns(cells, text, needed.size) {
+    fail invalid(header, stray_quotes.message)
+  }
+
+  check_columns(header, needed)
+  names
+}
+
+fn check_columns(header: Row, needed: [Str]) {
+  for column in needed {
+    count = header.names.count(name => name == column)
+    if count == 0 { fail invalid(header, "there's no column named {column}") }
+    if count > 1 { fail invalid(header, "two columns are named {column}") }
+  }
+}
+
+// A stray quote is looked for first, since it can be why the number of cells is wrong.
+fn check_cells(row: Row) {
+  if stray_quotes.may_hold_a_row_in_cells(row.cells) { fail invalid(row, stray_quotes.message) }
+  if row.cells.size != row.names.size {
+    fail invalid(row, "a row has a different number of cells than the header")
+  }
 }
 
 fn invalid(row: Row, message: Str) -> InputError { InputError { line: row.line, message } }

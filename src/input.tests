@@ -1,16 +1,34 @@
 import random
 
 const bus_header = "bus,arrival_slot,departure_slot,energy_kwh,charger_kw\n"
-const site_header = "slot,capacity_kw,other_load_kw\n"
+pub const site_header = "slot,capacity_kw,other_load_kw\n"
+const cabinet_header = "cabinet,limit_kw\n"
 
 fn bus_error(rows: Str) -> Text {
   _ = read_buses(bus_header + rows, 4) catch e { return "{e.line}: {e.message}" }
   "accepted"
 }
 
-fn site_error(text: Str) -> Text {
+pub fn site_error(text: Str) -> Text {
   _ = read_slots(text) catch e { return "{e.line}: {e.message}" }
   "accepted"
+}
+
+pub fn cabinet_error(text: Str) -> Text {
+  _ = read_cabinets(text) catch e { return "{e.line}: {e.message}" }
+  "accepted"
+}
+
+// Reads a bus for each of `cells`, which end its row as `columns` ends the header.
+fn cabinets_of(columns: Str, cells: [Str], cabinets: List<Cabinet>?) -> List<Size?> {
+  var text = bus_header.replace("\n", "{columns}\n")
+  for b, ending in cells { text.add("B{b},0,1,1,1{ending}\n") }
+  read_buses(text, 4, cabinets).map(bus => bus.cabinet)
+}
+
+fn kilo_text(units: Int) -> Text {
+  sign = if units < 0 { "-" } else { "" }
+  "{sign}{units.abs() / 1000}.{(units.abs() % 1000).zero_pad(3)}"
 }
 
 test "reads kilowatts as exact watts" {
@@ -70,11 +88,6 @@ test "every amount in range is read to the watt" (capacity: depot.Watts, other_l
     == [Slot { capacity, other_load }]
 }
 
-fn kilo_text(units: Int) -> Text {
-  sign = if units < 0 { "-" } else { "" }
-  "{sign}{units.abs() / 1000}.{(units.abs() % 1000).zero_pad(3)}"
-}
-
 test "refuses a bus that makes no sense, and says where" {
   expect bus_error(" ,0,1,1,1") == "2: the bus has no name"
   expect bus_error("A,0,1,1,1\nA,2,3,1,1") == "3: the bus on line 2 has the same name"
@@ -102,20 +115,6 @@ test "a damaged file is read or refused, without a panic" (position: u8, new_byt
   if new_byte is some(byte) { bytes[at] = byte } else { bytes.truncate(at) }
   buses = read_buses(bytes.utf8_lossy(), 4) catch _ { return }
   expect buses.all(bus => bus.departure <= 4)
-}
-
-const cabinet_header = "cabinet,limit_kw\n"
-
-fn cabinet_error(text: Str) -> Text {
-  _ = read_cabinets(text) catch e { return "{e.line}: {e.message}" }
-  "accepted"
-}
-
-// Reads a bus for each of `cells`, which end its row as `columns` ends the header.
-fn cabinets_of(columns: Str, cells: [Str], cabinets: List<Cabinet>?) -> List<Size?> {
-  var text = bus_header.replace("\n", "{columns}\n")
-  for b, ending in cells { text.add("B{b},0,1,1,1{ending}\n") }
-  read_buses(text, 4, cabinets).map(bus => bus.cabinet)
 }
 
 test "cabinets are read by the same rules as the other files" {
@@ -160,58 +159,4 @@ test "without a file of cabinets, only a bus that names one is refused" {
     line: 3,
     message: "the bus's cabinet needs the option --cabinets",
   }
-}
-
-// A file as it might be typed by hand, with a header and `row_count` rows of a line each. Some of
-// its cells have a stray quote.
-fn with_stray_quotes(edit rng: random.Rng, row_count: Size) -> Text {
-  var columns: List<Str> = ["cabinet", "limit_kw"]
-  columns.grow_by(rng.between(1, 2), "note")
-  rng.shuffle(edit columns)
-  var lines = List.filled_by(1 + row_count, r => {
-    columns.map(column => if r == 0 { "{column}" } else { "{r}" })
-  })
-
-  for _ in 0..rng.between(1, 4) {
-    edit typed = lines[rng.below(lines.size)][rng.below(columns.size)]
-    typed = [`"`, ` " `, `"` + typed, typed + `"`][rng.below(4)]
-  }
-
-  ending = ["\n", "\r\n", "\n\n", "\r"][rng.below(4)]
-  lines.map(cells => cells.join(",")).join(ending) + if rng.chance(0.5) { ending } else { "" }
-}
-
-test "wherever stray quotes are, a file is refused or all of its rows are read" (seed: u32) {
-  var rng = random.new(seed)
-  for _ in 0..200 {
-    row_count = rng.between(1, 4)
-    text = with_stray_quotes(edit rng, row_count)
-    cabinets = read_cabinets(text) catch _ { continue }
-    expect (text, cabinets.size) == (text, row_count)
-  }
-}
-
-test "a row of several lines is refused if half of its commas are inside its cells" {
-  (commas, line_break) = (each(0..7), each("\n", "\r\n", "\r"))
-  in_first = each(0..=commas)
-  (first, second) = (",".repeat(in_first), ",".repeat(commas - in_first))
-  notes = "\"a{line_break}b{first}\",\"c{second}\""
-  header = "slot,capacity_kw,other_load_kw,"
-  expect site_error("{header}a,b\n\n0,1,1,{notes}\n")
-    == if commas >= 4 { "3: {joined_rows}" } else { "accepted" }
-  expect site_error("\n{header}{notes}\n0,1,1,a,b\n")
-    == if commas >= 4 { "2: {joined_rows}" } else { "accepted" }
-  expect site_error("{header}a,b\n0,1,1,{notes.replace(line_break, " ")}\n") == "accepted"
-}
-
-test "a joined row is named as one, whatever else is wrong with it" {
-  expect site_error("slot,\"capacity_kw,other_load_kw\n0,1,1\"\n") == "1: {joined_rows}"
-  expect site_error(site_header + each("0,\"1,1\n1,1,1\"", "\"\n\"")) == "2: {joined_rows}"
-}
-
-test "a header can't take a row's cells for more columns" {
-  header = "cabinet,limit_kw,\"note\nC1\",70,ok\n"
-  expect cabinet_error(header + each("", "C2,70,\"\nC3\",70,ok\n")) == "1: {joined_rows}"
-  expect cabinet_error(header + "C2,70,a,b,c\n") == "accepted"
-  expect cabinet_error(each("cabinet,limit_kw,\"a\nb\"", "cabinet,\"a\nb\",limit_kw")) == "accepted"
 }
