@@ -4,23 +4,23 @@ fn totals(depot: Depot) -> (Int, Int, Int)? {
   find(depot).map(found => (found.needed, found.from_chargers, found.from_feeder))
 }
 
-test "a charger that's one watt-hour too slow" {
+test "a charger that's one watt-hour too slow gives a certificate" {
   expect totals(hourly([bus(0, 2, energy: 10, limit: 5)], [(99, 0), (99, 0)])) is none
   expect totals(hourly([bus(0, 2, energy: 11, limit: 5)], [(99, 0), (99, 0)])) == (11, 10, 0)
 }
 
-test "the feeder in one slot and the chargers in another" {
+test "a certificate can count the feeder in one slot and the chargers in another" {
   buses = [bus(0, 2, energy: 8, limit: 5), bus(0, 2, energy: 8, limit: 5)]
   expect totals(hourly(buses, [(9, 3), (99, 0)])) is none
   expect totals(hourly(buses, [(9, 4), (99, 0)])) == (16, 10, 5)
 }
 
-test "a bus that leaves as it arrives" {
+test "a bus that leaves as it arrives gets a certificate just if it needs energy" {
   expect totals(hourly([bus(1, 1, energy: 0, limit: 5)], [(9, 0)])) is none
   expect totals(hourly([bus(1, 1, energy: 1, limit: 5)], [(9, 0)])) == (1, 0, 0)
 }
 
-test "other load that's over the capacity by itself" {
+test "other load that's over the capacity by itself gives a certificate" {
   expect totals(hourly([bus(0, 1, energy: 1, limit: 5)], [(9, 0), (9, 11)])) == (0, 0, -2)
 }
 
@@ -34,7 +34,7 @@ test "there's a certificate exactly when a search finds no schedule" (tiny: Tiny
   expect (find(depot) is none) == (samples.least_cost_by_search(depot) is not none)
 }
 
-test "a cabinet that's one watt-hour too small" {
+test "a cabinet that's one watt-hour too small gives a certificate" {
   buses = List.filled(2, bus(0, 2, energy: 5, limit: 9, cabinet: 0))
   slots = [(99, 0), (99, 0)]
   expect find(hourly(buses, slots, cabinets: [5])) is none

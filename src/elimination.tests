@@ -31,7 +31,7 @@ test "a cabinet that's never empty doesn't make the linear system dense" {
   expect least_work(problem_of(hourly(buses, List.filled(1004, (9999, 0)), cabinets: [9]))) < 1e6
 }
 
-test "nor does a cabinet that has a thousand buses at once" {
+test "a cabinet that has a thousand buses at once doesn't make the linear system dense" {
   buses = List.filled(1000, bus(0, 10, energy: 5, limit: 9, cabinet: 0))
   expect least_work(problem_of(hourly(buses, List.filled(10, (9999, 0)), cabinets: [999]))) < 1e6
 }
@@ -75,7 +75,7 @@ test "parked buses are about as little work on cabinets as off them" (seed: u32)
   expect cost_of_parking(seed) <= 3.0
 }
 
-test "so are spares that relieve each other, after little more than a day's visits" {
+test "spares that relieve each other almost daily are about as little work on cabinets as off" {
   expect cost_of_parking(each(4029, 4652, 5891)) <= 3.0
 }
 

@@ -3,7 +3,7 @@ import json
 import sim
 import system { FakeLog, FakeStdout }
 import server/scenarios { CommandResult, run_command, start_command, write_file }
-import ./samples
+import ./samples { compact }
 
 const site: Str = embed "../example/site.csv"
 const buses: Str = embed "../example/buses.csv"
@@ -99,8 +99,6 @@ fn run_job(
   write_file("cabinets", "cabinet,limit_kw\n" + cabinet_rows.replace(";", "\n"))
   run_command("buses site {options}")
 }
-
-fn compact(text: Str) -> Text { text.replace("\n", "").replace(" ", "") }
 
 test "the example with cabinets is as README.md says" with scenarios {
   with_tool(() => {
@@ -388,7 +386,7 @@ test "two ditto marks don't drop a bus" with scenarios {
   })
 }
 
-test "nor do they drop a slot or a cabinet" with scenarios {
+test "two ditto marks don't drop a slot or a cabinet" with scenarios {
   with_tool(() => {
     write_file("buses", bus_header + "E1,0,2,50,100,\n")
     write_file("cabinets", "cabinet,limit_kw,note\nC1,70,\"\nC2,70,\"\n")
@@ -442,7 +440,7 @@ test "--table has no value to replace, and may be given twice" with scenarios {
   })
 }
 
-test "a table for two buses, from thousands of cabinets and slots" with scenarios {
+test "two buses get their table from among thousands of cabinets and slots" with scenarios {
   with_tool(() => {
     slots = List.filled_by(3000, t => "{t},300,{t % 2 * 100}").join(";")
     limits = List.filled_by(3000, c => "C{c},{if c == 2999 { 30 } else { 70 }}").join(";")

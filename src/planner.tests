@@ -13,7 +13,7 @@ test "the verdict and the cost agree with a search of every schedule" (tiny: Tin
   expect agrees_with_search(tiny.depot())
 }
 
-test "they agree with it when there are cabinets too" (tiny: TinyShared) {
+test "with cabinets, the verdict and the cost agree with a search" (tiny: TinyShared) {
   expect agrees_with_search(tiny.depot())
 }
 
@@ -42,13 +42,13 @@ test "tight and badly scaled depots are solved" (seed: u32) {
   for digits in 1..=9 { expect converges(scaled_depot(seed, digits)) }
 }
 
-test "so are those with cabinets" (seed: u32) {
+test "tight and badly scaled depots with cabinets are solved" (seed: u32) {
   for digits in 1..=9 {
     expect converges(scaled_depot(seed, digits, cabinet_count: 1 + seed % 3))
   }
 }
 
-test "a large job with nothing to spare, whose prices once drifted away" {
+test "the prices don't drift away in a large job with nothing to spare" {
   buses = [
     bus(2, 4, energy: 25_607_234, limit: 12_803_617),
     bus(3, 5, energy: 286_994_438, limit: 86_531_850),
@@ -65,7 +65,7 @@ test "a large job with nothing to spare, whose prices once drifted away" {
   expect converges(Depot { ..hourly(buses, slots), slot_minutes: 120 })
 }
 
-test "depots with watts beside gigawatts, whose prices once started too far out" {
+test "the prices don't start too far out in depots with watts beside gigawatts" {
   expect converges(scaled_depot(each(2060, 3100, 3166, 34_202, 39_485), digits: 9))
 }
 
@@ -76,13 +76,13 @@ test "a few watts that are shared among thousands still count" (seed: u32) {
     and solved.cost == least
 }
 
-test "a day of minutes whose level is just under a whole watt" {
+test "a day of minutes whose level is just under a whole watt is solved" {
   slots = List.filled_by(1440, t => (300_000, if t == 0 { -10_001 } else { -10_000 }))
   depot = hourly([bus(0, 1440, energy: 240_000, limit: 50_000)], slots)
   expect converges(Depot { ..depot, slot_minutes: 1 })
 }
 
-test "a day of minutes whose odd watt doesn't belong in the peak" {
+test "in a day of minutes, the odd watt doesn't go in the peak" {
   var slots = List.filled(1440, (300_000, 20_000))
   slots[0] = (300_000, 120_000)
   slots[1] = (300_000, 20_001)
@@ -110,17 +110,17 @@ test "an impossible job gets its certificate with no iterations at all" {
   expect plan(hourly([bus(0, 1, energy: 2, limit: 1)], [(9, 0)]), 0) is :infeasible(_)
 }
 
-test "a job with no buses, or no slots" {
+test "a job with no buses, or no slots, is optimal" {
   expect plan(hourly([], [(9, 3), (9, -4)]), 100) is :optimal(solved) and solved.cost == 25
   expect plan(hourly([], []), 100) is :optimal(_)
 }
 
-test "solar power that the buses can soak up exactly" {
+test "solar power that the buses can soak up exactly leaves a cost of 0" {
   depot = hourly([bus(0, 2, energy: 70_000, limit: 50_000)], [(0, -30_000), (10, -40_000)])
   expect plan(depot, 100) is :optimal(solved) and solved.cost == 0
 }
 
-test "the largest amounts beside the smallest" {
+test "a job with the largest amounts beside the smallest is solved" {
   most = 1_000_000_000
   buses = [bus(0, 3, energy: most, limit: most), bus(0, 2, energy: 1, limit: 1)]
   slots = [(most, -most), (most, most - 1), (most, 0)]

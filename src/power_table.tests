@@ -21,7 +21,7 @@ test "a name with a comma, a double quote or a line break is quoted" {
   expect name_cell("a\rb") == "\"a\rb\""
 }
 
-test "no other name is" {
+test "a name with no comma, double quote or line break isn't quoted" {
   name = each("E 3", "a\tb", "a;b", "it's", "=1+1", "007", "Zoë", "\u{feff}a")
   expect name_cell(name) == name
 }

@@ -20,7 +20,7 @@ test "the solver's prices give the least cost that a search finds" (tiny: Tiny) 
   if samples.least_cost_by_search(depot) is some(least) { expect solved_bound(depot) == least }
 }
 
-test "so do its surcharges, with cabinets" (tiny: TinyShared) {
+test "with cabinets, the solver's prices give a search's least cost" (tiny: TinyShared) {
   depot = tiny.depot()
   if samples.least_cost_by_search(depot) is some(least) { expect solved_bound(depot) == least }
 }

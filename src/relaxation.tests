@@ -30,7 +30,7 @@ test "a full slot and a full bus get nothing" {
   expect power(hourly(buses, [(1, 1), (99, 50)])) == "0.00 3.00, 0.00 0.00"
 }
 
-test "depots on which the solver once lost its balance or went round in a cycle" {
+test "the solver converges on depots where it once lost its balance or went round in a cycle" {
   (seed, digits) = each((655_365, 5), (9802, 5), (5318, 3), (8727, 1))
   depot = samples.feasible_depot(seed, most_buses: 6, most_slots: 8, digits: digits)
   relaxed = solve(depot, 100)

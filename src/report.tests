@@ -1,8 +1,6 @@
-import ./samples { Shortage, Tiny, TinyShared, bus, hourly }
+import ./samples { Shortage, Tiny, TinyShared, bus, compact, hourly }
 
 fn written(depot: Depot) -> Text { write(depot, planner.plan(depot, 100)) }
-
-fn compact(text: Str) -> Text { text.replace("\n", "").replace(" ", "") }
 
 test "a schedule is written in kilowatts, with its bound" {
   report =
@@ -61,7 +59,7 @@ test "the printed shortfall and buses are those that a search finds" (tiny: Tiny
   }
 }
 
-test "and so they are with cabinets" (tiny: TinyShared) {
+test "with cabinets, a search finds the printed shortfall and buses" (tiny: TinyShared) {
   depot = tiny.depot()
   if samples.least_shortage_by_search(depot) is some(least) {
     expect printed_shortage(depot) == least

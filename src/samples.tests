@@ -1,6 +1,9 @@
-// Depots for the tests.
+// What the tests share: sample depots, slow searches to compare with, and a way to compare JSON.
 import random
 import ./depot { Bus, Cabinet, Depot, Places, Slot, max_amount }
+
+// Lets a test lay out the JSON that it expects in its own way.
+pub fn compact(text: Str) -> Text { text.replace("\n", "").replace(" ", "") }
 
 // With slots of an hour, a watt-hour is a watt-slot.
 pub fn hourly(buses: [Bus], slots: [(Int, Int)], cabinets: [Int] = []) -> Depot {
