@@ -2,14 +2,26 @@
 import json
 import server/scenarios { run_command, write_file }
 import ../samples { compact }
-import ./tool { expect_table, table_options, with_tool }
+import ./tool { buses, expect_table, site, table_options, with_tool }
 
+const readme: Str = embed "../../README.md"
 const shared_site: Str = embed "../../example/cabinets/site.csv"
 const shared_buses: Str = embed "../../example/cabinets/buses.csv"
 const cabinets: Str = embed "../../example/cabinets/cabinets.csv"
 const small_cabinets: Str = embed "../../example/cabinets/cabinets-small.csv"
 const table_site: Str = embed "../../example/table/site.csv"
 const table_buses: Str = embed "../../example/table/buses.csv"
+
+test "README.md shows the first example's files, and all that it prints" with scenarios {
+  with_tool(() => {
+    run = run_command("buses site {table_options}")
+    texts: List<Str> = [buses, site, run.stdout, run.stderr]
+    for text in texts {
+      indented = text.lines().map(line => "    {line}\n").join("")
+      expect readme.contains("\n\n{indented}\n")
+    }
+  })
+}
 
 test "the example is level, except where the feeder is derated" with scenarios {
   with_tool(() => {

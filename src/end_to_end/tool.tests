@@ -3,7 +3,7 @@ import server/scenarios { CommandResult, run_command, write_file }
 import ../main { with_main }
 import ../samples { compact }
 
-const site: Str = embed "../../example/site.csv"
+pub const site: Str = embed "../../example/site.csv"
 pub const buses: Str = embed "../../example/buses.csv"
 const late_buses: Str = embed "../../example/buses-late.csv"
 
